@@ -1,0 +1,121 @@
+// Exact fractions of any size.
+import big { Integer }
+import ./sign { Sign }
+
+// A fraction in lowest terms, so `==` compares values.
+pub type Fraction { pub readonly top: Integer, pub readonly bottom: Integer }
+  claim @bottom.value() > 0
+
+pub Fraction is Shown {
+  fn text(self) -> Text {
+    if @is_whole() { return "{@top}" }
+
+    // 1.414 is easier to recognize than 707/500, but 11/2 is better left as it is.
+    plain = "{@top}/{@bottom}"
+    has_long_bottom = @bottom.compare(Integer.from_int(10)) >= 0
+    if has_long_bottom and @exact_decimal() is some(decimal) and decimal.size < plain.size {
+      return decimal
+    }
+
+    plain
+  }
+}
+
+// Whether this fraction has the value top/bottom.
+pub spec fn Fraction.stands_for(self, top: Int, bottom: Int) -> Bool {
+  @top.value() * bottom == top * @bottom.value()
+}
+
+pub fn Fraction.of(number: Int) -> Fraction { Fraction.whole(Integer.from_int(number)) }
+
+pub fn Fraction.whole(take number: Integer) -> Fraction {
+  Fraction { top: number, bottom: Integer.from_int(1) }
+}
+
+pub fn Fraction.new(top: Integer, bottom: Integer) -> Fraction {
+  require not bottom.is_zero()
+  claim result.stands_for(top.value(), bottom.value())
+
+  common = top.magnitude.gcd(bottom.magnitude).to_integer().mul_int(bottom.sign())
+  Fraction { top: divide_evenly(top, common), bottom: divide_evenly(bottom, common) }
+}
+
+fn divide_evenly(number: Integer, divisor: Integer) -> Integer {
+  claim divisor.value() != 0 and result.value() * divisor.value() == number.value()
+
+  division = number.div_rem_floor(divisor) else panic("a common divisor isn't zero")
+  if not division.remainder.is_zero() { panic("a common divisor leaves no remainder") }
+  division.quotient
+}
+
+// Reads digits with an optional decimal point, as in 12, 1.5 or .5.
+pub fn Fraction.parse(text: Str) -> Fraction? {
+  (whole, after_point) = text.cut('.')
+  places = after_point else ""
+  digits = try big.Nat.parse_decimal(whole + places, text.size)
+  Fraction(digits.to_integer(), power_of_ten(places.size))
+}
+
+pub fn power_of_ten(exponent: Size) -> Integer { Integer.from_int(10).pow(exponent) }
+
+pub fn Fraction.sign(self) -> Sign {
+  claim result.describes(@top.value())
+
+  Sign.of(@top.sign())
+}
+
+pub fn Fraction.is_whole(self) -> Bool { @bottom == Integer.from_int(1) }
+
+pub fn Fraction.neg(self) -> Fraction {
+  claim result.stands_for(-@top.value(), @bottom.value())
+
+  Fraction { top: @top.neg(), bottom: @bottom }
+}
+
+pub fn Fraction.add(self, other: Fraction) -> Fraction {
+  claim result.stands_for(
+    @top.value() * other.bottom.value() + other.top.value() * @bottom.value(),
+    @bottom.value() * other.bottom.value(),
+  )
+
+  Fraction(@top.mul(other.bottom).add(other.top.mul(@bottom)), @bottom.mul(other.bottom))
+}
+
+pub fn Fraction.mul(self, other: Fraction) -> Fraction {
+  claim result.stands_for(@top.value() * other.top.value(), @bottom.value() * other.bottom.value())
+
+  Fraction(@top.mul(other.top), @bottom.mul(other.bottom))
+}
+
+// Returns none for zero.
+pub fn Fraction.reciprocal(self) -> Fraction? {
+  claim (result is none) == (@top.value() == 0)
+  claim if result is some(flipped) { flipped.stands_for(@bottom.value(), @top.value()) }
+
+  if @top.is_zero() { none } else { Fraction(@bottom, @top) }
+}
+
+pub fn Fraction.floor(self) -> Integer {
+  claim result.value() * @bottom.value() <= @top.value() < (result.value() + 1) * @bottom.value()
+
+  (@top.div_rem_floor(@bottom) else panic("the bottom is positive")).quotient
+}
+
+// Returns none if the decimal would go on forever.
+fn Fraction.exact_decimal(self) -> Text? {
+  // A bottom of 2^a * 5^b needs max(a, b) places, which is less than its length in bits.
+  places = Size(@bottom.magnitude.bit_length())
+  scaled = @mul(Fraction.whole(power_of_ten(places)))
+  if not scaled.is_whole() { return none }
+
+  var text = decimal_text(scaled.top, places)
+  while text.ends_with("0") { _ = text.pop() }
+  text
+}
+
+// Writes `scaled` / 10^places with that many digits after the point.
+pub fn decimal_text(scaled: Integer, places: Size) -> Text {
+  digits = scaled.magnitude.decimal().pad_start(places + 1, '0')
+  point = digits.size - places
+  "{if scaled.negative { "-" } else { "" }}{digits[..point]}.{digits[point..]}"
+}
