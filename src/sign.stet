@@ -28,3 +28,13 @@ pub fn Sign.times(self, other: Sign) -> Sign {
 
   Sign.of(@value * other.value)
 }
+
+// The sign of a sum, or none if the signs are opposite, when it depends on which term is larger.
+pub fn Sign.plus(self, other: Sign) -> Sign? {
+  claim (result is none) == (@value * other.value < 0)
+  claim every a: Int, b: Int {
+    if @describes(a) and other.describes(b) and result is some(sum) { sum.describes(a + b) }
+  }
+
+  if self is :zero { other } else if other is :zero or other == self { self } else { none }
+}
