@@ -101,6 +101,16 @@ pub fn Fraction.floor(self) -> Integer {
   (@top.div_rem_floor(@bottom) else panic("the bottom is positive")).quotient
 }
 
+// The lowest common denominator.
+pub fn common_bottom(fractions: [Fraction]) -> Integer {
+  var common = Integer.from_int(1)
+  for number in fractions {
+    common = common.mul(number.mul(Fraction.whole(common)).bottom)
+  }
+
+  common
+}
+
 // Returns none if the decimal would go on forever.
 fn Fraction.exact_decimal(self) -> Text? {
   // A bottom of 2^a * 5^b needs max(a, b) places, which is less than its length in bits.

@@ -1,4 +1,6 @@
 // Exact numbers that are built from fractions by arithmetic and square roots.
+part real_text
+
 import big { Integer }
 import ./fraction { Fraction }
 import ./sign { Sign }

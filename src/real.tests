@@ -71,3 +71,11 @@ test "reciprocals and square roots can be undone" (x: Sample, y: Sample) {
     expect sum.is_zero()
   }
 }
+
+test "numbers are written as in a textbook" {
+  expect "{root_of(12)}, {root_of(6).neg()}, {Real.of(1).div(root_of(2))}" == "2√3, -√6, √2/2"
+  expect "{Real.of(1).sub(root_of(5)).half()}" == "(1 - √5)/2"
+  expect "{root(root_of(3).add(Real.of(3))).times(-2)}" == "-2√(3 + √3)"
+  expect root_of(5).neg().approximation() == "-2.236"
+  expect root_of(9).approximation() is none
+}

@@ -1,0 +1,56 @@
+// Writes exact numbers as a textbook would, as in (1 - √5)/2.
+part of real
+
+import ./fraction
+
+// coefficient * √radicand, times any roots that have roots inside them.
+data Term { coefficient: Fraction, radicand: Fraction, nested_roots: Text }
+
+fn Real.terms(self) -> List<Term> {
+  match self {
+    :rational(number) if number.sign() is :zero => []
+    :rational(number) => [Term { coefficient: number, radicand: Fraction.of(1), nested_roots: "" }]
+    :surd(base, scale, radicand) => base.terms() + scale.terms().map(term => match radicand {
+      :rational(number) => Term { ..term, radicand: term.radicand.mul(number) }
+      :surd(_, _, _) => Term { ..term, nested_roots: "{term.nested_roots}√({radicand})" }
+    })
+  }
+}
+
+// Writes the term without its sign. Its coefficient has to be whole.
+fn Term.size_text(self) -> Text {
+  roots = if @radicand == Fraction.of(1) { @nested_roots } else { "√{@radicand}{@nested_roots}" }
+  size = "{@coefficient.top.abs()}"
+  if size == "1" and not roots.is_empty() { roots } else { size + roots }
+}
+
+pub Real is Shown {
+  fn text(self) -> Text {
+    if self is :rational(number) { return "{number}" }
+
+    bottom = fraction.common_bottom(@terms().map(term => term.coefficient))
+    terms = @mul(Real.whole(bottom)).terms()
+    top = sum_text(terms.map(term => (term.coefficient.sign(), term.size_text())))
+    if bottom == Integer.from_int(1) { return top }
+    if terms.size == 1 { "{top}/{bottom}" } else { "({top})/{bottom}" }
+  }
+}
+
+// Joins terms, each given by its sign and its size, as in -a + b - c.
+pub fn sum_text(terms: [(Sign, Text)]) -> Text {
+  var text = ""
+  for at, (sign, size) in terms {
+    if at > 0 { text.add(" {sign.symbol} ") } else if sign is :negative { text.add("-") }
+    text.add(size)
+  }
+
+  text
+}
+
+// Whether the number can be written beside another, as a factor, with no parentheses.
+pub fn Real.is_one_whole_term(self) -> Bool { @terms() is [term] and term.coefficient.is_whole() }
+
+// The number rounded to three places, or none for a fraction, which needs no help to be read.
+pub fn Real.approximation(self) -> Text? {
+  if self is :rational(_) { none } else { fraction.decimal_text(@times(1000).round(), 3) }
+}
