@@ -1,0 +1,60 @@
+// The expression's value at x = -3.
+fn value(text: Str) -> Text {
+  match read_inequality("{text} < 0").comparisons[0].trial(Real.of(-3)) {
+    :values(left, _) => "{left}"
+    :undefined(denominator) => "{denominator} is zero"
+  }
+}
+
+test "arithmetic is read as in school" {
+  expect value("-x^2 + 2x(x + 1) - 1 - 1") == "1"
+  expect value("12/x/2 * -x") == "-6"
+  expect value("x^-2 + x² + x^0") == "91/9"
+  expect value("0.1 + 0.2 - 0.3") == "0"
+  expect value("√8/2 + 2^(3/2) + sqrt(2)x") == "0"
+}
+
+test "bars are paired up" {
+  expect value("||x| - 5|") == "2"
+  expect value("|x||x - 1||x - 2|") == "60"
+  expect value("|x - 1|(x + 1) + |-x|") == "-5"
+  expect value("|x - 1| + 2|x|") == "10"
+  expect value("|x^2 - 5|x| + 2|") == "4"
+  expect value("|2abs(x + 1) - 7| + |2*|x + 1| - 7|") == "6"
+}
+
+test "a zero denominator is found even where it wouldn't matter" {
+  expect value(each("(x+3)/(x+3)", "0/(x+3)", "1/(1/(x+3))", "(1/(x+3))^0", "(x+3)^-1"))
+    == "(x+3) is zero"
+}
+
+test "a chain holds if each comparison does" {
+  chain = read_inequality("1 < |t| <= 2")
+  expect chain.variable == 't'
+  expect [-3, -2, 1, 2].map(t => chain.holds_at(Real.of(t))) == [false, true, false, true]
+}
+
+test "what could mean two things is refused" {
+  expect read_inequality("1/2x < 1") fails Misread { at: 3, .. }
+  expect read_inequality("1/(x-1)(x+2) < 1") fails Misread { at: 7, .. }
+  expect read_inequality("1 1/2 < x") fails Misread { at: 2, .. }
+  expect read_inequality("|2|x+1|-3| < 1") fails Misread { at: 6, .. }
+  expect read_inequality("|2|-x+1|-3| < 1") fails Misread { at: 7, .. }
+  expect read_inequality("x^2^3 < 1") fails Misread { at: 3, .. }
+}
+
+test "mistakes are pointed out" {
+  expect read_inequality("") fails Misread { at: 0, .. }
+  expect read_inequality("x + 1") fails Misread { at: 5, .. }
+  expect read_inequality("(x + 1 < 2") fails Misread { at: 7, .. }
+  expect read_inequality("x < y") fails Misread { at: 4, .. }
+  expect read_inequality(each("1 < √x", "1 < √(-1)", "1 < √(1/0)", "1 < x^0.5")) fails Misread {
+    at: 4,
+    ..,
+  }
+
+  expect read_inequality(
+    each("2^x < 1", "x^(1/3) < 1", "x^99999999999999999999 < 1")
+  ) fails Misread { at: 2, .. }
+  expect read_inequality("(".repeat(5000)) fails TooDeep {}
+}
