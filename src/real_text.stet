@@ -47,8 +47,21 @@ pub fn sum_text(terms: [(Sign, Text)]) -> Text {
   text
 }
 
-// Whether the number can be written beside another, as a factor, with no parentheses.
-pub fn Real.is_one_whole_term(self) -> Bool { @terms() is [term] and term.coefficient.is_whole() }
+pub fn Real.first_term_sign(self) -> Sign {
+  if @terms().first() is some(term) { term.coefficient.sign() } else { :zero }
+}
+
+// The text, in parentheses if it needs them after a minus sign.
+pub fn Real.text_as_term(self) -> Text {
+  terms = @terms()
+  is_bare_sum = terms.size > 1 and terms.all(term => term.coefficient.is_whole())
+  if is_bare_sum { "({self})" } else { "{self}" }
+}
+
+// The text, in parentheses if it needs them in front of another factor.
+pub fn Real.text_as_factor(self) -> Text {
+  if @terms() is [term] and term.coefficient.is_whole() { "{self}" } else { "({self})" }
+}
 
 // The number rounded to three places, or none for a fraction, which needs no help to be read.
 pub fn Real.approximation(self) -> Text? {
