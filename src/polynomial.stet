@@ -107,16 +107,9 @@ pub fn Polynomial.written_in(self, variable: Char) -> Text {
 }
 
 fn term_text(size: Real, variable: Char, power: Int) -> Text {
-  if power == 0 { return size.text_as_term() }
-
-  number = size.text_as_factor()
-  letters = if power == 1 { "{variable}" } else { "{variable}^{power}" }
-  if number == "1" { return letters }
-
-  // √2x could be taken for the root of 2x.
-  if size is :rational(_) or number.ends_with(")") {
-    number + letters
-  } else {
-    "{number}·{letters}"
+  match power {
+    0 => size.text_as_term()
+    1 => size.text_before("{variable}")
+    else => size.text_before("{variable}^{power}")
   }
 }

@@ -58,9 +58,18 @@ pub fn Real.text_as_term(self) -> Text {
   if is_bare_sum { "({self})" } else { "{self}" }
 }
 
-// The text, in parentheses if it needs them in front of another factor.
-pub fn Real.text_as_factor(self) -> Text {
-  if @terms() is [term] and term.coefficient.is_whole() { "{self}" } else { "({self})" }
+// Writes the number as the coefficient of `factors`, as in 2x, -x or (1/2)x.
+pub fn Real.text_before(self, factors: Str) -> Text {
+  is_one_whole_term = @terms() is [term] and term.coefficient.is_whole()
+  if not is_one_whole_term { return "({self}){factors}" }
+  if factors.is_empty() { return "{self}" }
+
+  match "{self}" {
+    "1" => "{factors}"
+    "-1" => "-{factors}"
+    _ if self is :rational(_) => "{self}{factors}"
+    else => "{self}·{factors}"  // √2x could be taken for the root of 2x.
+  }
 }
 
 // The number rounded to three places, or none for a fraction, which needs no help to be read.
