@@ -85,8 +85,10 @@ pub fn roots(piece: Polynomial) -> List<Real> {
   match piece.coefficients {
     [b, a] => [b.neg().div(a)]
     [c, b, a] => {
-      spread = b.squared().sub(a.mul(c).times(4)).sqrt() else return []
-      [b.neg().sub(spread).div(a.times(2)), b.neg().add(spread).div(a.times(2))]
+      // Completing the square gives √(√2) where the usual formula would give √(4√2)/2.
+      middle = b.neg().div(a).half()
+      spread = middle.squared().sub(c.div(a)).sqrt() else return []
+      [middle.sub(spread), middle.add(spread)]
     }
     else => panic("only linear and quadratic pieces are solved")
   }

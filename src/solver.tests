@@ -1,0 +1,121 @@
+import big
+import ./reader
+import ./span { CannotFactor }
+
+fn solved(text: Str) -> Text { "{solve(reader.read_inequality(text)).set}" }
+
+test "polynomials" {
+  expect solved("3 - 2x >= 4") == "(-∞, -1/2]"
+  expect solved("x^2 < x + 1") == "((1 - √5)/2, (1 + √5)/2)"
+  expect solved("(x - 1)^2 (x - 3) >= 0") == "\{1} ∪ [3, ∞)"
+  expect solved("x^2 + 1 <= 0") == "∅"
+  expect solved("x^4 <= 2") == "[-√(√2), √(√2)]"
+  expect solved("x^6 + x + 1 > 0") == "(-∞, ∞)"
+  expect solved("(x - √2)(x - √3)(x - 1.5) > 0") == "(√2, 3/2) ∪ (√3, ∞)"
+  expect solved("x^2 - (1 + √2)x + √2 < 0") == "(1, √2)"
+  expect solved("x^3 > 2") fails CannotFactor { .. }
+}
+
+test "a zero denominator is left out, even if it cancels" {
+  expect solved("(x^2 - 1)/(x - 1) >= 0") == "[-1, 1) ∪ (1, ∞)"
+  expect solved("1/(1/x) >= 0") == "(0, ∞)"
+  expect solved("1/x <= 1/x") == "(-∞, 0) ∪ (0, ∞)"
+  expect solved("0/(x^2 - 2) = 0") == "(-∞, -√2) ∪ (-√2, √2) ∪ (√2, ∞)"
+  expect solved("(x - 2)^3/(x - 2) <= 0") == "∅"
+  expect solved("1/(x - x) != 0") == "∅"
+  expect solved("1/(|x| - x) >= 0") == "(-∞, 0)"
+  expect solved("1/(|x| + x) >= 0") == "(0, ∞)"
+}
+
+test "absolute values and chains" {
+  expect solved("|2x - 1| < |x + 4|") == "(-1, 5)"
+  expect solved("|x + 1| + |x - 1| <= 2") == "[-1, 1]"
+  expect solved("|x|/x >= 1") == "(0, ∞)"
+  expect solved("|x^2 - 2| <= x") == "[1, 2]"
+  expect solved("1 < |x - 2| <= 3") == "[-1, 1) ∪ (3, 5]"
+}
+
+test "roots that floating point can't tell apart are put in order" {
+  expect solved("(x^2 - 2)(x - 1.4142135623730950488) < 0")
+    == "(-∞, -√2) ∪ (1.4142135623730950488, √2)"
+  expect solved("(x^2 - 2)(x - 1.4142135623730950489) < 0")
+    == "(-∞, -√2) ∪ (√2, 1.4142135623730950489)"
+}
+
+// The model builds an expression on a stack, both as text and as its value at each sixth from -5 to
+// 5. It shares no code with the solver.
+type Small = Int where -3 <= it <= 3
+type Step = line(slope: Small, offset: Small) | add | subtract | multiply | divide | square | bars
+type Steps = List<Step> where it.size <= 9
+
+// A bottom of 0 means that the value is undefined.
+data Ratio { top: big.Integer, bottom: big.Integer }
+data Model { text: Text, values: List<Ratio> }
+
+fn ratio(top: Int, bottom: Int) -> Ratio {
+  Ratio { top: big.Integer.from_int(top), bottom: big.Integer.from_int(bottom) }
+}
+
+fn line_model(slope: Int, offset: Int) -> Model {
+  Model {
+    text: "{slope}x + {offset}",
+    values: List.filled_by(61, at => ratio(slope * (at - 30) + 6 * offset, 6)),
+  }
+}
+
+fn Ratio.after(self, step: Step, other: Ratio) -> Ratio {
+  (a, b, c, d) = (@top, @bottom, other.top, other.bottom)
+  match step {
+    :add => Ratio { top: a.mul(d).add(c.mul(b)), bottom: b.mul(d) }
+    :subtract => Ratio { top: a.mul(d).sub(c.mul(b)), bottom: b.mul(d) }
+    :multiply | :square => Ratio { top: a.mul(c), bottom: b.mul(d) }
+    :divide => if d.is_zero() { other } else { Ratio { top: a.mul(d), bottom: b.mul(c) } }
+    :bars => Ratio { top: a.abs(), bottom: b.abs() }
+    :line(_, _) => panic("a line has no operands")
+  }
+}
+
+fn model_of(steps: [Step]) -> Model {
+  var stack = List<Model>()
+  for step in steps {
+    if step is :line(slope, offset) {
+      stack.push(line_model(slope, offset))
+      continue
+    }
+
+    right = stack.pop() else line_model(1, 0)
+    left = if step is :square | :bars { right } else { stack.pop() else line_model(1, -1) }
+    text = match step {
+      :add => "{left.text} + {right.text}"
+      :subtract => "{left.text} - ({right.text})"
+      :multiply => "({left.text})({right.text})"
+      :divide => "({left.text})/({right.text})"
+      :square => "({left.text})^2"
+      else => "|({left.text})|"
+    }
+
+    values = List.filled_by(61, at => left.values[at].after(step, right.values[at]))
+    stack.push(Model { text, values })
+  }
+
+  stack.pop() else line_model(1, 0)
+}
+
+test "the solution has just the numbers that make the inequality true" (steps: Steps, symbol: u8) {
+  (relation, signs) = [("<", "-"), ("<=", "-0"), (">", "+"), (">=", "0+")][symbol % 4]
+  model = model_of(steps)
+  solution = solve(
+    reader.read_inequality("{model.text} {relation} 0")
+  ) catch CannotFactor(refusal) {
+    expect refusal.piece.degree() > 2
+    return
+  }
+
+  for at, value in model.values {
+    x = Real.of(at - 30).div(Real.of(6))
+    is_defined = not value.bottom.is_zero()
+    sign = ["-", "0", "+"][value.top.mul(value.bottom).sign() + 1]
+    expect solution.domain.has(x) == is_defined
+    expect solution.set.has(x) == (is_defined and signs.contains(sign))
+  }
+}
