@@ -69,6 +69,17 @@ fn column(comparison: Comparison, case: Case, x: Real, is_point: Bool) -> Column
   Column { x, is_point, sign, is_solution }
 }
 
+// The excluded points that the factored form no longer shows.
+pub fn Chart.canceled_zeros(self) -> List<Real> {
+  value = @case.value else return []
+  below = value.factors.filter(factor => factor.exponent < 0)
+  @columns
+    .filter(
+      column => column.sign is none and below.all(factor => factor.sign_at(column.x) is not :zero)
+    )
+    .map(column => column.x)
+}
+
 // Side by side, the charts' columns are the cells of the whole line.
 fn set_where(charts: [Chart], test: fn(Column) -> Bool) -> NumberSet {
   columns = charts.flat_map(chart => chart.columns)

@@ -1,0 +1,81 @@
+// Words the working and the solution.
+import ./cases { Opening }
+import ./cells
+import ./drawing
+import ./inequality { Inequality }
+import ./number_set
+import ./solver { Solution, Working }
+
+// Paragraphs, each a list of lines.
+pub type Paragraphs = List<List<Text>>
+
+pub fn page(paragraphs: Paragraphs) -> Text {
+  paragraphs.filter(lines => not lines.is_empty()).map(lines => lines.join("\n") + "\n").join("\n")
+}
+
+pub fn working(problem: Inequality, solution: Solution) -> Paragraphs {
+  var paragraphs = Paragraphs()
+  for at, part in solution.workings {
+    if solution.workings.size == 1 {
+      paragraphs.push(["Solve {part.comparison}"])
+      paragraphs.append(charts(part, problem.variable))
+    } else {
+      paragraphs.push(["Part {at + 1} of {solution.workings.size}: solve {part.comparison}"])
+      paragraphs.append(charts(part, problem.variable))
+      paragraphs.push(["This part holds on {part.set}."])
+    }
+  }
+
+  paragraphs.push(exclusions(problem, solution))
+  paragraphs.push(["Solution: {solution.set}"])
+  paragraphs
+}
+
+fn charts(part: Working, variable: Char) -> Paragraphs {
+  var paragraphs = Paragraphs()
+  for at, chart in part.charts {
+    var heading = List<Text>()
+    if part.charts.size > 1 {
+      heading.push("Case {at + 1}: {chart.case.span.written_in(variable)}")
+    }
+
+    heading.append(chart.case.openings.map(opening => opening_text(opening)))
+
+    relation = part.comparison.relation
+    if chart.case.value is some(value) {
+      heading.push(
+        "With everything on the left, in factors: {value.written_in(variable)} {relation.symbol} 0"
+      )
+      paragraphs.append([heading, drawing.sign_chart(chart, value, relation, variable)])
+      paragraphs.push(chart.canceled_zeros().map(x => {
+        "A factor canceled, but the original is still undefined at {variable} = {x}."
+      }))
+    } else {
+      paragraphs.push(
+        heading + ["A denominator is zero all through, so nothing here is a solution."]
+      )
+    }
+  }
+
+  paragraphs
+}
+
+fn opening_text(opening: Opening) -> Text {
+  inside = opening.inside
+  if not opening.is_negated { return "|{inside}| = {inside}" }
+  if inside.size == 1 { "|{inside}| = -{inside}" } else { "|{inside}| = -({inside})" }
+}
+
+// A line for each number or interval at which a denominator is zero.
+fn exclusions(problem: Inequality, solution: Solution) -> List<Text> {
+  line = solution.domain.line
+  cells.runs(line.samples().map(x => not solution.domain.has(x))).map(run => {
+    x = line.sample(run.first)
+    denominator = problem.zero_denominator_at(x) else panic("the chart was checked here")
+    if run.first == run.last and cells.is_point(run.first) {
+      "{problem.variable} can't be {x}, which makes the denominator {denominator} zero."
+    } else {
+      "{problem.variable} can't be in {number_set.interval_text(line, run)}, where a denominator is zero."
+    }
+  })
+}
