@@ -1,4 +1,6 @@
 // Reads expressions and inequalities.
+part answer_reader
+
 import ./inequality { Comparison, Expression, Inequality, Side }
 import ./real { Real }
 import ./tokens { Kind, Misread, Token }
@@ -6,8 +8,14 @@ import ./tokens { Kind, Misread, Token }
 // The absolute value bars inside the nearest parentheses. `closed` has the closing ones' positions.
 type Bars { open: Size = 0, closed: List<Size> = [] }
 
-// `variable` is the first letter that was read.
-type Reader { text: Str, tokens: List<Token>, at: Size = 0, variable: Char?, bars: Bars = Bars {} }
+type Reader {
+  text: Str,
+  tokens: List<Token>,
+  at: Size = 0,
+  variable: Char?,  // In an inequality, this is the first letter that was read.
+  bars: Bars = Bars {},
+  plus_minus: Kind = :plus_minus,  // What ± is being read as.
+}
 
 pub fn read_inequality(text: Str) -> Inequality {
   var reader = Reader { text, tokens: tokens.split(text), variable: none }
@@ -16,7 +24,10 @@ pub fn read_inequality(text: Str) -> Inequality {
   Inequality { variable: reader.variable else 'x', comparisons }
 }
 
-fn Reader.peek(self, ahead: Size = 0) -> Kind { @tokens.get(@at + ahead)?.kind else :end }
+fn Reader.peek(self, ahead: Size = 0) -> Kind {
+  kind = @tokens.get(@at + ahead)?.kind else :end
+  if kind is :plus_minus { @plus_minus } else { kind }
+}
 
 fn Reader.eat(edit self, kind: Kind) -> Bool {
   if @peek() != kind { return false }
@@ -161,7 +172,7 @@ fn Reader.power(edit self) -> Expression {
 }
 
 fn Reader.atom(edit self) -> Expression {
-  max_depth 1000  // This keeps the stack from overflowing.
+  max_depth 400  // This keeps the stack from overflowing.
 
   first = @at
   kind = @peek()

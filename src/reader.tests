@@ -58,3 +58,98 @@ test "mistakes are pointed out" {
   ) fails Misread { at: 2, .. }
   expect read_inequality("(".repeat(5000)) fails TooDeep {}
 }
+
+fn answer(text: Str) -> Text { "{read_answer(text, 'x')}" }
+
+test "intervals, however they're split up or ordered" {
+  expect answer(
+    each(
+      "[-1, 1) U (1, inf)",
+      "(1,+oo)u[-1,1)",
+      "[-1; 1[ ∪ ]1; ∞[",
+      "[-1, 0], [-0.5, 1), (1, infinity]",
+      "\{-1} or (-1, 1) or (1, inf) or (7, 7) or \{}",
+      "[-1, inf) \\ \{1}",
+      "((-2, 1) U (1, inf)) ∩ [-1, inf)",
+      "x in [-2/2, √1) U (|-1|, inf)",
+    )
+  ) == "[-1, 1) ∪ (1, ∞)"
+}
+
+test "conditions" {
+  expect answer(
+    each(
+      "-1 <= x < 1 or x > 1",
+      "1 > x >= -1 U 1 < x < inf",
+      "x >= -1 and x < 1 or x > 1",
+      "(x < 1 or x > 1) and (1 - 3)/2 <= x",
+      "x >= -1, x != 1",
+      "x = -1 or -1 < x < 1, x > 1",
+      "x >= -1 except 1",
+      "\{x | x >= -1 and x ≠ 1}",
+      "\{x ∈ R : x ≥ -1, x ≠ 1}",
+    )
+  ) == "[-1, 1) ∪ (1, ∞)"
+}
+
+test "lists of numbers" {
+  expect answer(each("x != 1, 3", "x ≠ 2 ± 1", "R - \{1, 3}", "all reals except 1 and 3"))
+    == "(-∞, 1) ∪ (1, 3) ∪ (3, ∞)"
+  expect answer(each("2", "x = 2", "\{2, 4/2}", "[2, 2]")) == "\{2}"
+  expect answer("x = (1 ± √5)/2, (2, 3)") == "\{(1 - √5)/2} ∪ \{(1 + √5)/2} ∪ (2, 3)"
+  expect answer(each("\{}", "no solution", "3 < x < 1")) == "∅"
+}
+
+test "endpoints in other forms" {
+  expect answer("(sqrt(8)/2, 1/(√2 - 1)] U [√(3 + 2√2), 3^(1/2) + 1)") == "(√2, 1 + √3)"
+}
+
+test "the variable can be a letter that also names a symbol" {
+  expect "{read_answer("u < 1 U u > 2", 'u')}" == "(-∞, 1) ∪ (2, ∞)"
+  expect "{read_answer("R < 1", 'R')}" == "(-∞, 1)"
+}
+
+test "an answer that's unclear is refused" {
+  expect answer(each("", "(3, 1)", "(inf, 1)", "y < 1")) fails Misread { at: 0, .. }
+  expect answer("x > 0, x < 5") fails Misread { at: 5, .. }
+  expect answer("x < 1,5") fails Misread { .. }
+  expect answer(each("x^2 > 2", "(1/0, 2)")) fails Misread { at: 1, .. }
+  expect answer("(1, 2x)") fails Misread { at: 4, .. }
+  expect answer("(1, 2") fails Misread { at: 5, .. }
+  expect answer("\{".repeat(5000)) fails TooDeep {}
+}
+
+const fragments: List<Text> = [
+  "x",
+  "1",
+  "2",
+  "-",
+  "/",
+  "√",
+  "|",
+  "(",
+  ")",
+  "[",
+  "]",
+  "\{",
+  "}",
+  ",",
+  "<",
+  "=",
+  "!=",
+  "±",
+  "inf",
+  "U",
+  "and",
+  "R",
+  "\\",
+  "in",
+  "^",
+]
+
+test "any run of tokens is read or refused, and what's printed reads back" (picks: List<u8>) {
+  text = picks.map(pick => fragments[Int(pick) % fragments.size]).join(" ")
+  _ = read_inequality(text).variable catch _ { 'x' }
+  printed = answer(text) catch _ { return }
+  expect answer(printed) == printed
+}

@@ -1,0 +1,232 @@
+// Reads the learner's answer, which may mix intervals, lists of numbers and conditions like x > 2.
+part of reader
+
+import ./number_set { NumberSet }
+import ./relation { Relation }
+import ./sign { Sign }
+
+pub fn read_answer(text: Str, variable: Char) -> NumberSet {
+  symbols =
+    tokens.split(text).map(token => Token { ..token, kind: in_answer(token.kind, variable) })
+  var reader = Reader { text, tokens: symbols, variable }
+  is_one_value = reader.is_value_next() and reader.peek(reader.scan_value().size) is :end
+  set = if is_one_value { reader.values() } else { reader.union() }
+  reader.require_next(:end, "U or the end of the answer")
+  set
+}
+
+fn in_answer(kind: Kind, variable: Char) -> Kind {
+  match kind {
+    :letter(letter) if letter == variable => kind
+    :letter('U' | 'u') => :union
+    :letter('R') => :everything
+    else => kind
+  }
+}
+
+// Unions and removals go from left to right, so a removal applies to all that came before it.
+fn Reader.union(edit self) -> NumberSet {
+  var set = @intersection()
+  loop {
+    if @eat(:union) {
+      set = set.union(@intersection())
+    } else if @eat(:without) or @eat(:minus) {
+      set = set.without(if @is_value_next() { @values() } else { @piece() })
+    } else if @eat(:comma) {
+      set = @after_comma(set)
+    } else {
+      return set
+    }
+  }
+}
+
+// A comma means "and" in `x > 0, x ≠ 2`, and "or" in `x < 1, x > 3`.
+fn Reader.after_comma(edit self, before: NumberSet) -> NumberSet {
+  first = @at
+  if @peek() is :letter(_) and @peek(1) is :relation(:unequal) {
+    return before.intersection(@intersection())
+  }
+
+  after = @intersection()
+  is_condition = @tokens[first..@at].any(token => token.kind is :relation(_))
+  if is_condition and not before.intersection(after).is_empty() {
+    fail @misread_at(first - 1, "does this comma mean \"and\" or \"or\"? Write the word")
+  }
+
+  before.union(after)
+}
+
+fn Reader.intersection(edit self) -> NumberSet {
+  var set = @piece()
+  while @eat(:intersection) { set = set.intersection(@piece()) }
+  set
+}
+
+fn Reader.piece(edit self) -> NumberSet {
+  max_depth 400  // This keeps the stack from overflowing.
+
+  if @peek() is :letter(_) and @peek(1) is :member {
+    @require_variable()
+    @at += 1
+  }
+
+  if @eat(:everything) { return NumberSet.everything() }
+  if @eat(:nothing) { return NumberSet.of_points([]) }
+  if @eat(:open_curly) { return @rest_of_braces() }
+  if @peek() is :open_square | :close_square { return @interval() }
+
+  // A parenthesis may start (1 + √5)/2 < x, or (1, 2), or (x < 1 or x > 2).
+  value = @scan_value()
+  if @peek() is not :open_round or value.depth == 0 { return @condition() }
+  if value.depth == 1 and @peek(value.size) is :comma { return @interval() }
+
+  @at += 1
+  set = @union()
+  @require_next(:close_round, "a closing )")
+  set
+}
+
+fn Reader.rest_of_braces(edit self) -> NumberSet {
+  if @eat(:close_curly) { return NumberSet.of_points([]) }
+
+  if @peek() is :letter(_) and @peek(1) is :bar | :colon {
+    @require_variable()
+    @at += 1
+  }
+
+  // The first part of {x ∈ ℝ | x > 0} is a set too.
+  var set = if @is_value_next() { @values() } else { @union() }
+  if @eat(:bar) or @eat(:colon) { set = set.intersection(@union()) }
+  @require_next(:close_curly, "a closing }")
+  set
+}
+
+// An open end may also be written with a bracket that faces out, as in ]1, 2[.
+fn Reader.interval(edit self) -> NumberSet {
+  first = @at
+  from: Relation = if @peek() is :open_square { :at_least } else { :greater }
+  @at += 1
+  low = @bound()
+  @require_next(:comma, "a comma between the interval's ends")
+  high = @bound()
+  if @peek() is not :close_round | :close_square | :open_square {
+    fail @misread("I expected ) or ]")
+  }
+
+  to: Relation = if @peek() is :close_square { :at_most } else { :less }
+  @at += 1
+  if low.ray(:at_least).intersection(high.ray(:at_most)).is_empty() {
+    fail @misread_at(first, "an interval's smaller end has to come first")
+  }
+
+  low.ray(from).intersection(high.ray(to))
+}
+
+// The variable has to stand alone, so that the inequality isn't an answer to itself.
+fn Reader.condition(edit self) -> NumberSet {
+  var set = NumberSet.everything()
+  has_left_side = @peek() is not :letter(_)
+  if has_left_side {
+    if @scan_value().size == 0 { fail @misread("I expected an interval, such as (1, 2]") }
+
+    left = @bound()
+    relation = @relation()
+    set = NumberSet(left.points(), x => relation.allows(left.compare(x)))
+  }
+
+  @require_variable()
+  if has_left_side and @peek() is not :relation(_) { return set }
+
+  set.intersection(match @relation() {
+    :equal => @values()
+    :unequal => NumberSet.everything().without(@values())
+    relation => @bound().ray(relation)
+  })
+}
+
+fn Reader.relation(edit self) -> Relation {
+  :relation(relation) = @peek() else fail @misread("I expected <, <=, >, >=, = or !=")
+  @at += 1
+  relation
+}
+
+fn Reader.require_variable(edit self) {
+  variable = @variable else panic("an answer is read with its inequality's variable")
+  @require_next(:letter(variable), "{variable} by itself")
+}
+
+// One or more numbers, as in `1, 2 and 3` or `(1 ± √5)/2`.
+fn Reader.values(edit self) -> NumberSet {
+  var points = List<Real>()
+  loop {
+    first = @at
+    for sign in [Kind.plus, Kind.minus] {
+      @at = first
+      @plus_minus = sign
+      points.push(@number())
+    }
+
+    @plus_minus = :plus_minus
+    if not (@peek() is :comma | :union | :intersection and @is_value_next(1)) { break }
+    @at += 1
+  }
+
+  NumberSet.of_points(points)
+}
+
+fn Reader.number(edit self) -> Real {
+  first = @at
+  @constant(@side().expression, first, "an endpoint")
+}
+
+// How many of the next tokens could belong to one value, and how many parentheses they leave open.
+data Lookahead { size: Size, depth: Size }
+
+fn Reader.scan_value(self, ahead: Size = 0) -> Lookahead {
+  var size: Size = 0, depth: Size = 0
+  loop {
+    match @peek(ahead + size) {
+      :open_round => depth += 1
+      :close_round if depth > 0 => depth -= 1
+      :number(_) | :infinity | :superscript(_) | :root | :abs | :bar => {}
+      :plus | :minus | :plus_minus | :times | :divide | :caret => {}
+      else => return Lookahead { size, depth }
+    }
+
+    size += 1
+  }
+}
+
+// Whether a number comes next, and isn't the start of an interval or a condition.
+fn Reader.is_value_next(self, ahead: Size = 0) -> Bool {
+  value = @scan_value(ahead)
+  value.size > 0 and value.depth == 0 and @peek(ahead + value.size) is not :relation(_)
+}
+
+type Bound = finite(Real) | infinite(Sign)
+
+fn Reader.bound(edit self) -> Bound {
+  if @eat(:infinity) { return :infinite(:positive) }
+  if @peek() is not :plus | :minus or @peek(1) is not :infinity { return :finite(@number()) }
+
+  sign: Sign = if @peek() is :minus { :negative } else { :positive }
+  @at += 2
+  :infinite(sign)
+}
+
+fn Bound.points(self) -> List<Real> {
+  if self is :finite(point) { [point] } else { [] }
+}
+
+// The sign of this bound minus x.
+fn Bound.compare(self, x: Real) -> Sign {
+  match self {
+    :finite(point) => point.compare(x)
+    :infinite(sign) => sign
+  }
+}
+
+// The numbers that stand in this relation to the bound.
+fn Bound.ray(self, relation: Relation) -> NumberSet {
+  NumberSet(@points(), x => relation.allows(@compare(x).times(:negative)))
+}
