@@ -1,8 +1,10 @@
-// signchart INEQUALITY
+// signchart INEQUALITY [ANSWER]
 import cli
 import io
 import ./drawing
 import ./inequality { Inequality }
+import ./marking
+import ./number_set { NumberSet }
 import ./product { ExponentTooLarge }
 import ./reader
 import ./report
@@ -10,15 +12,19 @@ import ./solver
 import ./span { CannotFactor }
 import ./tokens { Misread }
 
-// Solves an inequality with a sign chart, as in: signchart "(x^2 - 1)/(x - 1) >= 0"
-data Options { inequality: cli.AnyText }
+// Solves an inequality with a sign chart, and checks your answer if you give one.
+data Options {
+  inequality: cli.AnyText,  // such as "(x^2 - 1)/(x - 1) >= 0"
+  answer: cli.AnyText?,     // such as "[-1, 1) U (1, inf)"
+}
 
-Options is cli.Cli { inequality as "INEQUALITY" }
+Options is cli.Cli { inequality as "INEQUALITY", answer as "ANSWER" }
 
-table Outcome | exit_code: u8 {
-  done        | 0
-  unreadable  | 2
-  unsolved    | 3
+table Outcome  | exit_code: u8 {
+  done         | 0
+  wrong_answer | 1
+  unreadable   | 2
+  unsolved     | 3
 }
 
 // Why there's no solution to show.
@@ -53,12 +59,33 @@ fn solve(problem: Inequality) -> solver.Solution {
   }
 }
 
+fn read_problem(typed: Str) -> Inequality {
+  read("inequality", typed, text => reader.read_inequality(text))
+}
+
+fn read_answer(typed: Str, problem: Inequality) -> NumberSet {
+  read("answer", typed, text => reader.read_answer(text, problem.variable))
+}
+
+fn show(problem: Inequality, solution: solver.Solution, answer: NumberSet?) -> Outcome {
+  var paragraphs = report.working(problem, solution), outcome = Outcome.done
+  if answer is some(set) {
+    mistakes = marking.mistakes(problem, solution, set)
+    paragraphs.push(drawing.number_line([("solution", solution.set), ("yours", set)]))
+    paragraphs.append(report.verdict(problem, set, mistakes))
+    if not mistakes.is_empty() { outcome = :wrong_answer }
+  } else {
+    paragraphs.push(drawing.number_line([("", solution.set)]))
+  }
+
+  Console.print(report.page(paragraphs))
+  outcome
+}
+
 fn run(options: Options) -> Outcome {
-  problem = read("inequality", options.inequality.text(), text => reader.read_inequality(text))
-  solution = solve(problem)
-  picture = drawing.number_line([("", solution.set)])
-  Console.print(report.page(report.working(problem, solution) + [picture]).trim_end())
-  :done
+  problem = read_problem(options.inequality.text())
+  answer = options.answer.map(typed => read_answer(typed.text(), problem))
+  show(problem, solve(problem), answer)
 }
 
 fn main() -> u8 {

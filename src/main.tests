@@ -76,3 +76,41 @@ test "what can't be read or solved is refused" with scenarios {
     expect signchart(["(".repeat(2000)]).exit_code == 2
   })
 }
+
+test "an answer is marked" with scenarios {
+  ending = """
+    Solution: (-∞, 0) ∪ [1/2, ∞)
+
+      solution <━━━━━━○─────────●━━━━━━━>
+      yours    <──────●━━━━━━━━━○━━━━━━━>
+                      0        1/2
+
+    Not quite. Your answer is [0, 1/2) ∪ (1/2, ∞).
+
+    You left out (-∞, 0). Try x = -1:
+      1/x ≤ 2 becomes -1 ≤ 2, which is true.
+
+    You included \{0}. Try x = 0:
+      1/x ≤ 2 is undefined, because the denominator x is zero.
+
+    You included (0, 1/2). Try x = 1/3:
+      1/x ≤ 2 becomes 3 ≤ 2, which is false.
+
+    You left out \{1/2}. Try x = 1/2:
+      1/x ≤ 2 becomes 2 ≤ 2, which is true.
+
+    """
+
+  with_tool(() => {
+    wrong = signchart(["1/x <= 2", "x >= 0, x != 0.5"])
+    expect wrong.exit_code == 1 and wrong.stdout.last_bytes(ending.size) == ending
+
+    right = signchart(["1/x <= 2", "[0.5, oo) U (-oo, 0)"])
+    expect right.exit_code == 0
+      and right.stdout.ends_with("Correct: your answer is the same set.\n")
+
+    unreadable = signchart(["1/x <= 2", "(0, 1"])
+    expect unreadable.exit_code == 2 and unreadable.stdout == ""
+    expect unreadable.stderr.starts_with("signchart: can't read the answer: I expected ) or ].")
+  })
+}

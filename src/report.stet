@@ -3,14 +3,16 @@ import ./cases { Opening }
 import ./cells
 import ./drawing
 import ./inequality { Inequality }
-import ./number_set
+import ./marking { Mistake }
+import ./number_set { NumberSet }
+import ./real { Real }
 import ./solver { Solution, Working }
 
 // Paragraphs, each a list of lines.
 pub type Paragraphs = List<List<Text>>
 
 pub fn page(paragraphs: Paragraphs) -> Text {
-  paragraphs.filter(lines => not lines.is_empty()).map(lines => lines.join("\n") + "\n").join("\n")
+  paragraphs.filter(lines => not lines.is_empty()).map(lines => lines.join("\n")).join("\n\n")
 }
 
 pub fn working(problem: Inequality, solution: Solution) -> Paragraphs {
@@ -78,4 +80,36 @@ fn exclusions(problem: Inequality, solution: Solution) -> List<Text> {
       "{problem.variable} can't be in {number_set.interval_text(line, run)}, where a denominator is zero."
     }
   })
+}
+
+pub fn verdict(problem: Inequality, answer: NumberSet, mistakes: [Mistake]) -> Paragraphs {
+  if mistakes.is_empty() { return [["Correct: your answer is the same set."]] }
+
+  var paragraphs: Paragraphs = [["Not quite. Your answer is {answer}."]]
+  for mistake in mistakes { paragraphs.push(explanation(problem, mistake)) }
+  paragraphs
+}
+
+fn explanation(problem: Inequality, mistake: Mistake) -> List<Text> {
+  x = mistake.witness
+  action = if mistake.fault is :left_out { "left out" } else { "included" }
+  var lines: List<Text> = [
+    "You {action} {mistake.place}. Try {problem.variable} = {with_decimal(x)}:",
+  ]
+  for comparison in problem.comparisons {
+    lines.push(match comparison.trial(x) {
+      :undefined(denominator) =>
+        "  {comparison} is undefined, because the denominator {denominator} is zero."
+      :values(left, right) => {
+        numbers = "{with_decimal(left)} {comparison.relation.symbol} {with_decimal(right)}"
+        "  {comparison} becomes {numbers}, which is {comparison.holds_at(x)}."
+      }
+    })
+  }
+
+  lines
+}
+
+fn with_decimal(number: Real) -> Text {
+  if number.approximation() is some(decimal) { "{number} (≈{decimal})" } else { "{number}" }
 }

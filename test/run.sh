@@ -21,6 +21,12 @@ expect_text() {
 expect_exit 0 "$PROGRAM" '-x^2 + x > -1'
 expect_text out 'Solution: ((1 - √5)/2, (1 + √5)/2)'
 
+expect_exit 0 "$PROGRAM" 'x^2 <= 2' '-sqrt(8)/2 <= x <= √2'
+expect_text out 'Correct'
+
+expect_exit 1 "$PROGRAM" '(x^2 - 1)/(x - 1) >= 0' '[-1, inf)'
+expect_text out 'Try x = 1:'
+
 expect_exit 2 "$PROGRAM" '1/2x < 1'
 expect_text err 'is this in the denominator?'
 

@@ -1,0 +1,68 @@
+// Tests the learner's answer by putting numbers into her own inequality.
+import ./cells { Run }
+import ./inequality { Inequality }
+import ./number_line { NumberLine }
+import ./number_set { NumberSet }
+import ./real { Real }
+import ./solver { Solution }
+
+pub type Fault = left_out | untrue | undefined
+
+// An interval or a point at which the answer is wrong in one way, and a number in it to try.
+pub data Mistake { fault: Fault, place: Text, witness: Real }
+
+// Between these points, neither the answer nor the truth of the inequality changes.
+fn common_line(solution: Solution, answer: NumberSet) -> NumberLine {
+  NumberLine(solution.set.line.points + solution.domain.line.points + answer.line.points)
+}
+
+fn fault_at(problem: Inequality, answer: NumberSet, x: Real) -> Fault? {
+  if answer.has(x) == problem.holds_at(x) { return none }
+  if not answer.has(x) { return :left_out }
+  if problem.zero_denominator_at(x) is none { :untrue } else { :undefined }
+}
+
+spec fn Mistake.is_real(self, problem: Inequality, answer: NumberSet) -> Bool {
+  match @fault {
+    :left_out => problem.holds_at(@witness) and not answer.has(@witness)
+    :untrue => answer.has(@witness) and not problem.holds_at(@witness)
+    :undefined => answer.has(@witness) and problem.zero_denominator_at(@witness) is not none
+  }
+}
+
+// The mistakes from left to right. There are none if the answer is right.
+pub fn mistakes(problem: Inequality, solution: Solution, answer: NumberSet) -> List<Mistake> {
+  claim every mistake in result { mistake.is_real(problem, answer) }
+  claim result.is_empty()
+    == every x in common_line(solution, answer).samples() { answer.has(x) == problem.holds_at(x) }
+
+  line = common_line(solution, answer)
+  samples = line.samples()
+  stretches(samples.map(x => fault_at(problem, answer, x))).map(((fault, run)) => Mistake {
+    fault,
+    place: number_set.interval_text(line, run),
+    witness: samples[easiest_cell(samples, run)],
+  })
+}
+
+// The runs of cells that have the same fault, from left to right.
+fn stretches(faults: [Fault?]) -> List<(Fault, Run)> {
+  claim every (fault, run) in result {
+    run.first <= run.last < faults.size
+      and every cell in run.first..=run.last { faults[cell] == fault }
+  }
+
+  claim result.is_empty() == every fault in faults { fault is none }
+
+  Fault.all
+    .flat_map(fault => cells.runs(faults.map(found => found == fault)).map(run => (fault, run)))
+    .sorted_by(((_, run)) => run.first)
+}
+
+// A fraction is easier to try than a square root, and a short number than a long one.
+fn easiest_cell(samples: [Real], run: Run) -> Size {
+  claim run.covers(result)
+
+  easiest = samples[run.first..run.last + 1].find_min_by(x => (x is not :rational(_), "{x}".size))
+  run.first + (easiest else panic("a run isn't empty"))
+}
