@@ -1,6 +1,7 @@
-// signchart INEQUALITY [ANSWER]
+// signchart [INEQUALITY [ANSWER]]
 import cli
 import io
+import system
 import ./drawing
 import ./inequality { Inequality }
 import ./marking
@@ -12,10 +13,11 @@ import ./solver
 import ./span { CannotFactor }
 import ./tokens { Misread }
 
-// Solves an inequality with a sign chart, and checks your answer if you give one.
+// Solves an inequality with a sign chart, and checks your answer if you give one. With no
+// arguments, it asks for both.
 data Options {
-  inequality: cli.AnyText,  // such as "(x^2 - 1)/(x - 1) >= 0"
-  answer: cli.AnyText?,     // such as "[-1, 1) U (1, inf)"
+  inequality: cli.AnyText?,  // such as "(x^2 - 1)/(x - 1) >= 0"
+  answer: cli.AnyText?,      // such as "[-1, 1) U (1, inf)"
 }
 
 Options is cli.Cli { inequality as "INEQUALITY", answer as "ANSWER" }
@@ -82,17 +84,67 @@ fn show(problem: Inequality, solution: solver.Solution, answer: NumberSet?) -> O
   outcome
 }
 
+fn complain(refusal: Refusal) { io.print_error("signchart: {refusal.message}") }
+
+// Returns none when the input has ended.
+fn ask(prompt: Str) -> Text? {
+  io.write_stdout(prompt)
+  line = try io.read_stdin_line(system.no_limit)
+  line.utf8_lossy()
+}
+
+// Asks again after a typo. A blank answer just shows the solution.
+fn ask_for_answer(problem: Inequality) -> NumberSet? {
+  loop {
+    typed = try ask("Your answer (Enter to see the solution): ")
+    if typed.is_blank() { return none }
+    return read_answer(typed, problem) catch Refusal(refusal) {
+      complain(refusal)
+      continue
+    }
+  }
+}
+
+// Takes one problem after another, with no shell quoting to get right.
+fn practice() {
+  while ask("Inequality (Enter to stop): ") is some(typed) and not typed.is_blank() {
+    practice_one(typed) catch Refusal(refusal) { complain(refusal) }
+  }
+}
+
+fn practice_one(typed: Str) {
+  problem = read_problem(typed)
+  solution = solve(problem)  // She shouldn't work out an answer that can't be marked.
+  answer = ask_for_answer(problem)
+  Console.print("")
+  _ = show(problem, solution, answer)
+  Console.print("")
+}
+
 fn run(options: Options) -> Outcome {
-  problem = read_problem(options.inequality.text())
-  answer = options.answer.map(typed => read_answer(typed.text(), problem))
+  typed = options.inequality else {
+    practice()
+    return :done
+  }
+
+  problem = read_problem(typed.text())
+  answer = options.answer.map(given => read_answer(given.text(), problem))
   show(problem, solve(problem), answer)
 }
 
 fn main() -> u8 {
   options = cli.read<Options>("signchart") catch e { return cli.report(e) }
-  outcome = run(options) catch refusal {
-    io.print_error("signchart: {refusal.message}")
-    refusal.outcome
+  outcome = run(options) catch trouble {
+    match trouble {
+      Refusal(refusal) => {
+        complain(refusal)
+        refusal.outcome
+      }
+      io.Error(error) => {
+        io.print_error("signchart: {error}")
+        Outcome.unreadable
+      }
+    }
   }
 
   outcome.exit_code

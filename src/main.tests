@@ -114,3 +114,16 @@ test "an answer is marked" with scenarios {
     expect unreadable.stderr.starts_with("signchart: can't read the answer: I expected ) or ].")
   })
 }
+
+test "with no arguments it asks, and a typo can be corrected" with scenarios {
+  with_tool(() => {
+    session = run_command("", input: "x <\nx^3 > 2\n|x| < 1\n(-1, 1\n(-1, 1)\nx > 0\n\n\nx < 7\n")
+    expect session.exit_code == 0
+    expect session.stderr.count("signchart: can't") == 3
+    expect session.stdout.count("Inequality (Enter to stop): ") == 5
+    expect session.stdout.count("Your answer (Enter to see the solution): ") == 3
+    expect session.stdout.count("Solution: ") == 2 and session.stdout.count("Correct") == 1
+
+    expect run_command("", input: "x > 0").stdout.contains("Solution: (0, ∞)")
+  })
+}
