@@ -19,8 +19,8 @@ pub data Case {
 // Returns cases that cover the span, from left to right.
 pub fn split(expression: Expression, span: Span) -> List<Case> {
   match expression {
-    :number(number) => [Case { span, value: Product.of_number(number) }]
-    :variable => [Case { span, value: Product.of(Polynomial.of([0, 1])) }]
+    :number(number) => [Case { span: copy span, value: Product.of_number(number) }]
+    :variable => [Case { span: copy span, value: Product.of(Polynomial.of([0, 1])) }]
     :sum(terms) => combine(terms, span, :add)
     :product(factors) => combine(factors, span, :multiply)
     :power(base, exponent) =>

@@ -69,7 +69,7 @@ pub fn Fraction.is_whole(self) -> Bool { @bottom == Integer.from_int(1) }
 pub fn Fraction.neg(self) -> Fraction {
   claim result.stands_for(-@top.value(), @bottom.value())
 
-  Fraction { top: @top.neg(), bottom: @bottom }
+  Fraction { top: @top.neg(), bottom: copy @bottom }
 }
 
 pub fn Fraction.add(self, other: Fraction) -> Fraction {
@@ -105,7 +105,7 @@ pub fn Fraction.floor(self) -> Integer {
 pub fn common_bottom(fractions: [Fraction]) -> Integer {
   var common = Integer.from_int(1)
   for number in fractions {
-    common = common.mul(number.mul(Fraction.whole(common)).bottom)
+    common = common.mul(number.mul(Fraction.whole(copy common)).bottom)
   }
 
   common

@@ -39,7 +39,7 @@ pub fn Expression.has_variable(self) -> Bool {
 pub fn Expression.value_at(self, x: Real) -> Real {
   match self {
     :number(number) => number
-    :variable => x
+    :variable => copy x
     :sum(terms) => {
       var total = Real.of(0)
       for term in terms { total = total.add(term.value_at(x)) }

@@ -38,16 +38,20 @@ pub fn NumberSet.has(self, x: Real) -> Bool { @marks[@line.cell_of(x)] }
 
 pub fn NumberSet.is_empty(self) -> Bool { not @marks.has(true) }
 
+fn NumberSet.points_with(self, other: NumberSet) -> List<Real> {
+  (copy @line.points) + other.line.points
+}
+
 pub fn NumberSet.union(self, other: NumberSet) -> NumberSet {
-  NumberSet(@line.points + other.line.points, x => @has(x) or other.has(x))
+  NumberSet(@points_with(other), x => @has(x) or other.has(x))
 }
 
 pub fn NumberSet.intersection(self, other: NumberSet) -> NumberSet {
-  NumberSet(@line.points + other.line.points, x => @has(x) and other.has(x))
+  NumberSet(@points_with(other), x => @has(x) and other.has(x))
 }
 
 pub fn NumberSet.without(self, other: NumberSet) -> NumberSet {
-  NumberSet(@line.points + other.line.points, x => @has(x) and not other.has(x))
+  NumberSet(@points_with(other), x => @has(x) and not other.has(x))
 }
 
 pub NumberSet is Shown {

@@ -22,7 +22,7 @@ pub fn Real.whole(number: Integer) -> Real { :rational(Fraction.whole(number)) }
 
 fn surd(take base: Real, take scale: Real, radicand: Real) -> Real {
   if scale is :rational(number) and number.sign() is :zero { return base }
-  :surd(base, scale, radicand)
+  :surd(base, scale, copy radicand)
 }
 
 // How deeply square roots are nested.
@@ -43,11 +43,11 @@ pub fn Real.add(self, other: Real) -> Real {
   match (self, other) {
     (:rational(a), :rational(b)) => :rational(a.add(b))
     (:rational(_), :surd(_, _, _)) => other.add(self)
-    (:surd(a, b, root), :rational(_)) => surd(a.add(other), b, root)
+    (:surd(a, b, root), :rational(_)) => surd(a.add(other), copy b, root)
     (:surd(a, b, root), :surd(c, d, other_root)) => match radicand_order(root, other_root) {
-      :negative => surd(c.add(self), d, other_root)
+      :negative => surd(c.add(self), copy d, other_root)
       :zero => surd(a.add(c), b.add(d), root)
-      :positive => surd(a.add(other), b, root)
+      :positive => surd(a.add(other), copy b, root)
     }
   }
 }
@@ -68,7 +68,7 @@ pub fn Real.mul(self, other: Real) -> Real {
 pub fn Real.neg(self) -> Real {
   match self {
     :rational(number) => :rational(number.neg())
-    :surd(base, scale, radicand) => :surd(base.neg(), scale.neg(), radicand)
+    :surd(base, scale, radicand) => :surd(base.neg(), scale.neg(), copy radicand)
   }
 }
 

@@ -73,7 +73,8 @@ fn exclusions(problem: Inequality, solution: Solution) -> List<Text> {
   line = solution.domain.line
   cells.runs(line.samples().map(x => not solution.domain.has(x))).map(run => {
     x = line.sample(run.first)
-    denominator = problem.zero_denominator_at(x) else panic("the chart was checked here")
+    denominator =
+      problem.zero_denominator_at(x) else panic("a denominator is zero outside the domain")
     if run.first == run.last and cells.is_point(run.first) {
       "{problem.variable} can't be {x}, which makes the denominator {denominator} zero."
     } else {
