@@ -1,0 +1,19 @@
+#!/bin/sh
+# Runs problems far larger than any in a textbook through the built program, $PROGRAM.
+set -eu
+
+# Joins a pattern's copies for 1 to N, with & standing for the number.
+series() { seq "$1" | sed "s,.*,$2," | paste -sd "$3" -; }
+
+# Each of these exits with 0 only if the answer is accepted.
+"$PROGRAM" "$(series 100 '(x-&)^2' '*') > 0" "x != $(series 100 '&' ',')" > out
+"$PROGRAM" "$(series 100 '|x-&|' '+') <= 2500" '[50, 51]' > out
+"$PROGRAM" "$(series 20000 'x' '+') > 1" '(1/20000, inf)' > out
+"$PROGRAM" '(x + 1)^100 > 1' 'x < -2 or x > 0' > out
+"$PROGRAM" '1 <= x < 201' "$(series 200 '[&;&+1)' 'U')" > out
+
+# 10^-1000 is enough to make an endpoint wrong.
+code=0
+"$PROGRAM" 'x^2 < 2' '(-√2, √2 - 10^-1000]' > out || code=$?
+[ "$code" = 1 ]
+grep -q 'You left out' out
