@@ -2,8 +2,13 @@
 
 ## Open questions
 - **What if a factor isn't linear or quadratic?** `x^3 > 2` has an endpoint that square roots can't
-  write. The command names that factor and refuses the problem. It never rounds an endpoint.
+  write. The command names that factor and refuses the problem, unless the factor is never zero in
+  its case. Where the coefficients are rational, it finds every rational or quadratic root, and splits
+  what's left if that's a quartic like `x^4 - 2`. It doesn't split a longer remainder, or a
+  multiplied-out cubic or higher with square roots in its coefficients, so it refuses a few problems
+  whose endpoints could be written.
 - **Is `1/2x` half of x, or 1 over 2x?** Books differ, so the command asks for parentheses.
+- **Is `[1, inf]` wrong?** It's accepted, since it has the same real numbers as `[1, inf)`.
 
 ## Rules that must always hold
 1. A number that makes one of my denominators zero is never in the solution, even if the factor
@@ -13,3 +18,22 @@
 4. My answer is accepted if it's the same set as the solution, however I wrote it, and only then.
 5. If I'm told that I'm wrong, I get a number that really shows it when I put it into my inequality.
 6. If the command can't read or solve what I typed, it says so. It doesn't guess.
+
+## Other rules
+- A decimal means exactly what it says, so 0.333 isn't 1/3.
+- Anything to the power 0 is 1, if it's defined. A negative exponent makes a denominator.
+- The variable can't be under a square root or in an exponent.
+- `=` and `!=` can be solved too, and each comparison in a chain has to hold.
+- Bars that could pair up in two ways, as in `|2|x + 1| - 3|`, are refused. `|x^2 - 3|x| + 2|` is
+  read as nested.
+- Two numbers side by side, as in `1 1/2`, are refused, and so is nesting beyond 400 levels.
+- The number where two cases meet belongs to the case on its right.
+- In an answer's conditions the variable stands alone, so the inequality can't be copied as its own
+  answer unless it's already solved.
+- In an answer, `and` binds tighter than `or`, and `\` or `except` applies to all that's before it.
+- A comma in an answer means "or", but means "and" before `x != …`. Before another condition that
+  overlaps the rest, as in `x > 0, x < 5`, it's refused as unclear.
+- An interval with its larger end first is refused as a slip. `3 < x < 1` is the empty set.
+- Each interval or point where an answer is wrong gets its own number to try, and a zero denominator
+  is always mentioned apart.
+- When it asks for problems, it exits with 0 however the answers went.
