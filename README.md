@@ -61,10 +61,11 @@ ten different square roots can take minutes or longer, and so can an exponent of
 - Grouping a set's points and gaps into intervals adds none, loses none, and leaves no two touching.
 - Each number that's picked to show a mistake does show it: your answer has it and substituting it
   fails, or the reverse. One that's said to make a denominator zero does so when it's substituted.
-- An answer is accepted exactly when it agrees with substitution at each endpoint of the solution,
-  the domain and your answer, and at a number in each gap between them.
+- Marking finds no mistake exactly when your answer agrees with substitution at every number that
+  it tries.
 
-The last two rest on substitution and on ordering the endpoints, which are only tested.
+The last two rest on substitution and on looking a number up in your answer, which are only tested.
+So is the choice of numbers to try: every endpoint and zero denominator, and one in each gap.
 
 **Checked on every run:** each column of a chart is compared with the result of substituting its
 number into the inequality as you typed it. If they differ, even about a zero denominator, the
