@@ -127,3 +127,32 @@ test "with no arguments it asks, and a typo can be corrected" with scenarios {
     expect run_command("", input: "x > 0").stdout.contains("Solution: (0, ∞)")
   })
 }
+
+test "x ∈ ℝ beside an answer doesn't change its marking" with scenarios {
+  correct = "Correct: your answer is the same set.\n"
+  (problem, answer, without, exit_code, verdict) = each(
+    ("x - 1 > 0", `{x | x > 1, x ∈ ℝ}`, "x > 1", 0, correct),
+    ("x - 1 > 0", `{x | x ∈ ℝ, x > 1}`, "x > 1", 0, correct),
+    ("x^2 > 4", `{x | x < -2 or x > 2, x ∈ ℝ}`, "x < -2 or x > 2", 0, correct),
+    ("(x - 1)^2 > 0", "x != 1, x in R", "x != 1", 0, correct),
+    ("t^2 <= 2", `{t | t ∈ ℝ, -√2 <= t <= √2}`, "[-√2, √2]", 0, correct),
+    ("x^2 + 1 > 0", "x > 1, x in R", "x > 1", 1, "You left out (-∞, 1]. Try x = 0:"),
+    ("(x^2 - 1)/(x - 1) >= 0", "x >= -1; x in R", "x >= -1", 1, `You included {1}. Try x = 1:`),
+  )
+
+  with_tool(() => {
+    marked = signchart([problem, answer])
+    expect marked.exit_code == exit_code and marked.stdout.contains(verdict)
+    expect marked == signchart([problem, without])
+  })
+}
+
+test "x ∈ ℝ after or is the whole line, and it clears up no other comma" with scenarios {
+  with_tool(() => {
+    whole = signchart(["x - 1 > 0", "x > 1 or x in R"])
+    expect whole.exit_code == 1 and whole.stdout.contains("Your answer is (-∞, ∞).")
+
+    unclear = signchart(["x(x - 5) < 0", "x > 0, x < 5, x ∈ ℝ"])
+    expect unclear.exit_code == 2 and unclear.stdout == "" and unclear.stderr.contains("comma")
+  })
+}
