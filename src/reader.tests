@@ -153,3 +153,86 @@ test "any run of tokens is read or refused, and what's printed reads back" (pick
   printed = answer(text) catch _ { return }
   expect answer(printed) == printed
 }
+
+// The set that an answer is read as, or why it's refused.
+fn reading(text: Str, variable: Char = 'x') -> Text {
+  "{read_answer(text, variable)}" catch trouble {
+    if trouble is Misread(misread) { misread.message } else { "too deep" }
+  }
+}
+
+test "x ∈ ℝ before or after any run of tokens changes nothing" (picks: List<u8>) {
+  text = picks.map(pick => fragments[Int(pick) % fragments.size]).join(" ")
+  expect reading("{text}, x ∈ ℝ") == reading(text)
+  expect reading("x ∈ ℝ, {text}") == reading(text)
+}
+
+// The model takes an answer as parts with commas between them, and keeps its meaning at each half
+// from -1/2 to 7/2. It shares no code with the reader.
+type End = Int where 0 <= it <= 3
+type Part = is_real(spelling: u8) | below(End) | at_least(End) | unequal(End) | unit_from(End)
+type Parts = List<Part> where 1 <= it.size <= 6
+
+const names_of_reals: List<Text> = ["ℝ", "reals", "all", "All Real Numbers", "all numbers", "R"]
+
+fn Part.written_in(self, letter: Char) -> Text {
+  match self {
+    :is_real(spelling) => {
+      // R can't name the reals when it's the variable.
+      names = names_of_reals.filter(name => name != "{letter}")
+      "{letter} {["∈", "in"][spelling % 2]} {names[Int(spelling / 2) % names.size]}"
+    }
+    :below(end) => "{letter} < {end}"
+    :at_least(end) => "{end} <= {letter}"
+    :unequal(end) => "{letter} != {end}"
+    :unit_from(end) => "({end}, {end + 1}]"
+  }
+}
+
+fn Part.halves(self) -> List<Bool> {
+  List.filled_by(9, at => match self {
+    :is_real(_) => true
+    :below(end) => at - 1 < 2 * end
+    :at_least(end) => at - 1 >= 2 * end
+    :unequal(end) => at - 1 != 2 * end
+    :unit_from(end) => 2 * end < at - 1 <= 2 * end + 2
+  })
+}
+
+// Returns none if a comma is unclear.
+fn meaning(parts: [Part]) -> List<Bool>? {
+  rest = parts.filter(part => part is not :is_real(_))
+  first = rest.first() else return List.filled(9, true)
+  var halves = first.halves()
+  for part in rest[1..] {
+    for at, is_in_part in part.halves() {
+      if part is :below(_) | :at_least(_) and halves[at] and is_in_part { return none }
+      halves[at] = if part is :unequal(_) {
+        halves[at] and is_in_part
+      } else {
+        halves[at] or is_in_part
+      }
+    }
+  }
+
+  halves
+}
+
+test "parts between commas mean what the model says" (parts: Parts, letter_pick: u8, comma: Bool) {
+  letter = ['x', 't', 'u', 'U', 'R'][letter_pick % 5]
+  listed = parts.map(part => part.written_in(letter)).join(if comma { ", " } else { ";" })
+  for text in [
+    listed,
+    "({listed})",
+    "\{{listed}}",
+    "\{{letter} | {listed}}",
+    "\{{letter} ∈ ℝ : {listed}} or ∅",
+  ] {
+    if meaning(parts) is some(halves) {
+      set = read_answer(text, letter)
+      expect List.filled_by(9, at => set.has(Real.of(at - 1).half())) == halves
+    } else {
+      expect reading(text, letter).contains("comma")
+    }
+  }
+}
