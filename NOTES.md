@@ -18,6 +18,7 @@
 4. My answer is accepted if it's the same set as the solution, however I wrote it, and only then.
 5. If I'm told that I'm wrong, I get a number that really shows it when I put it into my inequality.
 6. If the command can't read or solve what I typed, it says so. It doesn't guess.
+7. Adding ", x ∈ ℝ" to my answer never changes how it's marked.
 
 ## Other rules
 - A decimal means exactly what it says, so 0.333 isn't 1/3.
@@ -31,8 +32,11 @@
 - In an answer's conditions the variable stands alone, so the inequality can't be copied as its own
   answer unless it's already solved.
 - In an answer, `and` binds tighter than `or`, and `\` or `except` applies to all that's before it.
-- A comma in an answer means "or", but means "and" before `x != …`. Before another condition that
-  overlaps the rest, as in `x > 0, x < 5`, it's refused as unclear.
+- `x ∈ ℝ`, set off by a comma or a semicolon, only says what kind of number x is. Wherever it stands,
+  the answer is read or refused as it would be without it. Alone, or joined on by `or` or `U`, it's
+  every real number, even in the middle of `x < -2, x ∈ ℝ or x > 2`.
+- Any other comma in an answer means "or", but means "and" before `x != …`. Before another
+  condition that overlaps the rest, as in `x > 0, x < 5`, it's refused as unclear.
 - An interval with its larger end first is refused as a slip. `3 < x < 1` is the empty set.
 - Each interval or point where an answer is wrong gets its own number to try, and a zero denominator
   is always mentioned apart.

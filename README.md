@@ -43,9 +43,11 @@ means undefined. On a number line, ━ and ● are in the set, and ─ and ○ a
 | Inequalities, in any one letter | `x + 1 <= 3/(x - 1)`, `abs(2t - 1) > t²`, `1 < abs(x - 2) ≤ 3` |
 | Intervals | `(-inf, -1] U (2, 3)`, `]2; ∞[`, `R \ {1}`, `{1, 2}`, `{}` |
 | Conditions | `x <= -1 or 2 < x < 3`, `x > 0, x != 2`, `x = ±√2`, `all reals except 1`, `no solution` |
+| Set-builder form | `{x : x > 1, x ∈ ℝ}`, `{x in R : x > 1}` |
 | Endpoints | `1.5`, `3/2`, `sqrt(8)/2`, `(1 + √5)/2`, `1/(√2 - 1)`, `2^(1/2)` |
 
-An absolute value can also be written with bars, as in `|x - 2|`.
+An absolute value can also be written with bars, as in `|x - 2|`, and a set's colon as a bar.
+An `x ∈ ℝ` that's set off by a comma only says what kind of number x is, so `x > 1, x ∈ ℝ` is `x > 1`.
 
 The exit code is 0 for a right answer or none, 1 for a wrong one, 2 for input that can't be read,
 and 3 for a problem that can't be solved exactly, such as `x^3 > 2`.
@@ -73,4 +75,5 @@ command stops without showing a solution.
 
 **Only tested:** reading what you type, arithmetic and comparison with square roots, substitution,
 splitting into cases, finding every root and every zero of a denominator, unions and intersections,
-and all that's printed. Generated inequalities are compared with a separate model.
+and all that's printed. Generated inequalities are compared with a separate model, and so are
+generated answers with commas and `x ∈ ℝ` in them.

@@ -161,6 +161,33 @@ fn reading(text: Str, variable: Char = 'x') -> Text {
   }
 }
 
+test "x ∈ ℝ is passed over wherever a comma sets it off" {
+  expect answer("x < -2 or x > 2, x ∈ ℝ") == "(-∞, -2) ∪ (2, ∞)"
+  expect answer(each("x ∈ ℝ, 2", "2, x ∈ ℝ")) == `{2}`
+  expect answer(each("x = 1, x ∈ ℝ, 3", `{1, 3; x in R}`)) == `{1} ∪ {3}`
+  expect answer(
+    each(
+      "[1, 2, x ∈ ℝ]",
+      "[x ∈ ℝ, 1, 2]",
+      `{x, x ∈ ℝ | 1 <= x <= 2}`,
+      `{x ∈ [0, 2], x ∈ ℝ : x >= 1}`,
+      `{x | x >= 1, x ∈ ℝ} ∩ {x | x ∈ ℝ, x <= 2}`,
+    )
+  ) == "[1, 2]"
+}
+
+test "x ∈ ℝ is a set when it's alone or joined on" {
+  expect answer(each("x ∈ ℝ", "x > 1 U x ∈ ℝ", "x ∈ ℝ or x > 1", "x < 0, x ∈ ℝ or x > 1"))
+    == "(-∞, ∞)"
+  expect answer(each("x ∈ ℝ \\ \{1}", "x > 1 or x ∈ ℝ, x != 1")) == "(-∞, 1) ∪ (1, ∞)"
+}
+
+test "x ∈ ℝ hides no mistake" {
+  expect answer("x ∈ ℝ, x > 0, x < 5") fails Misread { at: 16, .. }
+  expect answer("x > 1, y ∈ ℝ") fails Misread { at: 7, .. }
+  expect answer(each("x ∈ ℝ,", ", x ∈ ℝ", `{x ∈ ℝ,}`)) fails Misread { .. }
+}
+
 test "x ∈ ℝ before or after any run of tokens changes nothing" (picks: List<u8>) {
   text = picks.map(pick => fragments[Int(pick) % fragments.size]).join(" ")
   expect reading("{text}, x ∈ ℝ") == reading(text)
