@@ -1,14 +1,10 @@
 # Notes
 
 ## Open questions
-- **What if a factor isn't linear or quadratic?** `x^3 > 2` has an endpoint that square roots can't
-  write. The command names that factor and refuses the problem, unless the factor is never zero in
-  its case. Where the coefficients are rational, it finds every rational or quadratic root, and splits
-  what's left if that's a quartic like `x^4 - 2`. It doesn't split a longer remainder, or a
-  multiplied-out cubic or higher with square roots in its coefficients, so it refuses a few problems
-  whose endpoints could be written.
-- **Is `1/2x` half of x, or 1 over 2x?** Books differ, so the command asks for parentheses.
-- **Is `[1, inf]` wrong?** It's accepted, since it has the same real numbers as `[1, inf)`.
+- **Should a comma before another set, as in `x > 1, x ∈ (0, 5)`, be refused as unclear?** It means
+  "or", though the learner may have meant "and". Only `x ∈ ℝ` itself is passed over, with ℝ as a
+  symbol, a letter or words. So `x > 1, x ∈ (-∞, ∞)` and `x > 1, (x ∈ ℝ)` are the whole line, and
+  `x > 0, x ∈ ℝ \ {1}` is every number but 1.
 
 ## Rules that must always hold
 1. A number that makes one of my denominators zero is never in the solution, even if the factor
@@ -27,6 +23,7 @@
 - `=` and `!=` can be solved too, and each comparison in a chain has to hold.
 - Bars that could pair up in two ways, as in `|2|x + 1| - 3|`, are refused. `|x^2 - 3|x| + 2|` is
   read as nested.
+- `1/2x` is refused with a request for parentheses, since books differ on what it means.
 - Two numbers side by side, as in `1 1/2`, are refused, and so is nesting beyond 400 levels.
 - The number where two cases meet belongs to the case on its right.
 - In an answer's conditions the variable stands alone, so the inequality can't be copied as its own
@@ -37,6 +34,7 @@
   every real number, even in the middle of `x < -2, x ∈ ℝ or x > 2`.
 - Any other comma in an answer means "or", but means "and" before `x != …`. Before another
   condition that overlaps the rest, as in `x > 0, x < 5`, it's refused as unclear.
+- `[1, inf]` is accepted, since it has the same real numbers as `[1, inf)`.
 - An interval with its larger end first is refused as a slip. `3 < x < 1` is the empty set.
 - Each interval or point where an answer is wrong gets its own number to try, and a zero denominator
   is always mentioned apart.

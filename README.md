@@ -52,6 +52,12 @@ An `x ∈ ℝ` that's set off by a comma only says what kind of number x is, so 
 The exit code is 0 for a right answer or none, 1 for a wrong one, 2 for input that can't be read,
 and 3 for a problem that can't be solved exactly, such as `x^3 > 2`.
 
+A problem has to split into linear and quadratic factors. If one factor doesn't, the command names it
+and refuses the problem, unless that factor is never zero in its case. Where the coefficients are
+rational, it finds every rational or quadratic root, and splits what's left if that's a quartic like
+`x^4 - 2`. It doesn't split a longer remainder, or a multiplied-out cubic or higher with square roots
+in its coefficients, so it refuses a few problems whose endpoints could be written.
+
 Problems with hundreds of factors or cases take seconds. One endpoint that adds up more than about
 ten different square roots can take minutes or longer, and so can an exponent of many thousands.
 
