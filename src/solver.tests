@@ -1,6 +1,10 @@
 import big
+import random
+import ./polynomial { Polynomial }
+import ./problem_model { Problem, root_of }
 import ./reader
 import ./span { CannotFactor }
+import ./sturm
 
 fn solved(text: Str) -> Text { "{solve(reader.read_inequality(text)).set}" }
 
@@ -107,7 +111,7 @@ test "the solution has just the numbers that make the inequality true" (steps: S
   solution = solve(
     reader.read_inequality("{model.text} {relation} 0")
   ) catch CannotFactor(refusal) {
-    expect refusal.piece.degree() > 2
+    expect_fair_refusal(refusal.piece)
     return
   }
 
@@ -117,5 +121,53 @@ test "the solution has just the numbers that make the inequality true" (steps: S
     sign = ["-", "0", "+"][value.top.mul(value.bottom).sign() + 1]
     expect solution.domain.has(x) == is_defined
     expect solution.set.has(x) == (is_defined and signs.contains(sign))
+  }
+}
+
+// A refused factor is longer than a quadratic, and has a root. If its coefficients are rational,
+// it has no rational root, which could have been split off.
+fn expect_fair_refusal(piece: Polynomial) {
+  expect piece.degree() > 2
+  expect not sturm.Chain(piece).approximate_roots(Real.of(1)).is_empty()
+  if not piece.is_rational() { return }
+
+  for bottom in 1..=6 {
+    for top in -12..=12 {
+      expect not piece.value_at(Real.of(top).div(Real.of(bottom))).is_zero()
+    }
+  }
+}
+
+// Every number in the solver's charts, the numbers just beside each of its points, and some that
+// don't depend on the solver, where the model's lines and squares can be zero.
+fn numbers_to_try(solution: Solution) -> List<Real> {
+  hair = Real.of(1).div(Real.of(1_000_000_000))
+  var numbers: List<Real> = [Real.of(-1_000_000), Real.of(1_000_000)]
+  for column in solution.workings.flat_map(part => part.charts.flat_map(chart => chart.columns)) {
+    numbers.push(column.x)
+    if column.is_point { numbers.append([column.x.sub(hair), column.x.add(hair)]) }
+  }
+
+  for radicand in 1..=3 {
+    for halves in -6..=6 { numbers.push(root_of(radicand).times(halves).half()) }
+  }
+
+  numbers
+}
+
+test "chains, equations and square roots are solved as the model says" (seed: u64) {
+  var rng = random.new(seed)
+  problem = problem_model.draw_problem(edit rng)
+  typed = reader.read_inequality(problem.typed())
+  solution = solve(typed) catch CannotFactor(refusal) {
+    expect refusal.piece.degree() <= problem.degree()
+    expect_fair_refusal(refusal.piece)
+    return
+  }
+
+  for x in numbers_to_try(solution) {
+    expected = (problem.is_defined_at(x), problem.holds_at(x))
+    expect (solution.domain.has(x), solution.set.has(x)) == expected
+    expect (typed.zero_denominator_at(x) is none, typed.holds_at(x)) == expected
   }
 }

@@ -1,0 +1,169 @@
+// A model of what an inequality means, which writes one out and evaluates it at any number. It uses
+// Real's arithmetic, but none of the reader, substitution, the solver or the sets.
+import random { Rng }
+import ./real { Real }
+
+pub type Formula =
+  | constant(whole: Int, radicand: Int)  // whole * √radicand
+  | variable
+  | sum(Formula, Formula)
+  | difference(Formula, Formula)
+  | product(Formula, Formula)
+  | quotient(Formula, Formula)
+  | power(Formula, Int)
+  | bars(Formula)
+
+// `signs` are those of the left side minus the right for which it holds.
+pub data Link { symbol: Text, signs: Text }
+
+pub const links: List<Link> = [
+  Link { symbol: "<", signs: "-" },
+  Link { symbol: "<=", signs: "-0" },
+  Link { symbol: ">", signs: "+" },
+  Link { symbol: ">=", signs: "0+" },
+  Link { symbol: "=", signs: "0" },
+  Link { symbol: "!=", signs: "-+" },
+]
+
+// There's a link between each two sides.
+pub data Problem { sides: List<Formula>, links: List<Link> }
+
+pub fn pick<T: Copy>(edit rng: Rng, choices: [T]) -> T { choices[rng.below(choices.size)] }
+
+pub fn root_of(number: Int) -> Real { Real.of(number).sqrt() else panic("it isn't negative") }
+
+pub fn draw_problem(edit rng: Rng) -> Problem {
+  radicands: List<Int> = if rng.below(2) == 0 { [1] } else { [1, 1, 1, 2, 3, 8] }
+  count = pick(edit rng, [1, 1, 2])
+  var problem = Problem { sides: [], links: [] }
+  for _ in 0..count { problem.links.push(pick(edit rng, links)) }
+  for _ in 0..=count {
+    operations = rng.below(3)
+    problem.sides.push(draw_formula(edit rng, operations, radicands))
+  }
+
+  problem
+}
+
+fn draw_formula(edit rng: Rng, operations: Int, radicands: [Int]) -> Formula {
+  if operations == 0 {
+    offset = Formula.constant(rng.below(7) - 3, pick(edit rng, radicands))
+    slope = Formula.constant(pick(edit rng, [-1, 1, 1, 2]), pick(edit rng, radicands))
+    return match rng.below(4) {
+      0 => offset
+      1 => :sum(:power(:variable, 2), offset)
+      else => :sum(:product(slope, :variable), offset)
+    }
+  }
+
+  left = draw_formula(edit rng, operations - 1, radicands)
+  right = if rng.below(6) == 0 { copy left } else { draw_formula(edit rng, 0, radicands) }
+  match rng.below(9) {
+    0 => :sum(left, right)
+    1 => :difference(left, right)
+    2 => :product(left, right)
+    3 => :quotient(left, right)
+    4 | 5 => :quotient(right, left)
+    6 => :power(left, pick(edit rng, [-2, -1, 0, 2, 3]))
+    else => :bars(left)
+  }
+}
+
+pub fn Formula.typed(self) -> Text {
+  match self {
+    :constant(whole, 1) => "{whole}"
+    :constant(whole, radicand) => "{whole}√{radicand}"
+    :variable => "x"
+    :sum(a, b) => "{a.typed()} + {b.typed()}"
+    :difference(a, b) => "{a.typed()} - ({b.typed()})"
+    :product(a, b) => "({a.typed()})({b.typed()})"
+    :quotient(a, b) => "({a.typed()})/({b.typed()})"
+    :power(a, exponent) => "({a.typed()})^{exponent}"
+    :bars(a) => "|({a.typed()})|"
+  }
+}
+
+// Returns none if any denominator is zero.
+pub fn Formula.at(self, x: Real) -> Real? {
+  match self {
+    :constant(whole, radicand) => root_of(radicand).times(whole)
+    :variable => x
+    :sum(a, b) => (try a.at(x)).add(try b.at(x))
+    :difference(a, b) => (try a.at(x)).sub(try b.at(x))
+    :product(a, b) => (try a.at(x)).mul(try b.at(x))
+    :quotient(a, b) => (try a.at(x)).mul(try (try b.at(x)).reciprocal())
+    :power(a, exponent) => {
+      var base = try a.at(x), total = Real.of(1)
+      if exponent < 0 { base = try base.reciprocal() }
+      for _ in 0..exponent.abs() { total = total.mul(base) }
+      total
+    }
+    :bars(a) => {
+      inside = try a.at(x)
+      inside.times(inside.sign().value)
+    }
+  }
+}
+
+pub fn Problem.typed(self) -> Text {
+  var text = @sides[0].typed()
+  for at, link in @links { text.add(" {link.symbol} {@sides[at + 1].typed()}") }
+  text
+}
+
+// The left side minus the right, for one link.
+pub fn Problem.difference_at(self, link: Size, x: Real) -> Real? {
+  Formula.difference(@sides[link], @sides[link + 1]).at(x)
+}
+
+pub fn Problem.link_holds_at(self, link: Size, x: Real) -> Bool {
+  @difference_at(link, x) is some(gap) and @links[link].signs.contains(gap.sign().symbol)
+}
+
+pub fn Problem.holds_at(self, x: Real) -> Bool {
+  for link in 0..@links.size {
+    if not @link_holds_at(link, x) { return false }
+  }
+
+  true
+}
+
+pub fn Problem.is_defined_at(self, x: Real) -> Bool { @sides.all(side => side.at(x) is not none) }
+
+// The highest degree that any part of the problem can have, above or below its fraction bar.
+pub fn Problem.degree(self) -> Int {
+  var highest = 0
+  for link in 0..@links.size {
+    highest = max(highest, Formula.difference(@sides[link], @sides[link + 1]).degrees().highest)
+  }
+
+  highest
+}
+
+data Degrees { top: Int, bottom: Int, highest: Int }
+
+fn Formula.degrees(self) -> Degrees {
+  (top, bottom) = match self {
+    :constant(_, _) => (0, 0)
+    :variable => (1, 0)
+    :sum(a, b) | :difference(a, b) => {
+      (p, q) = (a.degrees(), b.degrees())
+      (max(p.top + q.bottom, q.top + p.bottom), p.bottom + q.bottom)
+    }
+    :product(a, b) => (a.degrees().top + b.degrees().top, a.degrees().bottom + b.degrees().bottom)
+    :quotient(a, b) => (a.degrees().top + b.degrees().bottom, a.degrees().bottom + b.degrees().top)
+    :power(a, n) if n < 0 => (-n * a.degrees().bottom, -n * a.degrees().top)
+    :power(a, n) => (n * a.degrees().top, n * a.degrees().bottom)
+    :bars(a) => (a.degrees().top, a.degrees().bottom)
+  }
+
+  // A power of 0 has a lower degree than its base.
+  inner = match self {
+    :constant(_, _) | :variable => 0
+    :sum(a, b) | :difference(a, b) | :product(a, b) | :quotient(a, b) =>
+      max(a.degrees().highest, b.degrees().highest)
+    :power(a, _) | :bars(a) => a.degrees().highest
+  }
+
+  Degrees { top, bottom, highest: max(inner, max(top, bottom)) }
+}
