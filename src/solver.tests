@@ -1,7 +1,7 @@
 import big
-import random
+import random { Rng }
 import ./polynomial { Polynomial }
-import ./problem_model { Problem, root_of }
+import ./problem_model { Formula, Problem, links, pick, root_of }
 import ./reader
 import ./span { CannotFactor }
 import ./sturm
@@ -170,4 +170,123 @@ test "chains, equations and square roots are solved as the model says" (seed: u6
     expect (solution.domain.has(x), solution.set.has(x)) == expected
     expect (typed.zero_denominator_at(x) is none, typed.holds_at(x)) == expected
   }
+}
+
+// The tests above can't know a root that the solver missed. These start from the roots.
+
+// A factor in whole numbers, with the constant first, and all its real roots.
+data Planted { coefficients: List<Int>, roots: List<Real> }
+
+fn draw_factor(edit rng: Rng) -> Planted {
+  (a, b) = (rng.below(7) - 3, rng.below(3) + 1)
+  if rng.below(2) == 0 {
+    return Planted { coefficients: [-a, b], roots: [Real.of(a).div(Real.of(b))] }
+  }
+
+  // (bx - a)^2 - c is zero at (a ± √c)/b.
+  c = pick(edit rng, [-2, -1, 2, 2, 3, 5, 8])
+  spreads: List<Real> = if c < 0 { [] } else { [root_of(c), root_of(c).neg()] }
+  Planted {
+    coefficients: [a * a - c, -2 * a * b, b * b],
+    roots: spreads.map(spread => Real.of(a).add(spread).div(Real.of(b))),
+  }
+}
+
+fn multiplied(factors: [Planted]) -> List<Int> {
+  var whole: List<Int> = [1]
+  for factor in factors {
+    var next = List.filled(whole.size + factor.coefficients.size - 1, 0)
+    for i, a in whole {
+      for j, b in factor.coefficients { next[i + j] += a * b }
+    }
+
+    whole = next
+  }
+
+  whole
+}
+
+fn written_out(coefficients: [Int]) -> Formula {
+  var formula = Formula.constant(coefficients[0], 1)
+  for power in 1..coefficients.size {
+    formula = :sum(:product(:constant(coefficients[power], 1), :power(:variable, power)), formula)
+  }
+
+  formula
+}
+
+// The product, either multiplied out or a factor at a time.
+fn draw_product(edit rng: Rng, factors: [Planted]) -> Formula {
+  if rng.below(3) > 0 { return written_out(multiplied(factors)) }
+
+  var formula = Formula.constant(1, 1)
+  for factor in factors {
+    formula = :product(formula, written_out(factor.coefficients))
+  }
+
+  formula
+}
+
+// The problem's truth can only change at the roots, so this compares the whole of each set.
+fn expect_solved_exactly(problem: Problem, take roots: List<Real>) {
+  solution = solve(reader.read_inequality(problem.typed()))
+  for end in solution.set.line.points + solution.domain.line.points {
+    expect roots.any(root => root.equals(end))
+  }
+
+  roots.append([Real.of(-100), Real.of(100)])
+  roots.sort_with((a, b) => a.is_below(b))
+  for at in 1..roots.size {
+    for x in [roots[at], roots[at].add(roots[at - 1]).half()] {
+      expect (solution.domain.has(x), solution.set.has(x))
+        == (problem.is_defined_at(x), problem.holds_at(x))
+    }
+  }
+}
+
+test "no planted root is missed or refused, even if it's repeated or cancels" (seed: u64) {
+  var rng = random.new(seed), pool = List<Planted>(), above = List<Planted>()
+  var below = List<Planted>()
+  for _ in 0..3 { pool.push(draw_factor(edit rng)) }
+  for _ in 0..rng.below(4) { above.push(pick(edit rng, pool)) }
+  for _ in 0..rng.below(3) { below.push(pick(edit rng, pool)) }
+
+  var left = Formula.quotient(draw_product(edit rng, above), draw_product(edit rng, below))
+  if rng.below(4) == 0 { left = :bars(left) }
+  left = :product(:constant(pick(edit rng, [-1, 1, 2]), pick(edit rng, [1, 2])), left)
+
+  // Whatever is added to both sides has to be taken away again.
+  right = written_out([rng.below(2), rng.below(2)])
+  problem = Problem { sides: [:sum(left, right), right], links: [pick(edit rng, links)] }
+  expect_solved_exactly(problem, (above + below).flat_map(factor => factor.roots))
+}
+
+test "a quadratic with square roots in it gives up both its roots" (seed: u64) {
+  var rng = random.new(seed), roots = List<Formula>()
+  for _ in 0..2 {
+    surd = Formula.constant(rng.below(5) - 2, pick(edit rng, [2, 3, 6, 8]))
+    roots.push(:sum(:constant(rng.below(3) - 1, 1), surd))
+  }
+
+  // x^2 + pq against (p + q)x
+  left = Formula.sum(:power(:variable, 2), :product(roots[0], roots[1]))
+  right = Formula.product(:sum(roots[0], roots[1]), :variable)
+  problem = Problem { sides: [left, right], links: [pick(edit rng, links)] }
+  expect_solved_exactly(problem, roots.filter_map(root => root.at(Real.of(0))))
+}
+
+test "a cube root is refused wherever it hides, and the factor that has it is named" (seed: u64) {
+  var rng = random.new(seed)
+  cubic = Planted { coefficients: [pick(edit rng, [-2, 3, 5]), 0, 0, 1], roots: [] }
+  factors: List<Planted> = [cubic, draw_factor(edit rng)]
+  hidden = draw_product(edit rng, factors)
+  left: Formula = match rng.below(3) {
+    0 => hidden
+    1 => :quotient(hidden, hidden)
+    else => :power(hidden, 2)
+  }
+
+  problem = Problem { sides: [left, :constant(0, 1)], links: [pick(edit rng, links)] }
+  expect solve(reader.read_inequality(problem.typed())) fails CannotFactor { piece }
+    and piece.divide(Polynomial.of(cubic.coefficients)).remainder.is_zero()
 }
