@@ -1,3 +1,6 @@
+import random
+import ./answer_model
+
 // The expression's value at x = -3.
 fn value(text: Str) -> Text {
   match read_inequality("{text} < 0").comparisons[0].trial(Real.of(-3)) {
@@ -262,4 +265,12 @@ test "parts between commas mean what the model says" (parts: Parts, letter_pick:
       expect reading(text, letter).contains("comma")
     }
   }
+}
+
+test "and, or and except mean what the model says, however an endpoint is written" (seed: u64) {
+  var rng = random.new(seed)
+  drawn = answer_model.draw_answer(edit rng, 2)
+  intervals = drawn.intervals()
+  expected = if intervals.is_empty() { "∅" } else { intervals.join(" ∪ ") }
+  expect (drawn.text, reading(drawn.text)) == (drawn.text, expected)
 }

@@ -1,0 +1,172 @@
+// A model of what an answer means, which draws one as text and as the cells of the line that it
+// covers. It shares no code with the reader or the sets.
+import random { Rng }
+import ./problem_model { pick }
+
+// The first spelling of each endpoint is the one that's printed. They're in rising order.
+const endpoints: List<List<Text>> = [
+  ["-√2", "-sqrt(8)/2", "-2^(1/2)", "-2/√2", "1 - √(3 + √8)"],
+  ["1/2", "0.5", ".50", "2^-1", "√(1/4)", "|-3|/6"],
+  ["1.41421356", "141421356/10^8", "(2.82842712)/2"],
+  ["√2", "sqrt(2)", "(√6)/√3", "2^0.5", "1/(√2 - 1) - 1"],
+  ["(1 + √5)/2", "2/(√5 - 1)", "0.5 + √1.25", "√((3 + √5)/2)"],
+  ["√2 + √3", "√(5 + 2√6)", "1/(√3 - √2)", "abs(-√3 - √2)"],
+]
+
+// Endpoint n is cell 2n + 1, and the even cells are the gaps around them.
+const cell_count = 2 * endpoints.size + 1
+
+pub data Answer { text: Text, cells: List<Bool> }
+
+fn answer_of(text: Text, covers: fn(Int) -> Bool) -> Answer {
+  Answer { text, cells: List.filled_by(cell_count, cell => covers(cell)) }
+}
+
+data End { text: Text, cell: Int }
+
+fn end_at(edit rng: Rng, place: Int) -> End {
+  End { text: pick(edit rng, endpoints[place]), cell: 2 * place + 1 }
+}
+
+fn draw_end(edit rng: Rng) -> End {
+  place = rng.below(endpoints.size)
+  end_at(edit rng, place)
+}
+
+fn one_of(edit rng: Rng, spellings: [Str]) -> Text { spellings[rng.below(spellings.size)] }
+
+// The ends may be one number in two spellings, or infinite.
+fn draw_interval(edit rng: Rng) -> Answer {
+  first = rng.below(endpoints.size + 1) - 1
+  last = max(first, 0) + rng.below(endpoints.size + 1 - max(first, 0))
+  low = if first < 0 {
+    End { text: one_of(edit rng, ["-inf", "-∞", "−oo"]), cell: -1 }
+  } else {
+    end_at(edit rng, first)
+  }
+
+  high = if last == endpoints.size {
+    End { text: one_of(edit rng, ["inf", "+∞", "Infinity"]), cell: cell_count }
+  } else {
+    end_at(edit rng, last)
+  }
+
+  open = one_of(edit rng, ["[", "[", "(", "]"])
+  close = one_of(edit rng, ["]", "]", ")", "["])
+  answer_of("{open}{low.text}{one_of(edit rng, [", ", ";"])}{high.text}{close}", cell => {
+    low.cell < cell < high.cell
+      or (cell == low.cell and open == "[" and (cell < high.cell or close == "]"))
+      or (cell == high.cell and close == "]" and (cell > low.cell or open == "["))
+  })
+}
+
+const symbols: List<Text> = ["<", "<=", "≤", ">", ">=", "≥", "=", "!=", "≠"]
+
+fn holds(left: Int, symbol: Str, right: Int) -> Bool {
+  match symbol {
+    "<" => left < right
+    "<=" | "≤" => left <= right
+    ">" => left > right
+    ">=" | "≥" => left >= right
+    "=" => left == right
+    else => left != right
+  }
+}
+
+fn draw_condition(edit rng: Rng) -> Answer {
+  (left, right) = (draw_end(edit rng), draw_end(edit rng))
+  (first, second) = (pick(edit rng, symbols), pick(edit rng, symbols))
+  match rng.below(3) {
+    0 => answer_of("{left.text} {first} x", cell => holds(left.cell, first, cell))
+    1 => answer_of("x {second} {right.text}", cell => holds(cell, second, right.cell))
+    else => answer_of("{left.text} {first} x {second} {right.text}", cell => {
+      holds(left.cell, first, cell) and holds(cell, second, right.cell)
+    })
+  }
+}
+
+fn draw_list(edit rng: Rng, separators: [Str]) -> Answer {
+  var ends = List<End>()
+  for _ in 0..=rng.below(3) { ends.push(draw_end(edit rng)) }
+  answer_of(
+    ends.map(end => end.text).join(one_of(edit rng, separators)),
+    cell => ends.any(end => end.cell == cell),
+  )
+}
+
+fn Answer.inside(self, before: Str, after: Str) -> Answer {
+  Answer { text: "{before}{@text}{after}", cells: @cells }
+}
+
+fn Answer.joined(self, word: Str, other: Answer, rule: fn(Bool, Bool) -> Bool) -> Answer {
+  answer_of("{@text} {word} {other.text}", cell => rule(@cells[cell], other.cells[cell]))
+}
+
+fn draw_piece(edit rng: Rng, depth: Int) -> Answer {
+  match rng.below(if depth > 0 { 13 } else { 10 }) {
+    0..=2 => draw_interval(edit rng)
+    3..=5 => draw_condition(edit rng)
+    6 => draw_list(edit rng, [", ", "; "]).inside("\{", "}")
+    7 => draw_interval(edit rng).inside(one_of(edit rng, ["x in ", "x ∈ "]), "")
+    8 => answer_of(one_of(edit rng, ["R", "ℝ", "all reals"]), _ => true)
+    9 => answer_of(one_of(edit rng, ["\{}", "∅", "no solution"]), _ => false)
+    10 => draw_answer(edit rng, depth - 1).inside("(", ")")
+    11 => draw_answer(edit rng, depth - 1)
+      .inside(one_of(edit rng, ["\{x | ", "\{x: ", "\{x ∈ ℝ | "]), "}")
+    else => draw_interval(edit rng)
+      .joined(one_of(edit rng, ["|", ":"]), draw_answer(edit rng, depth - 1), (a, b) => a and b)
+      .inside("\{x ∈ ", "}")
+  }
+}
+
+fn draw_intersection(edit rng: Rng, depth: Int) -> Answer {
+  var answer = draw_piece(edit rng, depth)
+  while rng.below(3) == 0 {
+    word = one_of(edit rng, ["and", "∩", "∧", "AND"])
+    answer = answer.joined(word, draw_piece(edit rng, depth), (a, b) => a and b)
+  }
+
+  answer
+}
+
+// `and` binds tighter than `or`, and `except` applies to all that's before it.
+pub fn draw_answer(edit rng: Rng, depth: Int) -> Answer {
+  var answer = draw_intersection(edit rng, depth)
+  for _ in 0..rng.below(3) {
+    if rng.below(3) > 0 {
+      word = one_of(edit rng, ["or", "U", "u", "∪", "∨", "union"])
+      answer = answer.joined(word, draw_intersection(edit rng, depth), (a, b) => a or b)
+    } else {
+      removed = if rng.below(2) == 0 {
+        draw_piece(edit rng, depth)
+      } else {
+        draw_list(edit rng, [", ", " and ", " or "])
+      }
+
+      answer = answer.joined(one_of(edit rng, ["except", "\\"]), removed, (a, b) => a and not b)
+    }
+  }
+
+  answer
+}
+
+// The set as its fewest intervals, with each endpoint in its first spelling.
+pub fn Answer.intervals(self) -> List<Text> {
+  var intervals = List<Text>(), first = 0
+  for last, is_in in @cells {
+    if not is_in { first = last + 1 }
+    if not is_in or @cells.get(last + 1) == true { continue }
+
+    low = if first == 0 { "-∞" } else { endpoints[(first - 1) / 2][0] }
+    high = if last == cell_count - 1 { "∞" } else { endpoints[last / 2][0] }
+    intervals.push(
+      if low == high {
+        "\{{low}}"
+      } else {
+        "{["(", "["][first % 2]}{low}, {high}{[")", "]"][last % 2]}"
+      }
+    )
+  }
+
+  intervals
+}
