@@ -29,6 +29,8 @@
 - In an answer's conditions the variable stands alone, so the inequality can't be copied as its own
   answer unless it's already solved.
 - In an answer, `and` binds tighter than `or`, and `\` or `except` applies to all that's before it.
+- After `x ∈`, sets that are joined by `U` or `∩` count as one, so the `and` in
+  `x ∈ (0, 2) U (3, 4) and x > 1` applies to both. Elsewhere `U` is `or`, and `∩` is `and`.
 - `x ∈ ℝ`, set off by a comma or a semicolon, only says what kind of number x is. Wherever it stands,
   the answer is read or refused as it would be without it. Alone, or joined on by `or` or `U`, it's
   every real number, even in the middle of `x < -2, x ∈ ℝ or x > 2`.

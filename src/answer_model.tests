@@ -16,7 +16,8 @@ const endpoints: List<List<Text>> = [
 // Endpoint n is cell 2n + 1, and the even cells are the gaps around them.
 const cell_count = 2 * endpoints.size + 1
 
-pub data Answer { text: Text, cells: List<Bool> }
+// If it ends in `x ∈ A`, a U or a ∩ after it would be part of A.
+pub data Answer { text: Text, cells: List<Bool>, ends_in_membership: Bool = false }
 
 fn answer_of(text: Text, covers: fn(Int) -> Bool) -> Answer {
   Answer { text, cells: List.filled_by(cell_count, cell => covers(cell)) }
@@ -99,7 +100,22 @@ fn Answer.inside(self, before: Str, after: Str) -> Answer {
 }
 
 fn Answer.joined(self, word: Str, other: Answer, rule: fn(Bool, Bool) -> Bool) -> Answer {
-  answer_of("{@text} {word} {other.text}", cell => rule(@cells[cell], other.cells[cell]))
+  both = answer_of("{@text} {word} {other.text}", cell => rule(@cells[cell], other.cells[cell]))
+  Answer { ..both, ends_in_membership: other.ends_in_membership }
+}
+
+fn draw_membership(edit rng: Rng) -> Answer {
+  var set = draw_interval(edit rng)
+  while rng.below(2) == 0 {
+    var part = draw_interval(edit rng)
+    if rng.below(3) == 0 {
+      part = part.joined("∩", draw_interval(edit rng), (a, b) => a and b)
+    }
+
+    set = set.joined(one_of(edit rng, ["U", "∪"]), part, (a, b) => a or b)
+  }
+
+  Answer { ..set.inside(one_of(edit rng, ["x in ", "x ∈ "]), ""), ends_in_membership: true }
 }
 
 fn draw_piece(edit rng: Rng, depth: Int) -> Answer {
@@ -107,7 +123,7 @@ fn draw_piece(edit rng: Rng, depth: Int) -> Answer {
     0..=2 => draw_interval(edit rng)
     3..=5 => draw_condition(edit rng)
     6 => draw_list(edit rng, [", ", "; "]).inside("\{", "}")
-    7 => draw_interval(edit rng).inside(one_of(edit rng, ["x in ", "x ∈ "]), "")
+    7 => draw_membership(edit rng)
     8 => answer_of(one_of(edit rng, ["R", "ℝ", "all reals"]), _ => true)
     9 => answer_of(one_of(edit rng, ["\{}", "∅", "no solution"]), _ => false)
     10 => draw_answer(edit rng, depth - 1).inside("(", ")")
@@ -122,7 +138,12 @@ fn draw_piece(edit rng: Rng, depth: Int) -> Answer {
 fn draw_intersection(edit rng: Rng, depth: Int) -> Answer {
   var answer = draw_piece(edit rng, depth)
   while rng.below(3) == 0 {
-    word = one_of(edit rng, ["and", "∩", "∧", "AND"])
+    word = if answer.ends_in_membership {
+      "and"
+    } else {
+      one_of(edit rng, ["and", "∩", "∧", "AND"])
+    }
+
     answer = answer.joined(word, draw_piece(edit rng, depth), (a, b) => a and b)
   }
 
@@ -134,7 +155,12 @@ pub fn draw_answer(edit rng: Rng, depth: Int) -> Answer {
   var answer = draw_intersection(edit rng, depth)
   for _ in 0..rng.below(3) {
     if rng.below(3) > 0 {
-      word = one_of(edit rng, ["or", "U", "u", "∪", "∨", "union"])
+      word = if answer.ends_in_membership {
+        "or"
+      } else {
+        one_of(edit rng, ["or", "U", "u", "∪", "∨", "union"])
+      }
+
       answer = answer.joined(word, draw_intersection(edit rng, depth), (a, b) => a or b)
     } else {
       removed = if rng.below(2) == 0 {

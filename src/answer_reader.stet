@@ -67,7 +67,7 @@ fn ends_a_part(kind: Kind) -> Bool {
 fn Reader.union(edit self) -> NumberSet {
   var set = @intersection()
   loop {
-    if @eat(:union) {
+    if @eat(:union) or @eat(:logical_or) {
       set = set.union(@intersection())
     } else if @eat(:without) or @eat(:minus) {
       set = set.without(if @is_value_next() { @values() } else { @piece() })
@@ -97,17 +97,43 @@ fn Reader.after_comma(edit self, before: NumberSet) -> NumberSet {
 
 fn Reader.intersection(edit self) -> NumberSet {
   var set = @piece()
-  while @eat(:intersection) { set = set.intersection(@piece()) }
+  while @eat(:intersection) or @eat(:logical_and) { set = set.intersection(@piece()) }
   set
 }
 
 fn Reader.piece(edit self) -> NumberSet {
-  max_depth 400  // This keeps the stack from overflowing.
+  if not (@peek() is :letter(_) and @peek(1) is :member) { return @plain_piece() }
+  @require_variable()
+  @at += 1
 
-  if @peek() is :letter(_) and @peek(1) is :member {
-    @require_variable()
-    @at += 1
+  // In `x ∈ A ∪ B and x ≠ 1`, x is in the whole of A ∪ B.
+  var set = @overlap_of_sets()
+  while @eat_before_set(:union) { set = set.union(@overlap_of_sets()) }
+  set
+}
+
+fn Reader.overlap_of_sets(edit self) -> NumberSet {
+  var set = @plain_piece()
+  while @eat_before_set(:intersection) { set = set.intersection(@plain_piece()) }
+  set
+}
+
+// Takes a ∪ or a ∩ if a set comes after it, and not a condition.
+fn Reader.eat_before_set(edit self, kind: Kind) -> Bool {
+  if @peek() != kind { return false }
+
+  value = @scan_value(1)
+  is_set = match @peek(1 + value.size) {
+    :open_square | :close_square | :open_curly | :everything | :nothing => true
+    :comma => value.depth > 0
+    else => false
   }
+
+  is_set and @eat(kind)
+}
+
+fn Reader.plain_piece(edit self) -> NumberSet {
+  max_depth 400  // This keeps the stack from overflowing.
 
   if @eat(:everything) { return NumberSet.everything() }
   if @eat(:nothing) { return NumberSet.of_points([]) }
@@ -206,7 +232,8 @@ fn Reader.values(edit self) -> NumberSet {
     }
 
     @plus_minus = :plus_minus
-    if not (@peek() is :comma | :union | :intersection and @is_value_next(1)) { break }
+    is_joined = @peek() is :comma | :union | :intersection | :logical_or | :logical_and
+    if not (is_joined and @is_value_next(1)) { break }
     @at += 1
   }
 

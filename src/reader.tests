@@ -95,6 +95,19 @@ test "conditions" {
   ) == "[-1, 1) ∪ (1, ∞)"
 }
 
+test "x ∈ takes in a whole union, whichever side an and is on" {
+  expect answer(
+    each(
+      "x ∈ (0, 2) ∪ (3, 4) and x > 1",
+      "x > 1 and x in (3, 4) U (-1, 0) U (0, 2)",
+      "x ∈ (0, 2) ∪ [3, 9] ∩ (3, 4) ∧ x > 1",
+      "x > 1 and x ∈ (3, 4) ∪ ((0, 2) ∩ R)",
+      "x ∈ (1, 2) or (3, 9) and x < 4",
+      "x ∈ (3, 4) U 1 < x and x < 2",
+    )
+  ) == "(1, 2) ∪ (3, 4)"
+}
+
 test "lists of numbers" {
   expect answer(each("x != 1, 3", "x ≠ 2 ± 1", "R - \{1, 3}", "all reals except 1 and 3"))
     == "(-∞, 1) ∪ (1, 3) ∪ (3, ∞)"

@@ -28,6 +28,8 @@ pub type Kind =
   | member
   | union
   | intersection
+  | logical_or
+  | logical_and
   | without
   | infinity
   | nothing
@@ -69,8 +71,10 @@ const spellings: List<(Kind, List<Text>)> = [
   (:comma, [",", ";"]),
   (:colon, [":"]),
   (:member, ["in", "∈"]),
-  (:union, ["or", "union", "∪", "∨"]),
-  (:intersection, ["and", "∩", "∧"]),
+  (:union, ["union", "∪"]),
+  (:intersection, ["∩"]),
+  (:logical_or, ["or", "∨"]),
+  (:logical_and, ["and", "∧"]),
   (:without, ["except", "\\", "\u{2216}"]),
   (:infinity, ["inf", "infinity", "oo", "∞"]),
   (:nothing, ["none", "empty", "empty set", "no solution", "no solutions", "∅", "Ø"]),
