@@ -164,10 +164,15 @@ const fragments: List<Text> = [
 ]
 
 test "any run of tokens is read or refused, and what's printed reads back" (picks: List<u8>) {
-  text = picks.map(pick => fragments[Int(pick) % fragments.size]).join(" ")
-  _ = read_inequality(text).variable catch _ { 'x' }
-  printed = answer(text) catch _ { return }
-  expect answer(printed) == printed
+  words = picks.map(pick => fragments[Int(pick) % fragments.size])
+
+  // A long run is seldom an answer, so try its short stretches too.
+  stretches = [1, 3].flat_map(size => words.chunks(size).map(run => run.join(" ")))
+  for text in stretches + [words.join(" ")] {
+    _ = read_inequality(text).variable catch _ { 'x' }
+    printed = answer(text) catch _ { continue }
+    expect answer(printed) == printed
+  }
 }
 
 // The set that an answer is read as, or why it's refused.
@@ -286,4 +291,5 @@ test "and, or and except mean what the model says, however an endpoint is writte
   intervals = drawn.intervals()
   expected = if intervals.is_empty() { "∅" } else { intervals.join(" ∪ ") }
   expect (drawn.text, reading(drawn.text)) == (drawn.text, expected)
+  expect answer(expected) == expected
 }
