@@ -1,6 +1,14 @@
 // These tests run the real main on a simulated machine.
+import random { Rng }
 import shlex
 import server/scenarios { CommandResult, run_command }
+import ./answer_model
+import ./cells { Run }
+import ./number_line { NumberLine }
+import ./printed { Row }
+import ./problem_model { Problem }
+import ./real { Real }
+import ./sign { Sign }
 
 fn with_tool(scene: fn()) { scenarios.run(main, autostart: false, scene) }
 
@@ -154,5 +162,219 @@ test "x ∈ ℝ after or is the whole line, and it clears up no other comma" wit
 
     unclear = signchart(["x(x - 5) < 0", "x > 0, x < 5, x ∈ ℝ"])
     expect unclear.exit_code == 2 and unclear.stdout == "" and unclear.stderr.contains("comma")
+  })
+}
+
+// The rest of this file reads a whole page back, and compares each thing on it with the model.
+
+fn printed_value(text: Str, x: Real) -> Real? {
+  reader.read_inequality("{text} = 0").comparisons[0].left.expression.value_at(x) catch _ { none }
+}
+
+fn printed_number(text: Str) -> Real { printed_value(text, Real.of(0)) else panic("it's a number") }
+
+// Checks a chart and its heading, and returns its numbers with whether each is said to be a
+// solution.
+fn expect_true_chart(
+  problem: Problem,
+  link: Size,
+  heading: [Text],
+  rows: [Row],
+) -> List<(Real, Bool)> {
+  (points, tries) = (rows[0].entries(), rows[2].entries())
+  expect rows[1].chars.count(char => char == '┬') == points.size
+  expect points.all(point => rows[1].chars[point.start..point.end].has('┬'))
+
+  columns = (points + tries).sorted_by(entry => entry.start)
+  expect every at in 1..columns.size { points.has(columns[at]) != points.has(columns[at - 1]) }
+  expect rows[3..].all(row => row.entries().size == columns.size)
+
+  relation = tokens.split(rows[rows.size - 1].label.trim_suffix("?"))[0].kind
+  expect relation == tokens.split(problem.links[link].symbol)[0].kind
+  factored = printed.between(
+    heading[heading.size - 1],
+    "in factors: ",
+    " {rows[rows.size - 1].label.trim_suffix("?")}",
+  )
+
+  var verdicts = List<(Real, Bool)>()
+  for at, column in columns {
+    x = printed_number(column.text)
+    cells = rows[3..].map(row => row.entries()[at])
+    expect cells.all(cell => cell.lines_up_with(column))
+
+    var overall = Sign.positive
+    for place, row in rows[3..rows.size - 2] {
+      sign = (printed_value(row.label.trim_suffix(" (below)"), x) else panic("it's defined")).sign()
+      expect cells[place].text == sign.symbol
+      overall = overall.times(sign)
+    }
+
+    holds = problem.link_holds_at(link, x)
+    expect cells[cells.size - 1].text == if holds { "yes" } else { "no" }
+    verdicts.push((x, holds))
+
+    difference = problem.difference_at(link, x) else {
+      expect cells[cells.size - 2].text == "undef"
+      continue
+    }
+
+    expect cells[cells.size - 2].text == difference.sign().symbol
+    expect overall == difference.sign() or factored == "0"
+    expect printed_value(factored, x) is some(value) and value.equals(difference)
+    for line in heading[..heading.size - 1] { expect_true_heading(line, x) }
+  }
+
+  verdicts
+}
+
+// The line names a case, or says how a pair of bars is removed.
+fn expect_true_heading(line: Str, x: Real) {
+  if line.starts_with("Case ") {
+    expect reader.read_inequality(line.cut_text(": ").1 else "").holds_at(x)
+  } else {
+    (inside, some(opened)) = line[1..].cut_text("| = ") else panic("it's an equation")
+    expect reader.read_inequality("abs({inside}) = {opened}").holds_at(x)
+  }
+}
+
+test "the charts say what the model and the solution do" (seed: u64) with scenarios {
+  var rng = random.new(seed)
+  problem = problem_model.draw_problem(edit rng)
+  with_tool(() => {
+    run = signchart([problem.typed()])
+    expect run.exit_code == 0 or (run.exit_code == 3 and problem.degree() > 2 and run.stdout == "")
+    if run.exit_code == 3 { return }
+
+    solution = reader.read_answer(printed.between(run.stdout, "Solution: ", "\n"), 'x')
+    paragraphs = printed.paragraphs(run.stdout)
+    var link: Size = 0, verdicts = List<(Real, Bool)>(), tried = List<Real>()
+    for at, lines in paragraphs {
+      if lines[lines.size - 1].starts_with("With everything") {
+        verdicts.append(
+          expect_true_chart(problem, link, lines, printed.chart(paragraphs[at + 1..]))
+        )
+      } else if lines[0].starts_with("This part holds") or lines[0].starts_with("Solution: ") {
+        if link == problem.links.size { continue }
+        part = if problem.links.size == 1 {
+          copy solution
+        } else {
+          reader.read_answer(printed.between(lines[0] + "\n", " on ", ".\n"), 'x')
+        }
+
+        expect verdicts.all(((x, holds)) => part.has(x) == holds)
+        expect every later in 1..verdicts.size { verdicts[later - 1].0.is_below(verdicts[later].0) }
+        tried.append(replace(edit verdicts, []).map(((x, _)) => x))
+        link += 1
+      }
+    }
+
+    expect link == problem.links.size
+    expect tried.size > 0 or run.stdout.contains("A denominator is zero all through")
+
+    var excluded = NumberSet.of_points([])
+    for line in run.stdout.lines().filter(line => line.starts_with("x can't be ")) {
+      place = printed.between(line, "can't be ", ", wh").trim_prefix("in ")
+      excluded = excluded.union(reader.read_answer(place, 'x'))
+    }
+
+    for x in tried + solution.line.samples() + excluded.line.samples() {
+      expect (solution.has(x), excluded.has(x))
+        == (problem.holds_at(x), not problem.is_defined_at(x))
+    }
+  })
+}
+
+// The solution, with each of its points and gaps in or out by chance, or else any answer at all.
+fn draw_attempt(edit rng: Rng, solution: solver.Solution) -> Text {
+  if rng.below(4) == 0 { return answer_model.draw_answer(edit rng, 1).text }
+
+  line = NumberLine(solution.set.line.points + solution.domain.line.points)
+  var parts: List<Text> = ["∅"]
+  for cell, x in line.samples() {
+    if solution.set.has(x) != (rng.below(line.cell_count()) == 0) {
+      parts.push(number_set.interval_text(line, Run { first: cell, last: cell }))
+    }
+  }
+
+  rng.shuffle(edit parts)
+  parts.join(" U ")
+}
+
+fn expect_true_number_line(page: Str, solution: Str, answer: Str) {
+  rows = printed.number_line(page)
+  labels = rows[2].entries()
+  expect (rows[0].pictured_set(labels), rows[1].pictured_set(labels)) == (solution, answer)
+
+  points = labels.map(label => printed_number(label.text))
+  expect every at in 1..points.size { points[at - 1].is_below(points[at]) }
+
+  decimals = rows[3].entries()
+  expect decimals.size == labels.count(label => label.text.contains("√"))
+  for decimal in decimals {
+    label =
+      labels.first_where(label => label.lines_up_with(decimal)) else panic("a decimal has no label")
+    error = printed_number(label.text).sub(printed_number(decimal.text.trim_prefix("≈")))
+    expect not printed_number("0.0005").is_below(error.abs())
+  }
+}
+
+fn without_decimals(text: Str) -> Text {
+  (before, some(rest)) = text.cut_text(" (≈") else return text
+  before + without_decimals(rest.cut(')').1 else panic("the decimal ends"))
+}
+
+// Checks each number that's offered to show a mistake, and returns all the places that are named.
+fn expect_true_mistakes(page: Str, problem: Problem, answer: NumberSet) -> NumberSet {
+  var named = NumberSet.of_points([])
+  for lines in printed.paragraphs(page).filter(lines => lines[0].starts_with("You ")) {
+    is_left_out = lines[0].starts_with("You left out ")
+    place = reader.read_answer(
+      printed.between(lines[0], if is_left_out { "out " } else { "included " }, ". Try"),
+      'x',
+    )
+    x = printed_number(without_decimals(printed.between(lines[0], "Try x = ", ":")))
+    expect place.has(x) and answer.has(x) != is_left_out and problem.holds_at(x) == is_left_out
+    named = named.union(place)
+
+    expect lines.size == 1 + problem.links.size
+    for link, line in lines[1..] {
+      if problem.difference_at(link, x) is none {
+        denominator = printed.between(line, "because the denominator ", " is zero.")
+        expect printed_value(denominator, x) is some(value) and value.is_zero()
+      } else {
+        expect line.ends_with("which is {problem.link_holds_at(link, x)}.")
+        shown =
+          reader.read_inequality(without_decimals(printed.between(line, " becomes ", ", which")))
+        expect shown.holds_at(x) == problem.link_holds_at(link, x)
+        expect shown.comparisons[0].trial(x) is :values(left, right)
+          and problem.sides[link].at(x)?.equals(left) == true
+          and problem.sides[link + 1].at(x)?.equals(right) == true
+      }
+    }
+  }
+
+  named
+}
+
+test "the number line and the marking say what the model and the solution do" (seed: u64)
+    with scenarios {
+  var rng = random.new(seed)
+  problem = problem_model.draw_problem(edit rng)
+  solution = solver.solve(reader.read_inequality(problem.typed())) catch CannotFactor(_) { return }
+  attempt = draw_attempt(edit rng, solution)
+  answer = reader.read_answer(attempt, 'x')
+  with_tool(() => {
+    run = signchart([problem.typed(), attempt])
+    expect_true_number_line(run.stdout, printed.between(run.stdout, "Solution: ", "\n"), "{answer}")
+
+    named = expect_true_mistakes(run.stdout, problem, answer)
+    numbers =
+      NumberLine(solution.set.line.points + answer.line.points + named.line.points).samples()
+    expect numbers.all(x => named.has(x) == (answer.has(x) != problem.holds_at(x)))
+    expect run.exit_code == if named.is_empty() { 0 } else { 1 }
+    expect run.stdout.contains(
+      if named.is_empty() { "Correct: " } else { "Not quite. Your answer is {answer}.\n" }
+    )
   })
 }
