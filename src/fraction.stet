@@ -1,6 +1,9 @@
 // Exact fractions of any size.
+part proofs/fraction
+
 import big { Integer }
 import ./sign { Sign }
+import ./value { Value }
 
 // A fraction in lowest terms, so `==` compares values.
 pub type Fraction { pub readonly top: Integer, pub readonly bottom: Integer }
@@ -26,9 +29,19 @@ pub spec fn Fraction.stands_for(self, top: Int, bottom: Int) -> Bool {
   @top.value() * bottom == top * @bottom.value()
 }
 
-pub fn Fraction.of(number: Int) -> Fraction { Fraction.whole(Integer.from_int(number)) }
+pub spec fn Fraction.value(self) -> Value {
+  if @bottom.value() == 1 { Value.of(@top.value()) } else { :ratio(@ratio()) }
+}
+
+pub fn Fraction.of(number: Int) -> Fraction {
+  claim result.value() == Value.of(number)
+
+  Fraction.whole(Integer.from_int(number))
+}
 
 pub fn Fraction.whole(take number: Integer) -> Fraction {
+  claim result.value() == Value.of(number.value())
+
   Fraction { top: number, bottom: Integer.from_int(1) }
 }
 
@@ -60,6 +73,7 @@ pub fn power_of_ten(exponent: Size) -> Integer { Integer.from_int(10).pow(expone
 
 pub fn Fraction.sign(self) -> Sign {
   claim result.describes(@top.value())
+  claim result.value == @value().sign() by { has_sign_of_top(self) }
 
   Sign.of(@top.sign())
 }
@@ -68,6 +82,9 @@ pub fn Fraction.is_whole(self) -> Bool { @bottom == Integer.from_int(1) }
 
 pub fn Fraction.neg(self) -> Fraction {
   claim result.stands_for(-@top.value(), @bottom.value())
+  claim result.value().is_same(@value().neg()) by {
+    has_value(result, @value().neg(), @ratio().neg())
+  }
 
   Fraction { top: @top.neg(), bottom: copy @bottom }
 }
@@ -77,12 +94,18 @@ pub fn Fraction.add(self, other: Fraction) -> Fraction {
     @top.value() * other.bottom.value() + other.top.value() * @bottom.value(),
     @bottom.value() * other.bottom.value(),
   )
+  claim result.value().is_same(@value().plus(other.value())) by {
+    has_value(result, @value().plus(other.value()), @ratio().plus(other.ratio()))
+  }
 
   Fraction(@top.mul(other.bottom).add(other.top.mul(@bottom)), @bottom.mul(other.bottom))
 }
 
 pub fn Fraction.mul(self, other: Fraction) -> Fraction {
   claim result.stands_for(@top.value() * other.top.value(), @bottom.value() * other.bottom.value())
+  claim result.value().is_same(@value().times(other.value())) by {
+    has_value(result, @value().times(other.value()), @ratio().times(other.ratio()))
+  }
 
   Fraction(@top.mul(other.top), @bottom.mul(other.bottom))
 }
@@ -91,12 +114,17 @@ pub fn Fraction.mul(self, other: Fraction) -> Fraction {
 pub fn Fraction.reciprocal(self) -> Fraction? {
   claim (result is none) == (@top.value() == 0)
   claim if result is some(flipped) { flipped.stands_for(@bottom.value(), @top.value()) }
+  claim (result is none) == (@value().sign() == 0) by { has_sign_of_top(self) }
+  claim if result is some(flipped) { flipped.value().times(@value()).is_same(Value.of(1)) } by {
+    if result is some(flipped) { is_flipped(self, flipped) }
+  }
 
   if @top.is_zero() { none } else { Fraction(@bottom, @top) }
 }
 
 pub fn Fraction.floor(self) -> Integer {
   claim result.value() * @bottom.value() <= @top.value() < (result.value() + 1) * @bottom.value()
+  claim @value().has_floor(result.value()) by { is_floor(self, result.value()) }
 
   (@top.div_rem_floor(@bottom) else panic("the bottom is positive")).quotient
 }

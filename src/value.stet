@@ -1,0 +1,143 @@
+// The real numbers, as claims speak of them. They're defined here from whole numbers, and share
+// nothing with real.stet, which is proved against them. Nothing here runs.
+part proofs/limits, proofs/algebra
+
+import ./proofs/ratio { Ratio }
+
+// Any real number that can be written with arithmetic and square roots. It's the limit of its
+// estimates. One number has many forms, so compare with `is_same`.
+pub spec type Value =
+  | whole(Int)
+  | ratio(Ratio)
+  | sum(Value, Value)
+  | product(Value, Value)
+  | root(Value)
+
+// Works the number out with each square root rounded down to a multiple of 1/n.
+pub spec fn Value.estimate(self, n: Int) -> Ratio {
+  require n > 0
+
+  match self {
+    :whole(number) => Ratio { top: number, bottom: 1 }
+    :ratio(number) => number
+    :sum(a, b) => a.estimate(n).plus(b.estimate(n))
+    :product(a, b) => a.estimate(n).times(b.estimate(n))
+    :root(a) => a.estimate(n).root(n)
+  }
+}
+
+spec data Precision { n: Int } where n > 0
+spec data Margin { k: Int, from: Int } where k > 0 and from > 0
+
+// From some precision on, every estimate is at least 1/k from zero, on the same side.
+spec fn Value.stays_clear(self, side: Int, margin: Margin) -> Bool {
+  every precision: Precision {
+    if precision.n >= margin.from { @estimate(precision.n).is_clear(side, margin.k) }
+  }
+}
+
+spec fn Value.is_on(self, side: Int) -> Bool {
+  any margin: Margin { @stays_clear(side, margin) }
+}
+
+// 1, 0 or -1.
+pub spec fn Value.sign(self) -> Int {
+  opaque
+
+  claim -1 <= result <= 1
+
+  if @is_on(1) { 1 } else if @is_on(-1) { -1 } else { 0 }
+}
+
+pub spec fn Value.of(number: Int) -> Value {
+  claim result.sign() == number.sign() by {
+    sign_of_exact(:whole(number), Ratio { top: number, bottom: 1 })
+  }
+
+  :whole(number)
+}
+
+pub spec fn Value.times(self, other: Value) -> Value {
+  claim result.sign()
+      == if @sign() == 0 { 0 } else if @sign() > 0 { other.sign() } else { -other.sign() } by {
+    sign_of_product(self, other)
+  }
+
+  :product(self, other)
+}
+
+pub spec fn Value.neg(self) -> Value {
+  claim result.sign() == -@sign()
+
+  Value.of(-1).times(self)
+}
+
+pub spec fn Value.plus(self, other: Value) -> Value {
+  claim if @sign() == 0 or @sign() == other.sign() { result.sign() == other.sign() } by {
+    signs_add(self, other)
+  }
+
+  claim if other.sign() == 0 { result.sign() == @sign() } by { signs_add(self, other) }
+
+  :sum(self, other)
+}
+
+pub spec fn Value.minus(self, other: Value) -> Value { @plus(other.neg()) }
+
+pub spec fn Value.squared(self) -> Value { @times(self) }
+
+// The sign of this number minus the other.
+pub spec fn Value.compare(self, other: Value) -> Int { @minus(other).sign() }
+
+pub spec fn Value.is_same(self, other: Value) -> Bool { @compare(other) == 0 }
+
+pub spec fn Value.has_floor(self, floor: Int) -> Bool {
+  @compare(Value.of(floor)) >= 0 and @compare(Value.of(floor + 1)) < 0
+}
+
+// The root of a positive number is positive, and its square is that number.
+pub proof fn is_square_root(x: Value) {
+  require x.sign() > 0
+  claim Value.root(x).sign() > 0, Value.root(x).squared().is_same(x)
+
+  root_squares_back(x, 1)
+  root_squares_back(x, -1)
+  prove every margin: Margin { not Value.root(x).stays_clear(-1, margin) } by {
+    at = Precision { n: margin.from }
+    prove not Value.root(x).estimate(at.n).is_clear(-1, margin.k)
+  }
+}
+
+pub spec fn Value.is_exactly(self, number: Ratio) -> Bool {
+  every at: Precision { @estimate(at.n) == number }
+}
+
+// A number whose estimates never change has their sign.
+pub proof fn sign_of_exact(x: Value, number: Ratio) {
+  require x.is_exactly(number)
+  claim x.sign() == number.top.sign()
+
+  has_one_side(x)
+  if number.top != 0 {
+    prove x.stays_clear(number.top.sign(), Margin { k: number.bottom, from: 1 })
+  } else {
+    prove every margin: Margin {
+      not x.stays_clear(1, margin) and not x.stays_clear(-1, margin)
+    } by {
+      at = Precision { n: margin.from }
+      prove x.estimate(at.n) == number
+    }
+  }
+}
+
+// Ordinary algebra. To show that one expression has some sign, rearrange it into sums and products
+// of others whose signs are known.
+pub proof fn rearrange(a: Value, b: Value) {
+  require a.is_rearranged(b)
+  claim a.sign() == b.sign()
+
+  if a.is_on(1) { side_is_kept(a, b, 1) }
+  if a.is_on(-1) { side_is_kept(a, b, -1) }
+  if b.is_on(1) { side_is_kept(b, a, 1) }
+  if b.is_on(-1) { side_is_kept(b, a, -1) }
+}
