@@ -10,10 +10,11 @@ fn Real.terms(self) -> List<Term> {
   match self {
     :rational(number) if number.sign() is :zero => []
     :rational(number) => [Term { coefficient: number, radicand: Fraction.of(1), nested_roots: "" }]
-    :surd(base, scale, radicand) => base.terms() + scale.terms().map(term => match radicand {
-      :rational(number) => Term { ..term, radicand: term.radicand.mul(number) }
-      :surd(_, _, _) => Term { ..term, nested_roots: "{term.nested_roots}√({radicand})" }
-    })
+    :surd(base, scale, Root { radicand }) => base.terms()
+      + scale.terms().map(term => match radicand {
+        :rational(number) => Term { ..term, radicand: term.radicand.mul(number) }
+        :surd(_, _, _) => Term { ..term, nested_roots: "{term.nested_roots}√({radicand})" }
+      })
   }
 }
 

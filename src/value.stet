@@ -86,10 +86,33 @@ pub spec fn Value.minus(self, other: Value) -> Value { @plus(other.neg()) }
 
 pub spec fn Value.squared(self) -> Value { @times(self) }
 
+pub spec fn Value.power(self, exponent: Int) -> Value {
+  if exponent <= 0 { Value.of(1) } else { @power(exponent - 1).times(self) }
+}
+
 // The sign of this number minus the other.
-pub spec fn Value.compare(self, other: Value) -> Int { @minus(other).sign() }
+pub spec fn Value.compare(self, other: Value) -> Int {
+  opaque
+
+  claim result == @minus(other).sign()
+  claim if other.sign() == 0 { result == @sign() }
+  claim if self == other { result == 0 } by { rearrange(@minus(self), Value.of(0)) }
+  claim if result == 0 { @sign() == other.sign() } by { rearrange(self, @minus(other).plus(other)) }
+
+  @minus(other).sign()
+}
 
 pub spec fn Value.is_same(self, other: Value) -> Bool { @compare(other) == 0 }
+
+pub spec fn Value.abs(self) -> Value {
+  if @sign() < 0 { @neg() } else { self }
+}
+
+pub spec fn Value.is_inverse_of(self, other: Value) -> Bool { @times(other).is_same(Value.of(1)) }
+
+pub spec fn Value.is_root_of(self, square: Value) -> Bool {
+  @sign() >= 0 and @squared().is_same(square)
+}
 
 pub spec fn Value.has_floor(self, floor: Int) -> Bool {
   @compare(Value.of(floor)) >= 0 and @compare(Value.of(floor + 1)) < 0
@@ -140,4 +163,51 @@ pub proof fn rearrange(a: Value, b: Value) {
   if a.is_on(-1) { side_is_kept(a, b, -1) }
   if b.is_on(1) { side_is_kept(b, a, 1) }
   if b.is_on(-1) { side_is_kept(b, a, -1) }
+}
+
+pub proof fn order_flips(a: Value, b: Value) {
+  about a.compare(b)
+  claim a.compare(b) == -b.compare(a)
+
+  rearrange(a.minus(b), b.minus(a).neg())
+}
+
+pub proof fn order_chains(a: Value, b: Value, c: Value) {
+  about a.compare(b), b.compare(c)
+  claim if a.compare(b) == 0 or a.compare(b) == b.compare(c) { a.compare(c) == b.compare(c) }
+  claim if b.compare(c) == 0 { a.compare(c) == a.compare(b) }
+
+  rearrange(a.minus(c), a.minus(b).plus(b.minus(c)))
+}
+
+// Two numbers are the same if their difference can be rearranged into something that's zero.
+pub proof fn differ_by(a: Value, b: Value, difference: Value) {
+  require a.minus(b).is_rearranged(difference)
+  claim a.compare(b) == difference.sign()
+
+  rearrange(a.minus(b), difference)
+}
+
+pub proof fn identity(a: Value, b: Value) {
+  require a.is_rearranged(b)
+  claim a.is_same(b)
+
+  differ_by(a, b, Value.of(0))
+}
+
+pub proof fn substitute(a: Value, b: Value, c: Value, d: Value) {
+  require a.is_same(c), b.is_same(d)
+  claim a.plus(b).is_same(c.plus(d)), a.times(b).is_same(c.times(d))
+
+  differ_by(a.plus(b), c.plus(d), a.minus(c).plus(b.minus(d)))
+  differ_by(a.times(b), c.times(d), a.minus(c).times(b).plus(b.minus(d).times(c)))
+}
+
+pub proof fn exponents_add(x: Value, m: Int, n: Int) {
+  require m >= 0, n >= 0
+  claim x.power(m).times(x.power(n)).is_rearranged(x.power(m + n))
+  claim x.power(m).times(x.power(n)).is_same(x.power(m + n))
+
+  if n > 0 { exponents_add(x, m, n - 1) }
+  identity(x.power(m).times(x.power(n)), x.power(m + n))
 }

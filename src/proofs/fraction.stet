@@ -41,3 +41,15 @@ proof fn is_floor(number: Fraction, floor: Int) {
     number.ratio().minus(Ratio { top: floor + 1, bottom: 1 }),
   )
 }
+
+pub proof fn top_over_bottom(number: Fraction) {
+  spec (top, bottom) = (number.top.value(), number.bottom.value())
+  claim number.value().times(Value.of(bottom)).is_same(Value.of(top))
+  claim number.value().sign() == top.sign()
+
+  has_sign_of_top(number)
+  value.sign_of_exact(
+    number.value().times(Value.of(bottom)).minus(Value.of(top)),
+    number.ratio().times(Ratio { top: bottom, bottom: 1 }).minus(Ratio { top, bottom: 1 }),
+  )
+}
