@@ -249,9 +249,17 @@ pub fn Real.compare(self, other: Real) -> Sign {
   @sub(other).sign()
 }
 
-pub fn Real.equals(self, other: Real) -> Bool { @compare(other) is :zero }
+pub fn Real.equals(self, other: Real) -> Bool {
+  claim result == @value().is_same(other.value())
 
-pub fn Real.is_below(self, other: Real) -> Bool { @compare(other) is :negative }
+  @compare(other) is :zero
+}
+
+pub fn Real.is_below(self, other: Real) -> Bool {
+  claim result == (@value().compare(other.value()) < 0)
+
+  @compare(other) is :negative
+}
 
 pub fn Real.floor(self) -> Integer {
   claim @value().compare(Value.of(result.value() + 1)) < 0

@@ -211,3 +211,15 @@ pub proof fn exponents_add(x: Value, m: Int, n: Int) {
   if n > 0 { exponents_add(x, m, n - 1) }
   identity(x.power(m).times(x.power(n)), x.power(m + n))
 }
+
+pub proof fn opposites_reverse() {
+  claim every a: Value, b: Value { a.neg().compare(b) == b.neg().compare(a) } by {
+    differ_by(a.neg(), b, b.neg().minus(a))
+  }
+}
+
+pub proof fn scaling_keeps_order(a: Value, b: Value, scale: Value) {
+  claim if scale.sign() > 0 { a.times(scale).compare(b.times(scale)) == a.compare(b) }
+
+  differ_by(a.times(scale), b.times(scale), a.minus(b).times(scale))
+}
