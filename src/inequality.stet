@@ -1,7 +1,11 @@
 // An inequality as it was typed, and what happens when a number is put into it. Nothing here
 // simplifies, so no denominator can get lost.
+part proofs/inequality
+
+import ./quotient { Quotient }
 import ./real { Real }
 import ./relation { Relation }
+import ./value { Value }
 
 pub type Expression =
   | number(Real)
@@ -20,6 +24,46 @@ pub data Inequality { variable: Char, comparisons: List<Comparison> }
 
 pub data ZeroDenominator { typed: Text }
 
+// What an expression means at any real number. It's undefined if any denominator in it is zero.
+pub spec fn Expression.at(self, x: Value) -> Quotient {
+  match self {
+    :number(number) => Quotient.of(number.value())
+    :variable => Quotient.of(x)
+    :sum(terms) => sum_at(terms, terms.size, x)
+    :product(factors) => product_at(factors, factors.size, x)
+    :power(base, exponent) => base.at(x).power(exponent)
+    :reciprocal(denominator, _) => denominator.at(x).reciprocal()
+    :absolute(inside, _) => inside.at(x).abs()
+  }
+}
+
+// The sum of the first `count` terms.
+pub spec fn sum_at(terms: [Expression], count: Int, x: Value) -> Quotient {
+  if count <= 0 or count > terms.size { return Quotient.of(Value.of(0)) }
+  sum_at(terms, count - 1, x).plus(terms[count - 1].at(x))
+}
+
+pub spec fn product_at(factors: [Expression], count: Int, x: Value) -> Quotient {
+  if count <= 0 or count > factors.size { return Quotient.of(Value.of(1)) }
+  product_at(factors, count - 1, x).times(factors[count - 1].at(x))
+}
+
+pub spec fn Comparison.difference_at(self, x: Value) -> Quotient {
+  @left.expression.at(x).minus(@right.expression.at(x))
+}
+
+pub spec fn Comparison.is_true_at(self, x: Value) -> Bool {
+  @difference_at(x).is_defined() and @relation.holds_between(@difference_at(x).sign(), 0)
+}
+
+pub spec fn Inequality.is_defined_at(self, x: Value) -> Bool {
+  every comparison in @comparisons { comparison.difference_at(x).is_defined() }
+}
+
+pub spec fn Inequality.is_true_at(self, x: Value) -> Bool {
+  every comparison in @comparisons { comparison.is_true_at(x) }
+}
+
 pub Comparison is Shown {
   fn text(self) -> Text { "{@left.typed} {@relation.symbol} {@right.typed}" }
 }
@@ -37,17 +81,52 @@ pub fn Expression.has_variable(self) -> Bool {
 
 // Fails with the first denominator that's zero.
 pub fn Expression.value_at(self, x: Real) -> Real {
+  claim fails == not @at(x.value()).is_defined() by { undefined_if_a_part_is(self, x.value()) }
+  claim if succeeds { @at(x.value()).has_value(result.value()) } by {
+    if succeeds { value_from_inside(self, x.value(), result.value()) }
+  }
+
   match self {
     :number(number) => number
     :variable => copy x
     :sum(terms) => {
       var total = Real.of(0)
-      for term in terms { total = total.add(term.value_at(x)) }
+      proof quotient.over_one(Quotient.of(Value.of(0)), Quotient.of(Value.of(0)))
+      for done, term in terms {
+        invariant sum_at(terms, done, x.value()).has_value(total.value())
+
+        spec before = total.value()
+        part = term.value_at(x)
+        total = total.add(part)
+        proof quotient.value_of_sum(
+          sum_at(terms, done, x.value()),
+          term.at(x.value()),
+          before,
+          part.value(),
+          total.value(),
+        )
+      }
+
       total
     }
     :product(factors) => {
       var total = Real.of(1)
-      for factor in factors { total = total.mul(factor.value_at(x)) }
+      proof quotient.over_one(Quotient.of(Value.of(1)), Quotient.of(Value.of(1)))
+      for done, factor in factors {
+        invariant product_at(factors, done, x.value()).has_value(total.value())
+
+        spec before = total.value()
+        part = factor.value_at(x)
+        total = total.mul(part)
+        proof quotient.value_of_product(
+          product_at(factors, done, x.value()),
+          factor.at(x.value()),
+          before,
+          part.value(),
+          total.value(),
+        )
+      }
+
       total
     }
     :power(base, exponent) => base.value_at(x).pow(exponent)
@@ -61,22 +140,46 @@ pub fn Expression.value_at(self, x: Real) -> Real {
 pub type Trial = undefined(denominator: Text) | values(left: Real, right: Real)
 
 pub fn Comparison.trial(self, x: Real) -> Trial {
+  claim (result is :values(_, _)) == @difference_at(x.value()).is_defined()
+  claim if result is :values(left, right) {
+    @left.expression.at(x.value()).has_value(left.value())
+      and @right.expression.at(x.value()).has_value(right.value())
+  }
+
+  claim if result is :values(left, right) {
+    left.value().compare(right.value()) == @difference_at(x.value()).sign()
+  } by {
+    if result is :values(left, right) {
+      quotient.sign_of_difference(
+        @left.expression.at(x.value()),
+        @right.expression.at(x.value()),
+        left.value(),
+        right.value(),
+      )
+    }
+  }
+
   Trial.values(@left.expression.value_at(x), @right.expression.value_at(x)) catch zero {
     :undefined(zero.typed)
   }
 }
 
 pub fn Comparison.holds_at(self, x: Real) -> Bool {
+  claim result == @is_true_at(x.value())
+
   @trial(x) is :values(left, right) and @relation.allows(left.compare(right))
 }
 
 pub fn Inequality.holds_at(self, x: Real) -> Bool {
+  claim result == @is_true_at(x.value())
+
   @comparisons.all(comparison => comparison.holds_at(x))
 }
 
 // The first denominator that this number makes zero, as it was typed.
 pub fn Inequality.zero_denominator_at(self, x: Real) -> Text? {
   claim if result is not none { not @holds_at(x) }
+  claim (result is none) == @is_defined_at(x.value())
 
   for comparison in @comparisons {
     if comparison.trial(x) is :undefined(denominator) { return denominator }

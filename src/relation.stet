@@ -12,7 +12,7 @@ pub table Relation | symbol: Str | below: Bool | same: Bool | above: Bool {
   unequal          | "≠"         | true        | false      | true
 }
 
-spec fn Relation.holds_between(self, left: Int, right: Int) -> Bool {
+pub spec fn Relation.holds_between(self, left: Int, right: Int) -> Bool {
   match self {
     :less => left < right
     :at_most => left <= right

@@ -223,3 +223,12 @@ pub proof fn scaling_keeps_order(a: Value, b: Value, scale: Value) {
 
   differ_by(a.times(scale), b.times(scale), a.minus(b).times(scale))
 }
+
+pub proof fn power_of_one(n: Int) {
+  claim Value.of(1).power(n).is_same(Value.of(1))
+
+  if n > 0 {
+    power_of_one(n - 1)
+    identity(Value.of(1).power(n - 1).times(Value.of(1)), Value.of(1).power(n - 1))
+  }
+}
