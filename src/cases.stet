@@ -20,7 +20,7 @@ pub data Case {
 pub fn split(expression: Expression, span: Span) -> List<Case> {
   match expression {
     :number(number) => [Case { span: copy span, value: Product.of_number(number) }]
-    :variable => [Case { span: copy span, value: Product.of(Polynomial.of([0, 1])) }]
+    :variable => [Case { span: copy span, value: Product.of(Polynomial.variable()) }]
     :sum(terms) => combine(terms, span, :add)
     :product(factors) => combine(factors, span, :multiply)
     :power(base, exponent) =>
