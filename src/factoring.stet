@@ -1,8 +1,12 @@
 // Splits a polynomial into linear and quadratic pieces. Approximate roots only propose a piece, and
 // exact division decides.
+part proofs/factoring
+
+import ./number_line { are_alike, is_among }
 import ./polynomial { Polynomial }
 import ./real { Real }
 import ./sturm { Chain }
+import ./value { Value }
 
 // Returns pieces whose product is a constant multiple of `whole`. Each is in standard form and has
 // no repeated root. One that couldn't be split is left with a degree above 2.
@@ -80,15 +84,35 @@ fn split_quartic(quartic: Polynomial) -> List<Polynomial>? {
   splits.min_by(halves => halves.count(half => not half.is_rational()))
 }
 
+// The polynomial is zero at these points and no others, and keeps its sign between them.
+pub spec fn are_all_roots(piece: Polynomial, points: [Real]) -> Bool {
+  (every x: Value { (piece.at(x).sign() == 0) == is_among(x, points) })
+    and every x: Value, y: Value {
+      if are_alike(x, y, points) { piece.at(x).sign() == piece.at(y).sign() }
+    }
+}
+
 // The real roots of a linear or quadratic piece from `factor`, in order.
 pub fn roots(piece: Polynomial) -> List<Real> {
+  claim are_all_roots(piece, result)
+
   match piece.coefficients {
-    [b, a] => [b.neg().div(a)]
+    [b, a] => {
+      root = b.neg().div(a)
+      proof solves_line(piece, root)
+      [root]
+    }
     [c, b, a] => {
       // Completing the square gives √(√2) where the usual formula would give √(4√2)/2.
-      middle = b.neg().div(a).half()
-      spread = middle.squared().sub(c.div(a)).sqrt() else return []
-      [middle.sub(spread), middle.add(spread)]
+      (sum, product) = (b.neg().div(a), c.div(a))
+      middle = sum.half()
+      square = middle.squared().sub(product)
+      proof completes_square(piece, sum.value(), product.value(), middle.value(), square.value())
+
+      spread = square.sqrt() else return []
+      (low, high) = (middle.sub(spread), middle.add(spread))
+      proof solves_square(piece, middle.value(), square.value(), spread.value(), low, high)
+      [low, high]
     }
     else => panic("only linear and quadratic pieces are solved")
   }
