@@ -1,8 +1,12 @@
 // A quotient of polynomials, kept as a product so that the factors that were typed stay apart.
+part proofs/product
+
 import ./factoring
 import ./polynomial { Polynomial }
+import ./quotient { Quotient }
 import ./real { Real }
 import ./sign { Sign }
+import ./value { Value }
 
 // A factor of the denominator has a negative exponent.
 pub data Factor { piece: Polynomial, exponent: Exponent }
@@ -10,62 +14,156 @@ pub data Factor { piece: Polynomial, exponent: Exponent }
 // No polynomial that fits in memory has a higher degree.
 pub type Exponent = Int where -(1 << 56) <= it <= 1 << 56
 
-// The pieces are different and in standard form, and no exponent is 0. Zero has no factors.
+// The pieces are different and in standard form. Zero has no factors.
 pub type Product { pub readonly constant: Real, pub readonly factors: List<Factor> }
+  claim every factor in @factors { factor.exponent != 0 }
 
 pub data ExponentTooLarge {}
 
-pub fn Product.of_number(number: Real) -> Product { Product { constant: number, factors: [] } }
-
-pub fn Product.of(whole: Polynomial) -> Product {
-  if whole.degree() <= 0 { return Product.of_number(whole.leading()) }
-  Product.of_pieces(whole, [whole.standard()])
+// The product at any real number.
+pub spec fn Product.at(self, x: Value) -> Quotient {
+  Quotient.of(@constant.value()).times(factors_at(@factors, x))
 }
 
-// `whole` is a constant times the pieces.
-fn Product.of_pieces(whole: Polynomial, pieces: [Polynomial]) -> Product {
+pub spec fn factors_at(factors: [Factor], x: Value) -> Quotient {
+  last = factors.last() else return Quotient.of(Value.of(1))
+  factors_at(factors[..factors.size - 1], x).times(signed_power(last.piece.at(x), last.exponent))
+}
+
+pub spec fn signed_power(base: Value, exponent: Int) -> Quotient {
+  Quotient { top: base.power(exponent), bottom: base.power(-exponent) }
+}
+
+// Whether the product has this value at x, if the value is defined.
+pub spec fn Product.gives(self, x: Value, expected: Quotient) -> Bool {
+  opaque
+
+  claim result == expected.comes_to(@at(x))
+
+  expected.comes_to(@at(x))
+}
+
+pub fn Product.of_number(number: Real) -> Product {
+  claim every a: Value, x: Value {
+    if number.stands_for(a) { result.gives(x, Quotient.of(a)) }
+  } by {
+    is_constant(result, a, x)
+  }
+
+  Product { constant: number, factors: [] }
+}
+
+pub fn Product.of(whole: Polynomial) -> Product {
+  claim every a: Value, x: Value {
+    if whole.at(x).is_same(a) { result.gives(x, Quotient.of(a)) }
+  } by {
+    polynomial.written_out(whole, x)
+    if result.factors is [_] { is_one_piece(result, whole, a, x) }
+  }
+
+  if whole.degree() <= 0 { return Product.of_number(whole.leading()) }
+
+  piece = whole.standard()
+  Product {
+    constant: whole.leading().div(piece.leading()),
+    factors: [Factor { piece, exponent: 1 }],
+  }
+}
+
+// Splits a piece as far as it can be. The parts are multiplied back, so that none can be lost.
+fn Product.of_parts(whole: Polynomial) -> Product {
+  claim if succeeds {
+    every x: Value { result.gives(x, Quotient.of(whole.at(x))) }
+  } by {
+    if succeeds { quotient.same_parts(Quotient.of(whole.at(x)), result.at(x)) }
+  }
+
   var product = Product.of_number(whole.leading())
-  for piece in pieces {
+  for piece in factoring.factor(whole) {
     product.constant = product.constant.div(piece.leading())
     product.include(piece, 1)
   }
 
+  if not product.expanded().equals(whole) { panic("the factors don't multiply back") }
   product
 }
 
 // Multiplies by a power of a piece. This is where factors cancel.
 fn Product.include(edit self, piece: Polynomial, exponent: Exponent) {
-  if edit @factors.first_where(factor => factor.piece.equals(piece)) is some(factor) {
-    factor.exponent = Exponent.of(factor.exponent + exponent) else fail ExponentTooLarge {}
+  claim if succeeds { @is_times(old self, piece, exponent) }
+
+  spec before = self
+  if @factors.find_where(factor => factor.piece.equals(piece)) is some(at) {
+    @factors[at].exponent = Exponent.of(@factors[at].exponent + exponent)
+      else fail ExponentTooLarge {}
+    proof exponent_changed(before.factors, @factors, at, piece, exponent)
   } else {
     @factors.push(Factor { piece, exponent })
+    proof factor_added(before.factors, @factors, piece, exponent)
   }
 
+  spec all = @factors
   @factors.retain(factor => factor.exponent != 0)
+  proof is_included(before, all, self, piece, exponent)
 }
 
 pub fn Product.is_zero(self) -> Bool { @constant.is_zero() }
 
 pub fn Product.mul(take self, other: Product) -> Product {
-  @constant = @constant.mul(other.constant)
-  if @is_zero() { return Product.of_number(Real.of(0)) }
+  claim if succeeds {
+    every x: Value { @at(x).times(other.at(x)).cancels_to(result.at(x)) }
+  }
 
-  for factor in other.factors { @include(factor.piece, factor.exponent) }
+  claim every a: Quotient, b: Quotient, x: Value {
+    if succeeds and @gives(x, a) and other.gives(x, b) { result.gives(x, a.times(b)) }
+  } by {
+    if succeeds { gives_product(self, other, result, a, b, x) }
+  }
+
+  spec first = self
+  @constant = @constant.mul(other.constant)
+  if @is_zero() {
+    zero = Product.of_number(Real.of(0))
+    proof product_is_zero(first, other, zero)
+    return zero
+  }
+
+  proof constants_multiply(first, other, self)
+  for done, factor in other.factors {
+    invariant is_multiplied_up_to(self, first, other, done)
+
+    spec before = self
+    @include(factor.piece, factor.exponent)
+    proof one_more_factor(before, self, first, other, done)
+  }
+
   self
 }
 
 pub fn Product.pow(self, exponent: Size) -> Product {
+  claim if succeeds {
+    every x: Value { result.gives(x, @at(x).raised(exponent)) }
+  }
+
   var product = Product.of_number(@constant.pow(exponent))
-  for factor in @factors {
+  proof constant_raised(self, exponent, product)
+  for done, factor in @factors {
+    invariant is_raised_up_to(product, self, exponent, done)
+
+    spec before = product
     power = factor.exponent.checked_mul(exponent) else fail ExponentTooLarge {}
     product.include(factor.piece, Exponent.of(power) else fail ExponentTooLarge {})
+    proof one_more_raised(before, product, self, exponent, done)
   }
 
   product
 }
 
+// For a product that's known not to be zero. Otherwise the division panics.
 pub fn Product.reciprocal(self) -> Product {
-  require not @is_zero()
+  claim every x: Value { @at(x).flipped().cancels_to(result.at(x)) } by {
+    is_flipped(self, result, x)
+  }
 
   Product {
     constant: Real.of(1).div(@constant),
@@ -75,30 +173,84 @@ pub fn Product.reciprocal(self) -> Product {
 
 // Takes out the common denominator and the shared factors, and adds up what's left.
 pub fn Product.add(self, other: Product) -> Product {
+  claim if succeeds {
+    every x: Value { result.gives(x, @at(x).plus(other.at(x))) }
+  } by {
+    quotient.add_zero(@at(x), other.at(x))
+    quotient.add_zero(other.at(x), @at(x))
+  }
+
   if @is_zero() { return other }
   if other.is_zero() { return self }
 
+  common = @in_common(other)
+  scale = common.reciprocal()
+  (first, second) = (@mul(scale), other.mul(scale))
+  (left, right) = (first.expanded(), second.expanded())
+  proof sum_of_the_rest(self, other, common, scale, first, second, left, right)
+  rest = Product.of(left.add(right))
+  prove every x: Value { rest.gives(x, Quotient.of(left.at(x).plus(right.at(x)))) }
+  prove every x: Value { common.gives(x, common.at(x)) }
+  common.mul(rest)
+}
+
+// Each piece to the lower of its two exponents.
+fn Product.in_common(self, other: Product) -> Product {
+  claim if succeeds { result.is_defined_with(self, other) }
+
   var common = Product.of_number(Real.of(1))
   for Factor { piece, .. } in @factors + other.factors {
+    invariant common.is_defined_with(self, other)
+
     if common.exponent_of(piece) == 0 {
-      common.include(piece, min(@exponent_of(piece), other.exponent_of(piece)))
+      spec before = common
+      exponent = min(@exponent_of(piece), other.exponent_of(piece))
+      common.include(piece, exponent)
+      proof stays_defined(before, common, self, other, piece, exponent)
     }
   }
 
-  scale = common.reciprocal()
-  common.mul(Product.of(@mul(scale).expanded().add(other.mul(scale).expanded())))
+  common
 }
 
 fn Product.exponent_of(self, piece: Polynomial) -> Exponent {
+  claim every x: Value {
+    if result < 0 and @at(x).is_defined() { piece.at(x).sign() != 0 }
+  } by {
+    signs_of_factors(@factors, x)
+  }
+
   @factors.first_where(factor => factor.piece.equals(piece))?.exponent else 0
+}
+
+spec fn Product.expands_to(self, whole: Polynomial) -> Bool {
+  every x: Value {
+    whole.at(x).is_same(@at(x).top) and @at(x).bottom.is_same(Value.of(1))
+  }
 }
 
 fn Product.expanded(self) -> Polynomial {
   require @factors.all(factor => factor.exponent > 0)
+  claim @expands_to(result)
 
   var whole = Polynomial([@constant])
-  for factor in @factors {
-    for _ in 0..factor.exponent { whole = whole.mul(factor.piece) }
+  proof constant_expanded(whole, self)
+  for done, factor in @factors {
+    invariant is_expanded_up_to(whole, self, done)
+
+    spec before = whole
+    proof no_power_yet(whole, factor.piece)
+    for power in 0..factor.exponent {
+      invariant every x: Value {
+        whole.at(x).is_same(before.at(x).times(factor.piece.at(x).power(power)))
+      }
+
+      spec lower = whole
+      whole = whole.mul(factor.piece)
+      proof one_more_power(before, lower, whole, factor.piece, power)
+    }
+
+    proof one_more_expanded(before, whole, self, done)
   }
 
   whole
@@ -106,26 +258,57 @@ fn Product.expanded(self) -> Polynomial {
 
 // The same product, with each piece split as far as it can be.
 pub fn Product.factored(self) -> Product {
+  claim every a: Quotient, x: Value {
+    if succeeds and @gives(x, a) { result.gives(x, a) }
+  } by {
+    if succeeds { quotient.chain(a, @at(x), result.at(x)) }
+  }
+
   var product = Product.of_number(@constant)
-  for Factor { piece, exponent } in @factors {
-    parts = Product.of_pieces(piece, factoring.factor(piece))
-    power = parts.pow(exponent.abs())
-    product = product.mul(if exponent < 0 { power.reciprocal() } else { power })
+  prove every x: Value { product.gives(x, @first_factors_at(0, x)) }
+  for done, factor in @factors {
+    invariant every x: Value { product.gives(x, @first_factors_at(done, x)) }
+
+    proof first_factors_grow(self, done)
+    product = product.mul(factor.factored())
   }
 
   product
 }
 
+fn Factor.factored(self) -> Product {
+  claim if succeeds {
+    every x: Value { result.gives(x, signed_power(@piece.at(x), @exponent)) }
+  }
+
+  parts = Product.of_parts(@piece)
+  power = parts.pow(@exponent.abs())
+  proof power_of_parts(self, parts, power)
+  if @exponent < 0 { power.reciprocal() } else { power }
+}
+
 // The sign of the factor with its power, as it stands above or below the fraction bar.
 pub fn Factor.sign_at(self, x: Real) -> Sign {
+  claim @exponent == 0 or result.value == @piece.at(x.value()).power(@exponent.abs()).sign() by {
+    value.sign_of_power(@piece.at(x.value()), @exponent.abs())
+  }
+
   sign = @piece.sign_at(x)
   if @exponent % 2 == 0 { sign.times(sign) } else { sign }
 }
 
 // The sign at a number where no factor of the denominator is zero.
 pub fn Product.sign_at(self, x: Real) -> Sign {
+  claim result.value == @at(x.value()).sign()
+
   var sign = @constant.sign()
-  for factor in @factors { sign = sign.times(factor.sign_at(x)) }
+  for done, factor in @factors {
+    invariant sign.value == @first_factors_at(done, x.value()).sign()
+
+    proof one_more_sign(self, done, x.value())
+    sign = sign.times(factor.sign_at(x))
+  }
+
   sign
 }
 

@@ -52,6 +52,20 @@ pub spec fn Quotient.power(self, exponent: Int) -> Quotient {
   }
 }
 
+pub spec fn Quotient.flipped(self) -> Quotient { Quotient { top: @bottom, bottom: @top } }
+
+pub spec fn Quotient.raised(self, exponent: Int) -> Quotient {
+  Quotient { top: @top.power(exponent), bottom: @bottom.power(exponent) }
+}
+
+// Whether the other is this one with a common factor taken out. Unlike `comes_to`, this still says
+// something where that factor is zero.
+pub spec fn Quotient.cancels_to(self, other: Quotient) -> Bool {
+  opaque
+
+  any common: Value { @is_scaled(other, common) }
+}
+
 // Wherever this one is defined, the other is too, and they're equal. So x²/x comes to x, but x
 // doesn't come to x²/x.
 pub spec fn Quotient.comes_to(self, other: Quotient) -> Bool {

@@ -232,3 +232,35 @@ pub proof fn power_of_one(n: Int) {
     identity(Value.of(1).power(n - 1).times(Value.of(1)), Value.of(1).power(n - 1))
   }
 }
+
+pub proof fn same_power(a: Value, b: Value, n: Int) {
+  require a.is_same(b)
+  claim a.power(n).is_same(b.power(n))
+
+  if n > 0 {
+    same_power(a, b, n - 1)
+    substitute(a.power(n - 1), a, b.power(n - 1), b)
+  }
+}
+
+pub proof fn power_distributes(a: Value, b: Value, n: Int) {
+  claim a.times(b).power(n).is_rearranged(a.power(n).times(b.power(n)))
+
+  if n > 0 { power_distributes(a, b, n - 1) }
+}
+
+pub proof fn exponents_multiply(x: Value, m: Int, n: Int) {
+  require n >= 0
+  claim x.power(m).power(n).is_rearranged(x.power(m * n))
+
+  if n > 0 {
+    exponents_multiply(x, m, n - 1)
+    if m > 0 { exponents_add(x, m * (n - 1), m) }
+  }
+}
+
+pub proof fn sign_of_power(x: Value, n: Int) {
+  claim x.power(n).sign() == if n <= 0 { 1 } else if n % 2 == 0 { x.sign().abs() } else { x.sign() }
+
+  if n > 0 { sign_of_power(x, n - 1) }
+}

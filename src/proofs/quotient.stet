@@ -39,28 +39,18 @@ pub proof fn in_product(a: Quotient, b: Quotient, c: Quotient, d: Quotient) {
 }
 
 pub proof fn in_reciprocal(a: Quotient, b: Quotient) {
-  claim if a.comes_to(b) {
-    a.reciprocal().comes_to(Quotient { top: b.bottom, bottom: b.top })
-  }
+  claim if a.comes_to(b) { a.reciprocal().comes_to(b.flipped()) }
 
-  value.rearrange(
-    cross(a.reciprocal(), Quotient { top: b.bottom, bottom: b.top }),
-    cross(a, b).times(a.bottom).neg(),
-  )
+  value.rearrange(cross(a.reciprocal(), b.flipped()), cross(a, b).times(a.bottom).neg())
 }
 
 pub proof fn in_power(a: Quotient, b: Quotient, n: Int) {
   require a.comes_to(b)
-  claim a.power(n).comes_to(Quotient { top: b.top.power(n), bottom: b.bottom.power(n) })
+  claim a.power(n).comes_to(b.raised(n))
 
   if n > 0 {
     in_power(a, b, n - 1)
-    in_product(
-      a.power(n - 1),
-      a,
-      Quotient { top: b.top.power(n - 1), bottom: b.bottom.power(n - 1) },
-      b,
-    )
+    in_product(a.power(n - 1), a, b.raised(n - 1), b)
   } else {
     value.identity(a.bottom.times(Value.of(1)), Value.of(1).times(a.bottom))
   }
@@ -143,4 +133,150 @@ pub proof fn sign_of_difference(a: Quotient, b: Quotient, u: Value, v: Value) {
 
   value_of_product(Quotient.of(Value.of(-1)), b, Value.of(-1), v, v.neg())
   value_of_sum(a, b.neg(), u, v.neg(), u.minus(v))
+}
+
+spec fn Quotient.is_scaled(self, other: Quotient, common: Value) -> Bool {
+  @top.is_same(other.top.times(common)) and @bottom.is_same(other.bottom.times(common))
+}
+
+pub proof fn cancel(a: Quotient, b: Quotient, common: Value) {
+  require a.top.is_same(b.top.times(common)), a.bottom.is_same(b.bottom.times(common))
+  claim a.cancels_to(b)
+
+  prove a.is_scaled(b, common)
+}
+
+pub proof fn same_parts(a: Quotient, b: Quotient) {
+  require a.top.is_same(b.top), a.bottom.is_same(b.bottom)
+  claim a.cancels_to(b), a.comes_to(b)
+
+  value.identity(b.top, b.top.times(Value.of(1)))
+  value.identity(b.bottom, b.bottom.times(Value.of(1)))
+  cancel(a, b, Value.of(1))
+  canceling_keeps_value(a, b)
+}
+
+pub proof fn rearrange(a: Quotient, b: Quotient) {
+  require a.top.is_rearranged(b.top), a.bottom.is_rearranged(b.bottom)
+  claim a.cancels_to(b), a.comes_to(b)
+
+  value.identity(a.top, b.top)
+  value.identity(a.bottom, b.bottom)
+  same_parts(a, b)
+}
+
+pub proof fn canceling_keeps_value(a: Quotient, b: Quotient) {
+  require a.cancels_to(b)
+  claim a.comes_to(b), cross(a, b).sign() == 0
+
+  prove every c: Value {
+    if a.is_scaled(b, c) { a.comes_to(b) and cross(a, b).sign() == 0 }
+  } by {
+    value.rearrange(
+      cross(a, b),
+      a.top.minus(b.top.times(c))
+        .times(b.bottom)
+        .minus(a.bottom.minus(b.bottom.times(c)).times(b.top)),
+    )
+  }
+}
+
+pub proof fn cancel_twice(a: Quotient, b: Quotient, c: Quotient) {
+  require a.cancels_to(b), b.cancels_to(c)
+  claim a.cancels_to(c)
+
+  prove every p: Value, q: Value {
+    if a.is_scaled(b, p) and b.is_scaled(c, q) { a.cancels_to(c) }
+  } by {
+    value.differ_by(b.top.times(p), c.top.times(q.times(p)), b.top.minus(c.top.times(q)).times(p))
+    value.differ_by(
+      b.bottom.times(p),
+      c.bottom.times(q.times(p)),
+      b.bottom.minus(c.bottom.times(q)).times(p),
+    )
+    cancel(a, c, q.times(p))
+  }
+}
+
+pub proof fn cancel_in_product(a: Quotient, b: Quotient, c: Quotient) {
+  require a.cancels_to(b)
+  claim a.times(c).cancels_to(b.times(c)), c.times(a).cancels_to(c.times(b))
+
+  prove every p: Value {
+    if a.is_scaled(b, p) { a.times(c).cancels_to(b.times(c)) }
+  } by {
+    value.differ_by(
+      a.top.times(c.top),
+      b.top.times(c.top).times(p),
+      a.top.minus(b.top.times(p)).times(c.top),
+    )
+    value.differ_by(
+      a.bottom.times(c.bottom),
+      b.bottom.times(c.bottom).times(p),
+      a.bottom.minus(b.bottom.times(p)).times(c.bottom),
+    )
+    cancel(a.times(c), b.times(c), p)
+  }
+
+  rearrange(c.times(a), a.times(c))
+  rearrange(b.times(c), c.times(b))
+  cancel_twice(c.times(a), a.times(c), b.times(c))
+  cancel_twice(c.times(a), b.times(c), c.times(b))
+}
+
+// If a * b cancels to c, so does the product of `start`, a and b to that of `start` and c.
+pub proof fn cancel_last_two(start: Quotient, a: Quotient, b: Quotient, c: Quotient) {
+  require a.times(b).cancels_to(c)
+  claim start.times(a).times(b).cancels_to(start.times(c))
+
+  rearrange(start.times(a).times(b), start.times(a.times(b)))
+  cancel_in_product(a.times(b), c, start)
+  cancel_twice(start.times(a).times(b), start.times(a.times(b)), start.times(c))
+}
+
+pub proof fn in_raised(a: Quotient, b: Quotient, n: Int) {
+  require a.is_defined(), a.comes_to(b)
+  claim a.raised(n).comes_to(b.raised(n)), a.raised(n).is_defined()
+
+  if n > 0 {
+    in_raised(a, b, n - 1)
+    in_product(a.raised(n - 1), a, b.raised(n - 1), b)
+  }
+}
+
+// What's left of a once `common` is divided out, even where that's zero.
+pub proof fn take_out(a: Quotient, common: Quotient, rest: Quotient, number: Value) {
+  require a.times(common.flipped()).cancels_to(rest), common.is_defined()
+  require rest.top.is_same(number), rest.bottom.is_same(Value.of(1))
+  claim a.comes_to(common.times(Quotient.of(number)))
+
+  divided = a.times(common.flipped())
+  canceling_keeps_value(divided, rest)
+  value.rearrange(
+    cross(a, common.times(Quotient.of(number))),
+    cross(divided, rest)
+      .minus(divided.top.times(rest.bottom.minus(Value.of(1))))
+      .plus(rest.top.minus(number).times(divided.bottom)),
+  )
+}
+
+pub proof fn distribute(common: Quotient, u: Value, v: Value) {
+  spec (first, second) = (common.times(Quotient.of(u)), common.times(Quotient.of(v)))
+  claim first.plus(second).comes_to(common.times(Quotient.of(u.plus(v))))
+
+  value.rearrange(cross(first.plus(second), common.times(Quotient.of(u.plus(v)))), Value.of(0))
+}
+
+pub proof fn add_zero(a: Quotient, zero: Quotient) {
+  claim if zero.top.sign() == 0 { a.plus(zero).comes_to(a) and zero.plus(a).comes_to(a) }
+
+  value.rearrange(cross(a.plus(zero), a), zero.top.times(a.bottom.squared()))
+  value.rearrange(cross(zero.plus(a), a), zero.top.times(a.bottom.squared()))
+}
+
+pub proof fn in_flipped(a: Quotient, b: Quotient) {
+  require a.is_defined(), a.comes_to(b)
+  claim a.flipped().comes_to(b.flipped())
+
+  value.rearrange(cross(a.flipped(), b.flipped()), cross(a, b).neg())
 }
