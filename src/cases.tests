@@ -1,4 +1,3 @@
-import ./number_line { NumberLine }
 import ./reader
 import ./span { CannotFactor }
 

@@ -145,6 +145,15 @@ pub fn Product.pow(self, exponent: Size) -> Product {
     every x: Value { result.gives(x, @at(x).raised(exponent)) }
   }
 
+  claim every a: Quotient, x: Value {
+    if succeeds and @gives(x, a) { result.gives(x, a.power(exponent)) }
+  } by {
+    quotient.in_power(a, @at(x), exponent)
+    if succeeds {
+      quotient.chain(a.power(exponent), @at(x).raised(exponent), result.at(x))
+    }
+  }
+
   var product = Product.of_number(@constant.pow(exponent))
   proof constant_raised(self, exponent, product)
   for done, factor in @factors {
@@ -165,6 +174,14 @@ pub fn Product.reciprocal(self) -> Product {
     is_flipped(self, result, x)
   }
 
+  claim every a: Quotient, x: Value {
+    if @gives(x, a) { result.gives(x, a.reciprocal()) }
+  } by {
+    quotient.in_reciprocal(a, @at(x))
+    quotient.canceling_keeps_value(@at(x).flipped(), result.at(x))
+    quotient.chain(a.reciprocal(), @at(x).flipped(), result.at(x))
+  }
+
   Product {
     constant: Real.of(1).div(@constant),
     factors: @factors.map(factor => Factor { ..factor, exponent: -factor.exponent }),
@@ -178,6 +195,15 @@ pub fn Product.add(self, other: Product) -> Product {
   } by {
     quotient.add_zero(@at(x), other.at(x))
     quotient.add_zero(other.at(x), @at(x))
+  }
+
+  claim every a: Quotient, b: Quotient, x: Value {
+    if succeeds and @gives(x, a) and other.gives(x, b) { result.gives(x, a.plus(b)) }
+  } by {
+    quotient.in_sum(a, b, @at(x), other.at(x))
+    if succeeds {
+      quotient.chain(a.plus(b), @at(x).plus(other.at(x)), result.at(x))
+    }
   }
 
   if @is_zero() { return other }

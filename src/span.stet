@@ -57,6 +57,10 @@ pub spec fn Span.has_cells(self, line: NumberLine, run: Run) -> Bool {
 // The line with the span's ends and those of the points that are in it, and the span's cells.
 pub fn Span.cut_at(self, points: [Real]) -> (NumberLine, Run) {
   claim @is_cut_at(points, result.0)
+  claim every point in points {
+    if @contains(point.value()) { is_among(point.value(), result.0.points) }
+  }
+
   claim if @is_in_order() { @has_cells(result.0, result.1) }
 
   ends = [@low, @high].filter_map(end => end)

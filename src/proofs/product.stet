@@ -621,3 +621,17 @@ proof fn one_more_sign(p: Product, done: Int, x: Value) {
 
   next_factor(p, done, x)
 }
+
+pub proof fn same_signs(factors: [Factor], x: Value, y: Value) {
+  require every factor in factors { factor.piece.at(x).sign() == factor.piece.at(y).sign() }
+  claim factors_at(factors, x).top.sign() == factors_at(factors, y).top.sign()
+  claim factors_at(factors, x).bottom.sign() == factors_at(factors, y).bottom.sign()
+
+  if factors.last() is some(last) {
+    same_signs(factors[..factors.size - 1], x, y)
+    value.sign_of_power(last.piece.at(x), last.exponent)
+    value.sign_of_power(last.piece.at(x), -last.exponent)
+    value.sign_of_power(last.piece.at(y), last.exponent)
+    value.sign_of_power(last.piece.at(y), -last.exponent)
+  }
+}

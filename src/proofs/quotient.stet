@@ -280,3 +280,12 @@ pub proof fn in_flipped(a: Quotient, b: Quotient) {
 
   value.rearrange(cross(a.flipped(), b.flipped()), cross(a, b).neg())
 }
+
+pub proof fn abs_by_side(a: Quotient, side: Int) {
+  require side == 1 or side == -1
+  claim if a.sign() != -side { a.abs().comes_to(a.times(Quotient.of(Value.of(side)))) }
+
+  signed = a.times(Quotient.of(Value.of(side)))
+  value.rearrange(cross(a, signed), a.top.times(a.bottom).times(Value.of(1 - side)))
+  value.rearrange(cross(a.neg(), signed), a.top.times(a.bottom).times(Value.of(-1 - side)))
+}
