@@ -107,6 +107,15 @@ fn Case.joined(self, right: Case, operation: Operation) -> Case {
   }
 }
 
+pub fn Case.factored(self) -> Case {
+  claim if succeeds { result.span == @span }
+  claim every a: Quotient, x: Value {
+    if succeeds and @agrees_at(x, a) { result.agrees_at(x, a) }
+  }
+
+  Case { ..self, value: @value?.factored() }
+}
+
 fn Case.pow(self, exponent: Size) -> Case {
   claim if succeeds { result.span == @span }
   claim every a: Quotient, x: Value {

@@ -70,6 +70,15 @@ pub Comparison is Shown {
 
 pub fn Expression.negated(take self) -> Expression { :product([:number(Real.of(-1)), self]) }
 
+// The left side minus the right.
+pub fn Comparison.difference(self) -> Expression {
+  claim every x: Value { @difference_at(x).is_same(result.at(x)) } by {
+    is_difference(self, result, x)
+  }
+
+  :sum([@left.expression, @right.expression.negated()])
+}
+
 pub fn Expression.has_variable(self) -> Bool {
   match self {
     :number(_) => false

@@ -76,3 +76,7 @@ pub spec fn Quotient.comes_to(self, other: Quotient) -> Bool {
 pub spec fn Quotient.has_value(self, number: Value) -> Bool {
   @is_defined() and @comes_to(Quotient.of(number))
 }
+
+pub spec fn Quotient.is_same(self, other: Quotient) -> Bool {
+  @is_defined() == other.is_defined() and @comes_to(other)
+}

@@ -1,19 +1,23 @@
 // Solves an inequality by a sign chart for each case.
+part proofs/solver
+
 import ./cases { Case }
 import ./cells
 import ./inequality { Comparison, Expression, Inequality }
-import ./number_line { NumberLine }
+import ./number_line { NumberLine, are_alike, is_among }
 import ./number_set { NumberSet }
+import ./quotient
 import ./real { Real }
 import ./sign { Sign }
-import ./span { Span }
+import ./span { Span, sturm_is_right }
+import ./value { Value }
 
 // One cell of a chart. `x` is the point, or a number in the gap. `sign` is that of the left side
 // minus the right, and is none where a denominator is zero.
 pub data Column { x: Real, is_point: Bool, sign: Sign?, is_solution: Bool }
 
-// The case's value is factored.
-pub data Chart { case: Case, columns: List<Column> }
+// The case's value is factored. The columns are the cells of `line` that are in the case's span.
+pub data Chart { case: Case, line: NumberLine, columns: List<Column> }
 
 // The charts for one comparison, from left to right, and the numbers that satisfy it.
 pub data Working { comparison: Comparison, charts: List<Chart>, set: NumberSet }
@@ -21,10 +25,43 @@ pub data Working { comparison: Comparison, charts: List<Chart>, set: NumberSet }
 // `domain` has the numbers that make no denominator zero.
 pub data Solution { workings: List<Working>, set: NumberSet, domain: NumberSet }
 
+// Of all the real numbers, the set has those that make the inequality true, and no others.
+pub spec fn Solution.solves(self, problem: Inequality) -> Bool {
+  every x: Value {
+    @set.contains(x) == problem.is_true_at(x) and @domain.contains(x) == problem.is_defined_at(x)
+  }
+}
+
+// What each column says is true all through its cell, and not just at the number that was tried.
+pub spec fn Chart.is_right_for(self, comparison: Comparison) -> Bool {
+  every column in @columns {
+    every x: Value {
+      if are_alike(x, column.x.value(), @line.points) { column.is_right_at(x, comparison) }
+    }
+  }
+}
+
+pub spec fn Column.is_right_at(self, x: Value, comparison: Comparison) -> Bool {
+  difference = comparison.difference_at(x)
+  @is_solution == comparison.is_true_at(x) and match @sign {
+    some(sign) => difference.is_defined() and difference.sign() == sign.value
+    none => not difference.is_defined()
+  }
+}
+
 pub fn solve(problem: Inequality) -> Solution {
+  claim if succeeds and sturm_is_right() { result.solves(problem) }
+
+  // A number that makes a denominator zero is never in the solution.
+  claim every x: Value {
+    if succeeds and sturm_is_right() and not problem.is_defined_at(x) { not result.set.contains(x) }
+  }
+
   workings = problem.comparisons.map(comparison => work_out(comparison))
   var set = NumberSet.everything(), domain = NumberSet.everything()
-  for working in workings {
+  for done, working in workings {
+    invariant if sturm_is_right() { solves_first(set, domain, problem, done) }
+
     set = set.intersection(working.set)
     domain = domain.intersection(set_where(working.charts, column => column.sign is not none))
   }
@@ -33,28 +70,46 @@ pub fn solve(problem: Inequality) -> Solution {
 }
 
 fn work_out(comparison: Comparison) -> Working {
-  difference = Expression.sum([comparison.left.expression, comparison.right.expression.negated()])
-  charts = cases.split(difference, Span {}).map(case => {
-    chart(comparison, Case { ..case, value: case.value?.factored() })
-  })
+  claim if succeeds and sturm_is_right() {
+    (every chart in result.charts { chart.is_right_for(comparison) })
+      and every x: Value { result.set.contains(x) == comparison.is_true_at(x) }
+  }
+
+  difference = comparison.difference()
+  proof same_meaning(comparison, difference)
+  charts = cases.split(difference, Span {}).map(case => chart(comparison, case.factored()))
 
   Working { comparison, charts, set: set_where(charts, column => column.is_solution) }
 }
 
 fn chart(comparison: Comparison, case: Case) -> Chart {
+  claim if succeeds and sturm_is_right() and agrees_with(case, comparison) {
+    result.is_right_for(comparison)
+  }
+
   zeros = if case.value is some(value) { case.zeros(value) } else { [] }
+  spec roots = zeros
   (line, run) = case.span.cut_at(zeros + case.excluded)
   var columns = List<Column>()
+  spec is_sound = sturm_is_right() and agrees_with(case, comparison)
+  proof if is_sound { one_sign_in_a_cell(case, comparison, roots, line) }
   for cell in run.first..=run.last {
+    invariant if is_sound {
+      every column in columns {
+        case.span.contains(column.x.value()) and column.is_right_at(column.x.value(), comparison)
+      }
+    }
+
     columns.push(column(comparison, case, line.sample(cell), cells.is_point(cell)))
   }
 
-  Chart { case, columns }
+  Chart { case, line, columns }
 }
 
 // The sign comes from the factors, and is then checked against what was typed.
 fn column(comparison: Comparison, case: Case, x: Real, is_point: Bool) -> Column {
   claim result.is_solution == comparison.holds_at(x)
+  claim result.x == x and result.is_right_at(x.value(), comparison)
 
   is_excluded = case.excluded.any(zero => zero.equals(x))
   sign = if is_excluded { none } else { case.value?.sign_at(x) }
@@ -82,7 +137,26 @@ pub fn Chart.canceled_zeros(self) -> List<Real> {
 
 // Side by side, the charts' columns are the cells of the whole line.
 fn set_where(charts: [Chart], test: fn(Column) -> Bool) -> NumberSet {
+  claim every x: Value {
+    any chart in charts {
+      any column in chart.columns {
+        are_alike(x, column.x.value(), chart.line.points) and result.contains(x) == test(column)
+      }
+    }
+  }
+
   columns = charts.flat_map(chart => chart.columns)
-  line = NumberLine(columns.filter(column => column.is_point).map(column => column.x))
-  NumberSet.of_cells(line, columns.map(column => test(column)))
+  line = NumberLine(charts.flat_map(chart => chart.line.points))
+  for cell, column in columns {
+    if line.cell_of(column.x) != cell { panic("the cases don't cover the line in order") }
+  }
+
+  set = NumberSet.of_cells(line, columns.map(column => test(column)))
+  prove every x: Value {
+    are_alike(x, columns[line.cell_at(x)].x.value(), line.points)
+  } by {
+    number_line.alike_in_a_cell(line, x, columns[line.cell_at(x)].x.value())
+  }
+
+  set
 }

@@ -43,3 +43,30 @@ spec fn is_one_step(expression: Expression, x: Value, inner: Value, number: Valu
     else => false
   }
 }
+
+proof fn is_difference(comparison: Comparison, difference: Expression, x: Value) {
+  require difference is :sum([left, :product([:number(scale), right])])
+    and left == comparison.left.expression
+    and right == comparison.right.expression
+    and scale.stands_for(Value.of(-1))
+  claim comparison.difference_at(x).is_same(difference.at(x))
+
+  if difference is :sum(terms)
+      and terms is [left, :product(factors)]
+      and factors is [:number(scale), right] {
+    (zero, one, a, b) =
+      (Quotient.of(Value.of(0)), Quotient.of(Value.of(1)), left.at(x), right.at(x))
+    negated = one.times(Quotient.of(scale.value())).times(b)
+    prove product_at(factors, 1, x) == one.times(Quotient.of(scale.value()))
+    prove terms[1].at(x) == negated
+    prove sum_at(terms, 1, x) == zero.plus(a)
+    prove difference.at(x) == zero.plus(a).plus(negated)
+    value.differ_by(
+      zero.plus(a).plus(negated).top,
+      a.minus(b).top,
+      scale.value().minus(Value.of(-1)).times(b.top).times(a.bottom),
+    )
+    value.identity(zero.plus(a).plus(negated).bottom, a.minus(b).bottom)
+    quotient.same_parts(a.minus(b), zero.plus(a).plus(negated))
+  }
+}
