@@ -10,7 +10,7 @@ import ./product { ExponentTooLarge }
 import ./reader
 import ./report
 import ./solver
-import ./span { CannotFactor }
+import ./span { CannotFactor, sturm_is_right }
 import ./tokens { Misread }
 
 // Solves an inequality with a sign chart, and checks your answer if you give one. With no
@@ -48,6 +48,8 @@ fn read<T>(what: Str, text: Str, parse: fn(Str) -> T fails Misread | TooDeep) ->
 }
 
 fn solve(problem: Inequality) -> solver.Solution {
+  claim if succeeds and sturm_is_right() { result.solves(problem) }
+
   solver.solve(problem) catch trouble {
     detail = match trouble {
       CannotFactor(factor) => {
@@ -70,6 +72,16 @@ fn read_answer(typed: Str, problem: Inequality) -> NumberSet {
 }
 
 fn show(problem: Inequality, solution: solver.Solution, answer: NumberSet?) -> Outcome {
+  proved require if sturm_is_right() { solution.solves(problem) }
+  claim if sturm_is_right() {
+    result
+      == if answer is some(set) and not marking.is_right(set, problem) {
+        Outcome.wrong_answer
+      } else {
+        Outcome.done
+      }
+  }
+
   var paragraphs = report.working(problem, solution), outcome = Outcome.done
   if answer is some(set) {
     mistakes = marking.mistakes(problem, solution, set)

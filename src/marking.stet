@@ -1,10 +1,13 @@
 // Tests the learner's answer by putting numbers into her own inequality.
+part proofs/marking
+
 import ./cells { Run }
 import ./inequality { Inequality }
 import ./number_line { NumberLine }
 import ./number_set { NumberSet }
 import ./real { Real }
 import ./solver { Solution }
+import ./value { Value }
 
 pub type Fault = left_out | untrue | undefined
 
@@ -23,11 +26,17 @@ fn fault_at(problem: Inequality, answer: NumberSet, x: Real) -> Fault? {
 }
 
 spec fn Mistake.is_real(self, problem: Inequality, answer: NumberSet) -> Bool {
+  x = @witness.value()
   match @fault {
-    :left_out => problem.holds_at(@witness) and not answer.has(@witness)
-    :untrue => answer.has(@witness) and not problem.holds_at(@witness)
-    :undefined => answer.has(@witness) and problem.zero_denominator_at(@witness) is not none
+    :left_out => problem.is_true_at(x) and not answer.contains(x)
+    :untrue => answer.contains(x) and problem.is_defined_at(x) and not problem.is_true_at(x)
+    :undefined => answer.contains(x) and not problem.is_defined_at(x)
   }
+}
+
+// Of all the real numbers, the answer has those that make the inequality true, and no others.
+pub spec fn is_right(answer: NumberSet, problem: Inequality) -> Bool {
+  every x: Value { answer.contains(x) == problem.is_true_at(x) }
 }
 
 // The mistakes from left to right. There are none if the answer is right.
@@ -35,9 +44,11 @@ pub fn mistakes(problem: Inequality, solution: Solution, answer: NumberSet) -> L
   claim every mistake in result { mistake.is_real(problem, answer) }
   claim result.is_empty()
     == every x in common_line(solution, answer).samples() { answer.has(x) == problem.holds_at(x) }
+  claim if solution.solves(problem) { result.is_empty() == is_right(answer, problem) }
 
   line = common_line(solution, answer)
   samples = line.samples()
+  proof if solution.solves(problem) { samples_decide(problem, solution, answer, line, samples) }
   stretches(samples.map(x => fault_at(problem, answer, x))).map(((fault, run)) => Mistake {
     fault,
     place: number_set.interval_text(line, run),
