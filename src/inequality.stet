@@ -48,6 +48,25 @@ pub spec fn product_at(factors: [Expression], count: Int, x: Value) -> Quotient 
   product_at(factors, count - 1, x).times(factors[count - 1].at(x))
 }
 
+// Whether any denominator in it, however deep, is zero at x.
+pub spec fn Expression.divides_by_zero_at(self, x: Value) -> Bool {
+  match self {
+    :number(_) | :variable => false
+    :sum(parts) | :product(parts) => parts.count(part => part.divides_by_zero_at(x)) > 0
+    :power(inner, _) | :absolute(inner, _) => inner.divides_by_zero_at(x)
+    :reciprocal(below, _) => below.divides_by_zero_at(x) or below.at(x).sign() == 0
+  }
+}
+
+pub spec fn Inequality.divides_by_zero_at(self, x: Value) -> Bool {
+  claim result == not @is_defined_at(x) by { each_side_is_defined(self, x) }
+
+  any comparison in @comparisons {
+    comparison.left.expression.divides_by_zero_at(x)
+      or comparison.right.expression.divides_by_zero_at(x)
+  }
+}
+
 pub spec fn Comparison.difference_at(self, x: Value) -> Quotient {
   @left.expression.at(x).minus(@right.expression.at(x))
 }

@@ -52,9 +52,11 @@ pub spec fn Column.is_right_at(self, x: Value, comparison: Comparison) -> Bool {
 pub fn solve(problem: Inequality) -> Solution {
   claim if succeeds and sturm_is_right() { result.solves(problem) }
 
-  // A number that makes a denominator zero is never in the solution.
+  // A number that makes a denominator zero is never in the solution, even if the factor cancels.
   claim every x: Value {
-    if succeeds and sturm_is_right() and not problem.is_defined_at(x) { not result.set.contains(x) }
+    if succeeds and sturm_is_right() and problem.divides_by_zero_at(x) {
+      not result.set.contains(x)
+    }
   }
 
   workings = problem.comparisons.map(comparison => work_out(comparison))

@@ -70,3 +70,38 @@ proof fn is_difference(comparison: Comparison, difference: Expression, x: Value)
     quotient.same_parts(a.minus(b), zero.plus(a).plus(negated))
   }
 }
+
+proof fn stays_defined(parts: [Expression], count: Int, x: Value) {
+  require every part in parts { part.at(x).is_defined() }
+  claim sum_at(parts, count, x).is_defined(), product_at(parts, count, x).is_defined()
+
+  if count > 0 { stays_defined(parts, count - 1, x) }
+}
+
+proof fn only_division_is_undefined(expression: Expression, x: Value) {
+  claim expression.at(x).is_defined() == not expression.divides_by_zero_at(x)
+
+  if expression is :power(inner, _) | :absolute(inner, _) | :reciprocal(inner, _) {
+    only_division_is_undefined(inner, x)
+  }
+
+  if expression is :sum(parts) | :product(parts) {
+    prove every part in parts { part.at(x).is_defined() == not part.divides_by_zero_at(x) } by {
+      only_division_is_undefined(part, x)
+    }
+
+    undefined_if_a_part_is(expression, x)
+    if not expression.divides_by_zero_at(x) { stays_defined(parts, parts.size, x) }
+  }
+}
+
+proof fn each_side_is_defined(problem: Inequality, x: Value) {
+  claim every comparison in problem.comparisons {
+    comparison.difference_at(x).is_defined()
+      == not (comparison.left.expression.divides_by_zero_at(x)
+        or comparison.right.expression.divides_by_zero_at(x))
+  } by {
+    only_division_is_undefined(comparison.left.expression, x)
+    only_division_is_undefined(comparison.right.expression, x)
+  }
+}
