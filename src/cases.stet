@@ -224,6 +224,5 @@ fn opened(inside: Product, is_negated: Bool) -> Product {
   }
 
   sign = Product.of_number(Real.of(if is_negated { -1 } else { 1 }))
-  prove every x: Value { sign.gives(x, Quotient.of(Value.of(side_of(is_negated)))) }
   inside.mul(sign)
 }

@@ -119,8 +119,8 @@ pub fn Expression.value_at(self, x: Real) -> Real {
     :variable => copy x
     :sum(terms) => {
       var total = Real.of(0)
-      proof quotient.over_one(Quotient.of(Value.of(0)), Quotient.of(Value.of(0)))
       for done, term in terms {
+        // The total is that of the terms so far.
         invariant sum_at(terms, done, x.value()).has_value(total.value())
 
         spec before = total.value()
@@ -141,6 +141,7 @@ pub fn Expression.value_at(self, x: Real) -> Real {
       var total = Real.of(1)
       proof quotient.over_one(Quotient.of(Value.of(1)), Quotient.of(Value.of(1)))
       for done, factor in factors {
+        // The total is that of the factors so far.
         invariant product_at(factors, done, x.value()).has_value(total.value())
 
         spec before = total.value()

@@ -61,7 +61,7 @@ pub fn NumberLine.cell_count(self) -> Size { 2 * @points.size + 1 }
 
 pub fn NumberLine.cell_of(self, x: Real) -> Size {
   claim result < @cell_count()
-  claim result == @cell_at(x.value()) by { is_the_cell(self, x.value(), result) }
+  claim result == @cell_at(x.value())
 
   below = @points.partition_point(point => point.is_below(x))
   if @points.get(below) is some(point) and point.equals(x) { 2 * below + 1 } else { 2 * below }
@@ -76,7 +76,7 @@ pub fn NumberLine.end_of(self, cell: Size) -> Real? { @points.get(cell / 2) }
 // A number in the cell. For a gap, it's one that's easy to try by hand.
 pub fn NumberLine.sample(self, cell: Size) -> Real {
   require cell < @cell_count()
-  claim @cell_at(result.value()) == cell by { is_the_cell(self, result.value(), cell) }
+  claim @cell_at(result.value()) == cell
 
   if cells.is_point(cell) { return @points[cell / 2] }
   easy_number_between(@start_of(cell), @end_of(cell))

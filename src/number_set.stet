@@ -23,9 +23,7 @@ pub fn NumberSet.new(points: List<Real>, test: fn(Real) -> Bool) -> NumberSet {
 
   line = NumberLine(points)
   samples = line.samples()
-  prove every x: Value { are_alike(x, samples[line.cell_at(x)].value(), points) } by {
-    number_line.alike_in_a_cell(line, x, samples[line.cell_at(x)].value())
-  }
+  prove every x: Value { are_alike(x, samples[line.cell_at(x)].value(), points) }
 
   NumberSet.of_cells(line, samples.map(x => test(x)))
 }

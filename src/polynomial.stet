@@ -44,12 +44,7 @@ pub fn Polynomial.new(take coefficients: List<Real>) -> Polynomial {
     trimming_keeps_value(result.coefficients, coefficients, x)
   }
 
-  spec given = coefficients
-  while coefficients.last() is some(last) and last.is_zero() {
-    invariant is_trimmed(coefficients, given)
-
-    _ = coefficients.pop()
-  }
+  while coefficients.last() is some(last) and last.is_zero() { _ = coefficients.pop() }
 
   Polynomial { coefficients }
 }
@@ -146,9 +141,11 @@ pub fn Polynomial.mul(self, other: Polynomial) -> Polynomial {
   var product = List.filled(@coefficients.size + other.coefficients.size, Real.of(0))
   proof starts_at_zero(product, self, other)
   for i, a in @coefficients {
+    // The product has the first i rows of the long multiplication.
     invariant is_multiplied_up_to(product, self, other, i, 0)
 
     for j, b in other.coefficients {
+      // It also has the first j terms of this row.
       invariant is_multiplied_up_to(product, self, other, i, j)
 
       spec before = product

@@ -130,6 +130,7 @@ pub fn Product.mul(take self, other: Product) -> Product {
 
   proof constants_multiply(first, other, self)
   for done, factor in other.factors {
+    // This is the first product times the other's factors so far.
     invariant is_multiplied_up_to(self, first, other, done)
 
     spec before = self
@@ -157,6 +158,7 @@ pub fn Product.pow(self, exponent: Size) -> Product {
   var product = Product.of_number(@constant.pow(exponent))
   proof constant_raised(self, exponent, product)
   for done, factor in @factors {
+    // The factors so far have been raised.
     invariant is_raised_up_to(product, self, exponent, done)
 
     spec before = product
@@ -226,6 +228,7 @@ fn Product.in_common(self, other: Product) -> Product {
 
   var common = Product.of_number(Real.of(1))
   for Factor { piece, .. } in @factors + other.factors {
+    // Only a piece that's already in a denominator goes into this one's.
     invariant common.is_defined_with(self, other)
 
     if common.exponent_of(piece) == 0 {
@@ -262,11 +265,13 @@ fn Product.expanded(self) -> Polynomial {
   var whole = Polynomial([@constant])
   proof constant_expanded(whole, self)
   for done, factor in @factors {
+    // The factors so far have been multiplied out.
     invariant is_expanded_up_to(whole, self, done)
 
     spec before = whole
     proof no_power_yet(whole, factor.piece)
     for power in 0..factor.exponent {
+      // So has this piece, up to this power.
       invariant every x: Value {
         whole.at(x).is_same(before.at(x).times(factor.piece.at(x).power(power)))
       }
@@ -291,7 +296,6 @@ pub fn Product.factored(self) -> Product {
   }
 
   var product = Product.of_number(@constant)
-  prove every x: Value { product.gives(x, @first_factors_at(0, x)) }
   for done, factor in @factors {
     invariant every x: Value { product.gives(x, @first_factors_at(done, x)) }
 

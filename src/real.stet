@@ -364,6 +364,7 @@ fn whole_sqrt(number: Integer) -> Real {
     divisor = Integer.from_int(trial)
     if rest.compare(divisor) < 0 { break }
     while rest.div_rem_floor(divisor) is some(division) and division.remainder.is_zero() {
+      // The answer is still root * √rest.
       invariant rest.value() > 0 and is_taken_out(root.value(), rest.value(), number.value())
 
       factor = bare_root(Real.of(trial))

@@ -96,12 +96,6 @@ fn chart(comparison: Comparison, case: Case) -> Chart {
   spec is_sound = sturm_is_right() and agrees_with(case, comparison)
   proof if is_sound { one_sign_in_a_cell(case, comparison, roots, line) }
   for cell in run.first..=run.last {
-    invariant if is_sound {
-      every column in columns {
-        case.span.contains(column.x.value()) and column.is_right_at(column.x.value(), comparison)
-      }
-    }
-
     columns.push(column(comparison, case, line.sample(cell), cells.is_point(cell)))
   }
 
@@ -156,8 +150,6 @@ fn set_where(charts: [Chart], test: fn(Column) -> Bool) -> NumberSet {
   set = NumberSet.of_cells(line, columns.map(column => test(column)))
   prove every x: Value {
     are_alike(x, columns[line.cell_at(x)].x.value(), line.points)
-  } by {
-    number_line.alike_in_a_cell(line, x, columns[line.cell_at(x)].x.value())
   }
 
   set

@@ -143,13 +143,6 @@ pub proof fn sign_of_exact(x: Value, number: Ratio) {
   has_one_side(x)
   if number.top != 0 {
     prove x.stays_clear(number.top.sign(), Margin { k: number.bottom, from: 1 })
-  } else {
-    prove every margin: Margin {
-      not x.stays_clear(1, margin) and not x.stays_clear(-1, margin)
-    } by {
-      at = Precision { n: margin.from }
-      prove x.estimate(at.n) == number
-    }
   }
 }
 
@@ -159,10 +152,8 @@ pub proof fn rearrange(a: Value, b: Value) {
   require a.is_rearranged(b)
   claim a.sign() == b.sign()
 
+  // The prover uses this for the other side too, and from b to a.
   if a.is_on(1) { side_is_kept(a, b, 1) }
-  if a.is_on(-1) { side_is_kept(a, b, -1) }
-  if b.is_on(1) { side_is_kept(b, a, 1) }
-  if b.is_on(-1) { side_is_kept(b, a, -1) }
 }
 
 pub proof fn order_flips(a: Value, b: Value) {

@@ -53,6 +53,7 @@ proof fn is_congruent(x: Value, probe: Probe, rest: Int) {
     )
   }
 
+  // The probe's multiple is congruent to 1, so dividing it by a bottom inverts that bottom.
   if x is :ratio(_) | :root(_) {
     ratio.congruent_multiple(x.estimate(probe.n), rest, probe.multiple)
   }
@@ -66,7 +67,11 @@ proof fn same_estimates(a: Value, b: Value, n: Int) {
   large = p.minus(q).top.abs() + 2
   probe = Probe { n, multiple: large * p.bottom * q.bottom }
   is_congruent(a, probe, large * q.bottom)
+
+  // Both estimates are congruent to one residue.
   is_congruent(b, probe, large * p.bottom)
+
+  // The modulus is too large for them to differ.
   prove probe.multiple >= large
   ratio.same_if_congruent(
     p,

@@ -125,7 +125,6 @@ proof fn sign_opens(product: Product, inside: Product, is_negated: Bool) {
   prove every x: Value, a: Quotient {
     if inside.gives(x, a) and is_on_side(inside, x, is_negated) { product.gives(x, a.abs()) }
   } by {
-    quotient.same_sign(a, inside.at(x))
     quotient.abs_by_side(a, side_of(is_negated))
     quotient.chain(a.abs(), a.times(side), product.at(x))
   }

@@ -47,7 +47,6 @@ pub proof fn top_over_bottom(number: Fraction) {
   claim number.value().times(Value.of(bottom)).is_same(Value.of(top))
   claim number.value().sign() == top.sign()
 
-  has_sign_of_top(number)
   value.sign_of_exact(
     number.value().times(Value.of(bottom)).minus(Value.of(top)),
     number.ratio().times(Ratio { top: bottom, bottom: 1 }).minus(Ratio { top, bottom: 1 }),

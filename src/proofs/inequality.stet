@@ -102,6 +102,8 @@ proof fn each_side_is_defined(problem: Inequality, x: Value) {
         or comparison.right.expression.divides_by_zero_at(x))
   } by {
     only_division_is_undefined(comparison.left.expression, x)
+
+    // The same goes for the other side.
     only_division_is_undefined(comparison.right.expression, x)
   }
 }

@@ -67,8 +67,12 @@ proof fn settles(x: Value, k: Int, n: Int, m: Int) {
     settles(a, 2 * k * b.limit(), n, m)
     settles(b, 2 * k * a.limit(), n, m)
     is_bounded(a, m)
+
+    // Each factor's change is multiplied by the other factor, which is bounded.
     is_bounded(b, n)
     ratio.small_product(a.drift(n, m), b.estimate(n), 2 * k, b.limit())
+
+    // The same goes for the other change.
     ratio.small_product(b.drift(n, m), a.estimate(m), 2 * k, a.limit())
     ratio.change_in_product(a.estimate(n), b.estimate(n), a.estimate(m), b.estimate(m), k)
   }
@@ -190,6 +194,8 @@ proof fn signs_add(a: Value, b: Value) {
 
   rearrange(:sum(a, b), :sum(b, a))
   rearrange(a, :sum(:sum(a, b), b.neg()))
+
+  // A number that isn't zero decides the sign, unless the other opposes it.
   if a.sign() != 0 and b.sign() != -a.sign() { sign_of_sum(a, b) }
   if a.sign() == 0 and b.sign() != 0 { sign_of_sum(b, a) }
   if b.sign() == 0 and Value.sum(a, b).sign() != 0 { sign_of_sum(:sum(a, b), b.neg()) }

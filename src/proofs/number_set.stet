@@ -12,7 +12,6 @@ proof fn no_change(marks: [Bool], first: Int, last: Int) {
   claim marks[first] == marks[last]
 
   if first + 1 < last { no_change(marks, first, last - 1) }
-  prove not changes_at(marks, (last - 1) / 2)
 }
 
 // `kept` has every point of the line where the marks change.
@@ -24,15 +23,8 @@ proof fn same_mark(line: NumberLine, marks: [Bool], kept: NumberLine, x: Value, 
 
   claim marks[line.cell_at(x)] == marks[line.cell_at(y)]
 
-  number_line.alike_in_a_cell(kept, x, y)
   (first, last) = (min(line.cell_at(x), line.cell_at(y)), max(line.cell_at(x), line.cell_at(y)))
-  if first < last {
-    prove every i in first / 2..(last + 1) / 2 { not changes_at(marks, i) } by {
-      prove x.compare(line.points[i].value()) != y.compare(line.points[i].value())
-    }
-
-    no_change(marks, first, last)
-  }
+  if first < last { no_change(marks, first, last) }
 }
 
 proof fn changes_only_at_points(a: NumberSet, b: NumberSet) {

@@ -12,7 +12,6 @@ proof fn trimming_keeps_value(short: [Real], long: [Real], x: Value) {
   require is_trimmed(short, long)
   claim terms_at(short, short.size, x).is_same(terms_at(long, long.size, x))
 
-  same_terms(short, long, short.size, x)
   zeros_add_nothing(long, short.size, long.size, x)
 }
 

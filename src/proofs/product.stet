@@ -80,11 +80,6 @@ proof fn powers_combine(a: Value, b: Value, m: Int, n: Int) {
   canceled = max(m, 0) + max(n, 0) - max(m + n, 0)
   powers_regroup(a, b, m, n, canceled)
   powers_regroup(a, b, -m, -n, canceled)
-  quotient.cancel(
-    signed_power(a, m).times(signed_power(b, n)),
-    signed_power(a, m + n),
-    a.power(canceled),
-  )
 }
 
 proof fn powers_regroup(a: Value, b: Value, m: Int, n: Int, canceled: Int) {
@@ -106,7 +101,6 @@ proof fn one_factor_changed(before: [Factor], after: [Factor], at: Int, extra: Q
   last = before.size - 1
   (start, end) = (factors_at(before[..last], x), before[last].at(x))
   if at == last {
-    prove before[..last] == after[..last]
     quotient.cancel_last_two(start, end, extra, after[last].at(x))
   } else {
     one_factor_changed(before[..last], after[..last], at, extra, x)
@@ -164,13 +158,10 @@ proof fn zero_powers_dropped(all: [Factor], x: Value) {
     rest = all[..all.size - 1]
     kept = rest.filter(factor => factor.exponent != 0)
     zero_powers_dropped(rest, x)
-    prove all == rest + [last]
     if last.exponent == 0 {
-      quotient.rearrange(factors_at(rest, x).times(Quotient.of(Value.of(1))), factors_at(rest, x))
       quotient.cancel_twice(factors_at(all, x), factors_at(rest, x), factors_at(kept, x))
     } else {
       quotient.cancel_in_product(factors_at(rest, x), factors_at(kept, x), last.at(x))
-      prove all.filter(factor => factor.exponent != 0) == kept + [last]
     }
   } else {
     quotient.same_parts(factors_at(all, x), factors_at(all, x))
@@ -215,7 +206,6 @@ proof fn product_is_zero(p: Product, q: Product, zero: Product) {
   claim every x: Value { p.at(x).times(q.at(x)).cancels_to(zero.at(x)) } by {
     both = p.at(x).times(q.at(x))
     value.identity(both.bottom, Value.of(1).times(Value.of(1)).times(both.bottom))
-    quotient.cancel(both, zero.at(x), both.bottom)
   }
 }
 
@@ -273,8 +263,6 @@ proof fn multiply_by_next(
   quotient.rearrange(a.times(start.times(next)), a.times(start).times(next))
   quotient.cancel_in_product(a.times(start), before, next)
   quotient.cancel_twice(a.times(whole), a.times(start.times(next)), a.times(start).times(next))
-  quotient.cancel_twice(a.times(whole), a.times(start).times(next), before.times(next))
-  quotient.cancel_twice(a.times(whole), before.times(next), after)
 }
 
 proof fn gives_product(
@@ -304,7 +292,6 @@ proof fn constant_raised(p: Product, n: Int, product: Product) {
   (c, one) = (p.constant.value(), Value.of(1))
   value.identity(c.times(one), c)
   value.identity(one.times(one), one)
-  value.same_power(c.times(one), c, n)
   value.same_power(one.times(one), one, n)
   value.power_of_one(n)
   prove every x: Value { product.gives(x, p.first_factors_at(0, x).raised(n)) } by {
@@ -326,7 +313,6 @@ proof fn last_power_raised(c: Value, rest: Value, base: Value, m: Int, n: Int) {
   value.power_distributes(start, last, n)
   value.identity(start.times(last).power(n), start.power(n).times(last.power(n)))
   value.exponents_multiply(base, m, n)
-  value.identity(last.power(n), base.power(m * n))
   value.substitute(start.power(n), last.power(n), start.power(n), base.power(m * n))
 }
 
@@ -350,7 +336,6 @@ proof fn one_more_raised(before: Product, after: Product, p: Product, n: Int, do
     quotient.in_product(start, next, before.at(x), next)
     quotient.canceling_keeps_value(before.at(x).times(next), after.at(x))
     quotient.chain(whole, start.times(next), before.at(x).times(next))
-    quotient.chain(whole, before.at(x).times(next), after.at(x))
   }
 }
 
@@ -380,7 +365,6 @@ proof fn is_flipped(p: Product, flipped: Product, x: Value) {
     inverse.times(c).minus(one).times(rest.bottom),
   )
   value.identity(c.times(rest.top), one.times(rest.top).times(c))
-  quotient.cancel(p.at(x).flipped(), flipped.at(x), c)
 }
 
 proof fn is_taken_out(
@@ -410,7 +394,6 @@ proof fn is_added(a: Quotient, b: Quotient, common: Quotient, u: Value, v: Value
   quotient.in_sum(a, b, first, second)
   quotient.distribute(common, u, v)
   quotient.chain(a.plus(b), first.plus(second), gathered)
-  quotient.chain(a.plus(b), gathered, sum)
 }
 
 // p and q are `common` times `left` and `right`.
@@ -484,7 +467,6 @@ pub proof fn signs_of_factors(factors: [Factor], x: Value) {
   if factors.last() is some(last) {
     signs_of_factors(factors[..factors.size - 1], x)
     value.sign_of_power(last.piece.at(x), last.exponent)
-    value.sign_of_power(last.piece.at(x), -last.exponent)
   }
 }
 
@@ -551,7 +533,6 @@ proof fn one_more_expanded(before: Polynomial, after: Polynomial, p: Product, do
       and p.first_factors_at(done + 1, x).bottom.is_same(one)
   } by {
     (rest, next) = (factors_at(p.factors[..done], x), p.factors[done].at(x).top)
-    next_factor(p, done, x)
     value.differ_by(
       before.at(x).times(next),
       c.times(rest.top.times(next)),
@@ -592,7 +573,6 @@ proof fn is_signed_power(base: Value, n: Int, parts: Quotient, power: Quotient, 
   if n < 0 {
     quotient.in_flipped(plain, power)
     quotient.canceling_keeps_value(power.flipped(), signed)
-    quotient.chain(plain.flipped(), power.flipped(), signed)
   }
 }
 
@@ -630,8 +610,5 @@ pub proof fn same_signs(factors: [Factor], x: Value, y: Value) {
   if factors.last() is some(last) {
     same_signs(factors[..factors.size - 1], x, y)
     value.sign_of_power(last.piece.at(x), last.exponent)
-    value.sign_of_power(last.piece.at(x), -last.exponent)
-    value.sign_of_power(last.piece.at(y), last.exponent)
-    value.sign_of_power(last.piece.at(y), -last.exponent)
   }
 }

@@ -5,8 +5,6 @@ spec fn cross(a: Quotient, b: Quotient) -> Value {
   a.top.times(b.bottom).minus(b.top.times(a.bottom))
 }
 
-pub proof fn comes_to_itself(a: Quotient) { claim a.comes_to(a) }
-
 pub proof fn chain(a: Quotient, b: Quotient, c: Quotient) {
   claim if a.comes_to(b) and b.comes_to(c) { a.comes_to(c) }
 
@@ -142,8 +140,6 @@ spec fn Quotient.is_scaled(self, other: Quotient, common: Value) -> Bool {
 pub proof fn cancel(a: Quotient, b: Quotient, common: Value) {
   require a.top.is_same(b.top.times(common)), a.bottom.is_same(b.bottom.times(common))
   claim a.cancels_to(b)
-
-  prove a.is_scaled(b, common)
 }
 
 pub proof fn same_parts(a: Quotient, b: Quotient) {
@@ -152,7 +148,6 @@ pub proof fn same_parts(a: Quotient, b: Quotient) {
 
   value.identity(b.top, b.top.times(Value.of(1)))
   value.identity(b.bottom, b.bottom.times(Value.of(1)))
-  cancel(a, b, Value.of(1))
   canceling_keeps_value(a, b)
 }
 
@@ -161,7 +156,6 @@ pub proof fn rearrange(a: Quotient, b: Quotient) {
   claim a.cancels_to(b), a.comes_to(b)
 
   value.identity(a.top, b.top)
-  value.identity(a.bottom, b.bottom)
   same_parts(a, b)
 }
 
@@ -194,7 +188,6 @@ pub proof fn cancel_twice(a: Quotient, b: Quotient, c: Quotient) {
       c.bottom.times(q.times(p)),
       b.bottom.minus(c.bottom.times(q)).times(p),
     )
-    cancel(a, c, q.times(p))
   }
 }
 
@@ -215,13 +208,11 @@ pub proof fn cancel_in_product(a: Quotient, b: Quotient, c: Quotient) {
       b.bottom.times(c.bottom).times(p),
       a.bottom.minus(b.bottom.times(p)).times(c.bottom),
     )
-    cancel(a.times(c), b.times(c), p)
   }
 
   rearrange(c.times(a), a.times(c))
   rearrange(b.times(c), c.times(b))
   cancel_twice(c.times(a), a.times(c), b.times(c))
-  cancel_twice(c.times(a), b.times(c), c.times(b))
 }
 
 // If a * b cancels to c, so does the product of `start`, a and b to that of `start` and c.

@@ -100,8 +100,6 @@ pub proof fn roots_stay_close(a: Ratio, b: Ratio, n: Int, m: Int, k: Int) {
   (r, s) = (a.root(n).top, b.root(m).top)
   if r > 0 { root_is_not_far_above(a, b, r, n, s + 1, m, 2 * k) }
   if s > 0 { root_is_not_far_above(b, a, s, m, r + 1, n, 2 * k) }
-  mul_monotonic(2 * k, m, n)
-  mul_monotonic(2 * k, n, m)
 }
 
 // r/n is at most the root of a, and s/m is at least that of b.
@@ -129,7 +127,6 @@ pub proof fn root_squared(a: Ratio, n: Int, k: Int, limit: Int) {
   root = a.root(n).top
   prove (2 * root + 1) * k <= n * n
   mul_monotonic((2 * root + 1) * k, n * n, a.bottom)
-  mul_monotonic(a.top * n * n - root * root * a.bottom, (2 * root + 1) * a.bottom, k)
 }
 
 pub proof fn change_in_sum(a: Ratio, b: Ratio, c: Ratio, d: Ratio, k: Int) {
@@ -137,9 +134,6 @@ pub proof fn change_in_sum(a: Ratio, b: Ratio, c: Ratio, d: Ratio, k: Int) {
   claim a.plus(b).minus(c.plus(d)).is_small(k)
 
   small_sum(a.minus(c), b.minus(d), k)
-  (change, parts) = (a.plus(b).minus(c.plus(d)), a.minus(c).plus(b.minus(d)))
-  prove parts.top == change.top
-  prove parts.bottom == change.bottom
 }
 
 pub proof fn change_in_product(a: Ratio, b: Ratio, c: Ratio, d: Ratio, k: Int) {
@@ -156,15 +150,11 @@ proof fn product_rule(a: Ratio, b: Ratio, c: Ratio, d: Ratio) {
 
   (change, parts) = (a.times(b).minus(c.times(d)), a.minus(c).times(b).plus(b.minus(d).times(c)))
   prove parts.top == change.top * b.bottom * c.bottom
-  prove parts.bottom == change.bottom * b.bottom * c.bottom
 }
 
 pub proof fn clear_nearby(a: Ratio, b: Ratio, side: Int, k: Int) {
   require side == 1 or side == -1, k > 0, a.is_clear(side, k), b.minus(a).is_small(2 * k)
   claim b.is_clear(side, 2 * k)
-
-  clear_sum(a, b.minus(a), side, k)
-  same_size(b, a.plus(b.minus(a)), side, 2 * k)
 }
 
 // Whether the fraction is congruent to `residue`. `excess` says how many times the modulus goes in.

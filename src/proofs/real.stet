@@ -12,8 +12,6 @@ spec fn Root.value(self) -> Value {
 proof fn stands_for_its_value(x: Real) {
   about x.value()
   claim x.stands_for(x.value())
-
-  value.identity(x.value(), x.value())
 }
 
 proof fn surd_stands_for(base: Real, scale: Real, root: Root, a: Value, b: Value) {

@@ -34,11 +34,9 @@ proof fn one_sign_in_a_cell(case: Case, comparison: Comparison, zeros: [Real], l
     if case.span.contains(y) and are_alike(x, y, line.points) { is_alike_at(comparison, x, y) }
   } by {
     number_line.alike_in_a_cell(line, x, y)
-    prove case.span.contains(x) and are_alike(y, x, zeros + case.excluded)
     prove are_alike(x, y, zeros) and is_among(x, case.excluded) == is_among(y, case.excluded)
     if case.value is some(product) {
       quotient.same_sign(comparison.difference_at(x), product.at(x))
-      quotient.same_sign(comparison.difference_at(y), product.at(y))
     }
   }
 }

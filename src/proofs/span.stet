@@ -29,11 +29,6 @@ proof fn cut_covers_span(span: Span, points: [Real], line: NumberLine) {
     first <= last and every x: Value { span.contains(x) == (first <= line.cell_at(x) <= last) }
   }
 
-  outside_points_dont_matter(span, points)
-  prove every x: Value, y: Value {
-    if line.cell_at(x) == line.cell_at(y) { are_alike(x, y, line.points) }
-  }
-
   if span.is_in_order() {
     prove if span.low is some(low) { line.points[0].value().is_same(low.value()) }
     prove if span.high is some(high) {
