@@ -173,14 +173,10 @@ fn printed_value(text: Str, x: Real) -> Real? {
 
 fn printed_number(text: Str) -> Real { printed_value(text, Real.of(0)) else panic("it's a number") }
 
-// Checks a chart and its heading, and returns its numbers with whether each is said to be a
-// solution.
-fn expect_true_chart(
-  problem: Problem,
-  link: Size,
-  heading: [Text],
-  rows: [Row],
-) -> List<(Real, Bool)> {
+// Checks the chart that these paragraphs start with, its heading and the notes below it. Returns
+// its numbers, with whether each is said to be a solution.
+fn expect_true_chart(problem: Problem, link: Size, rest: [List<Text>]) -> List<(Real, Bool)> {
+  (heading, rows) = (rest[0], printed.chart(rest[1..]))
   (points, tries) = (rows[0].entries(), rows[2].entries())
   expect rows[1].chars.count(char => char == '┬') == points.size
   expect points.all(point => rows[1].chars[point.start..point.end].has('┬'))
@@ -197,7 +193,7 @@ fn expect_true_chart(
     " {rows[rows.size - 1].label.trim_suffix("?")}",
   )
 
-  var verdicts = List<(Real, Bool)>()
+  var verdicts = List<(Real, Bool)>(), canceled = List<Text>()
   for at, column in columns {
     x = printed_number(column.text)
     cells = rows[3..].map(row => row.entries()[at])
@@ -208,6 +204,9 @@ fn expect_true_chart(
       sign = (printed_value(row.label.trim_suffix(" (below)"), x) else panic("it's defined")).sign()
       expect cells[place].text == sign.symbol
       overall = overall.times(sign)
+      if sign is :zero {
+        expect row.label.ends_with(" (below)") == (printed_value(factored, x) is none)
+      }
     }
 
     holds = problem.link_holds_at(link, x)
@@ -216,6 +215,7 @@ fn expect_true_chart(
 
     difference = problem.difference_at(link, x) else {
       expect cells[cells.size - 2].text == "undef"
+      if printed_value(factored, x) is not none { canceled.push(column.text) }
       continue
     }
 
@@ -224,6 +224,11 @@ fn expect_true_chart(
     expect printed_value(factored, x) is some(value) and value.equals(difference)
     for line in heading[..heading.size - 1] { expect_true_heading(line, x) }
   }
+
+  notes =
+    rest[1..].first_where(lines => not lines[0].starts_with("  ")) else panic("the page goes on")
+  expect notes.filter(line => line.starts_with("A factor canceled"))
+    == canceled.map(x => "A factor canceled, but the original is still undefined at x = {x}.")
 
   verdicts
 }
@@ -251,9 +256,7 @@ test "the charts say what the model and the solution do" (seed: u64) with scenar
     var link: Size = 0, verdicts = List<(Real, Bool)>(), tried = List<Real>()
     for at, lines in paragraphs {
       if lines[lines.size - 1].starts_with("With everything") {
-        verdicts.append(
-          expect_true_chart(problem, link, lines, printed.chart(paragraphs[at + 1..]))
-        )
+        verdicts.append(expect_true_chart(problem, link, paragraphs[at..]))
       } else if lines[0].starts_with("This part holds") or lines[0].starts_with("Solution: ") {
         if link == problem.links.size { continue }
         part = if problem.links.size == 1 {
@@ -276,6 +279,10 @@ test "the charts say what the model and the solution do" (seed: u64) with scenar
     for line in run.stdout.lines().filter(line => line.starts_with("x can't be ")) {
       place = printed.between(line, "can't be ", ", wh").trim_prefix("in ")
       excluded = excluded.union(reader.read_answer(place, 'x'))
+      if line.contains("which makes") {
+        denominator = printed.between(line, "the denominator ", " zero.")
+        expect printed_value(denominator, printed_number(place)) is some(value) and value.is_zero()
+      }
     }
 
     for x in tried + solution.line.samples() + excluded.line.samples() {

@@ -79,7 +79,7 @@ pub fn Formula.typed(self) -> Text {
     :product(a, b) => "({a.typed()})({b.typed()})"
     :quotient(a, b) => "({a.typed()})/({b.typed()})"
     :power(a, exponent) => "({a.typed()})^{exponent}"
-    :bars(a) => "|({a.typed()})|"
+    :bars(a) => if a.typed().contains("|") { "abs({a.typed()})" } else { "|{a.typed()}|" }
   }
 }
 
