@@ -5,6 +5,8 @@
   "or", though the learner may have meant "and". Only `x ∈ ℝ` itself is passed over, with ℝ as a
   symbol, a letter or words. So `x > 1, x ∈ (-∞, ∞)` and `x > 1, (x ∈ ℝ)` are the whole line, and
   `x > 0, x ∈ ℝ \ {1}` is every number but 1.
+- **Should `R - 1 - 2` be refused as unclear?** What follows the first minus is read as one number,
+  so it's every number but -1. The learner may have meant every number but 1 and 2.
 
 ## Rules that must always hold
 1. A number that makes one of my denominators zero is never in the solution, even if the factor
@@ -31,6 +33,8 @@
 - In an answer, `and` binds tighter than `or`, and `\` or `except` applies to all that's before it.
 - After `x ∈`, sets that are joined by `U` or `∩` count as one, so the `and` in
   `x ∈ (0, 2) U (3, 4) and x > 1` applies to both. Elsewhere `U` is `or`, and `∩` is `and`.
+- An `and` straight after a removal, as in `x ∈ ℝ \ {1} and x > 0`, is refused.
+- Each ± in one number takes the same sign, so `x = ±1 ± 2` is 3 or -3.
 - `x ∈ ℝ`, set off by a comma or a semicolon, only says what kind of number x is. Wherever it stands,
   the answer is read or refused as it would be without it. Alone, or joined on by `or` or `U`, it's
   every real number, even in the middle of `x < -2, x ∈ ℝ or x > 2`.

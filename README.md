@@ -62,24 +62,45 @@ Problems with hundreds of factors or cases take seconds. One endpoint that adds 
 ten different square roots can take minutes or longer, and so can an exponent of many thousands.
 
 ## How it's checked
-**Proved,** for calls that finish:
-- Adding, multiplying, negating, inverting and rounding down a fraction give the exact result.
-- The rules for the sign of a product or a sum, and for which signs satisfy <, ≤, >, ≥, = and ≠, are
-  right. They're stated for whole numbers.
+The proofs start once your inequality and answer have been read, and stop before anything is printed.
+They cover calls that finish, so they don't say that a problem is solved and not refused. In them,
+"every number" is every one that can be written with arithmetic and square roots.
+
+**Proved:**
+- Adding, multiplying, dividing, whole powers, absolute values, square roots and comparison are
+  exact, however square roots are nested or written. So is rounding down a fraction.
+- Putting a number into your inequality says rightly whether it's true, false or undefined there.
+- The union, intersection and difference of two sets have just the numbers that they should.
+- A linear or quadratic factor is zero at the roots that are found and nowhere else, and keeps its
+  sign between them.
 - Grouping a set's points and gaps into intervals adds none, loses none, and leaves no two touching.
-- Each number that's picked to show a mistake does show it: your answer has it and substituting it
-  fails, or the reverse. One that's said to make a denominator zero does so when it's substituted.
-- Marking finds no mistake exactly when your answer agrees with substitution at every number that
-  it tries.
+- Each number that's picked to show a mistake does show it: your answer has it and the inequality is
+  false or undefined there, or your answer lacks it and the inequality is true.
 
-The last two rest on substitution and on looking a number up in your answer, which are only tested.
-So is the choice of numbers to try: every endpoint and zero denominator, and one in each gap.
+**Proved, supposing one thing that's only tested:** that when Sturm's theorem is used to say that a
+factor longer than a quadratic is never zero in its case, that's so, and it keeps one sign there.
+- The solution has every number that makes your inequality true, and no other.
+- A number that makes a denominator zero is never in the solution, even if the factor cancels.
+- The overall sign and the yes or no that are worked out for a chart's column hold all through its
+  gap, and not just at the number that's tried.
+- Your answer is accepted exactly when it's the same set as the solution.
 
-**Checked on every run:** each column of a chart is compared with the result of substituting its
-number into the inequality as you typed it. If they differ, even about a zero denominator, the
-command stops without showing a solution.
+**Checked on every run,** which those four proofs rely on. If a check fails, the command stops without
+showing a solution.
+- The factors that a polynomial is split into multiply back to it.
+- Each column of a chart agrees with putting its number into the inequality as you typed it.
+- The cases cover the whole line, in order.
 
-**Only tested:** reading what you type, arithmetic and comparison with square roots, substitution,
-splitting into cases, finding every root and every zero of a denominator, unions and intersections,
-and all that's printed. Generated inequalities are compared with a separate model, and so are
-generated answers with commas and `x ∈ ℝ` in them.
+**Only tested:**
+- Reading what you type. Generated answers are compared with models of commas and `x ∈ ℝ`, and of
+  `and`, `or`, `U`, `∩` and `except` with each endpoint written in several ways.
+- That a problem is only refused when it has to be. Generated problems are compared with models, and
+  some are built from their roots, so that it's known which must be solved and which refused.
+- Counting roots by Sturm's theorem, on polynomials whose roots are known.
+- All that's printed, including the rounded decimals, and the exit code. For generated problems the
+  charts, the number line and the marking are read back from the page, and compared with a model
+  and with the printed solution.
+
+To judge the claims, read what their words mean: src/value.stet defines the real numbers,
+src/quotient.stet division, and the spec functions in src/inequality.stet when an inequality is true.
+src/proofs/ has the lemmas, and the fractions that real numbers are estimated by.
