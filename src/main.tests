@@ -165,6 +165,20 @@ test "x ∈ ℝ after or is the whole line, and it clears up no other comma" wit
   })
 }
 
+test "a comma before x ∈ isn't taken for or where it could be and" with scenarios {
+  (problem, answer) = each(
+    ("x(3 - x)/(x - 1)^2 >= 0", `{x | x != 1, x ∈ [0, 3]}`),
+    ("x^2 + 1 > 0", `x > 0, x ∈ ℝ \ {1}`),
+    ("x^2 + 1 > 0", "x > 1, (x ∈ ℝ)"),
+    ("x > 1", "x > 1, x ∈ (-∞, ∞)"),
+  )
+
+  with_tool(() => {
+    run = signchart([problem, answer])
+    expect run.exit_code == 2 and run.stderr.contains("comma")
+  })
+}
+
 // The rest of this file reads a whole page back, and compares each thing on it with the model.
 
 fn printed_value(text: Str, x: Real) -> Real? {
