@@ -218,7 +218,14 @@ test "x ∈ ℝ before or after any run of tokens changes nothing" (picks: List<
 // The model takes an answer as parts with commas between them, and keeps its meaning at each half
 // from -1/2 to 7/2. It shares no code with the reader.
 type End = Int where 0 <= it <= 3
-type Part = is_real(spelling: u8) | below(End) | at_least(End) | unequal(End) | unit_from(End)
+
+type Part =
+  | is_real(spelling: u8)
+  | below(End, spelling: u8)
+  | at_least(End, spelling: u8)
+  | unequal(End)
+  | unit_from(End)
+
 type Parts = List<Part> where 1 <= it.size <= 6
 
 const names_of_reals: List<Text> = ["ℝ", "reals", "all", "All Real Numbers", "all numbers", "R"]
@@ -230,8 +237,16 @@ fn Part.written_in(self, letter: Char) -> Text {
       names = names_of_reals.filter(name => name != "{letter}")
       "{letter} {["∈", "in"][spelling % 2]} {names[Int(spelling / 2) % names.size]}"
     }
-    :below(end) => "{letter} < {end}"
-    :at_least(end) => "{end} <= {letter}"
+    :below(end, spelling) => match spelling % 3 {
+      0 => "{letter} < {end}"
+      1 => "{letter} ∈ (-∞, {end})"
+      else => "({letter} in (-∞, {end}))"
+    }
+    :at_least(end, spelling) => match spelling % 3 {
+      0 => "{end} <= {letter}"
+      1 => "{letter} in [{end}, ∞)"
+      else => "{letter} ∈ \{{end}} ∪ ({end}, ∞)"
+    }
     :unequal(end) => "{letter} != {end}"
     :unit_from(end) => "({end}, {end + 1}]"
   }
@@ -240,8 +255,8 @@ fn Part.written_in(self, letter: Char) -> Text {
 fn Part.halves(self) -> List<Bool> {
   List.filled_by(9, at => match self {
     :is_real(_) => true
-    :below(end) => at - 1 < 2 * end
-    :at_least(end) => at - 1 >= 2 * end
+    :below(end, _) => at - 1 < 2 * end
+    :at_least(end, _) => at - 1 >= 2 * end
     :unequal(end) => at - 1 != 2 * end
     :unit_from(end) => 2 * end < at - 1 <= 2 * end + 2
   })
@@ -254,7 +269,7 @@ fn meaning(parts: [Part]) -> List<Bool>? {
   var halves = first.halves()
   for part in rest[1..] {
     for at, is_in_part in part.halves() {
-      if part is :below(_) | :at_least(_) and halves[at] and is_in_part { return none }
+      if part is :below(_, _) | :at_least(_, _) and halves[at] and is_in_part { return none }
       halves[at] = if part is :unequal(_) {
         halves[at] and is_in_part
       } else {
