@@ -1,10 +1,8 @@
 # Notes
 
 ## Open questions
-- **Should a comma before another set, as in `x > 1, x ∈ (0, 5)`, be refused as unclear?** It means
-  "or", though the learner may have meant "and". Only `x ∈ ℝ` itself is passed over, with ℝ as a
-  symbol, a letter or words. So `x > 1, x ∈ (-∞, ∞)` and `x > 1, (x ∈ ℝ)` are the whole line, and
-  `x > 0, x ∈ ℝ \ {1}` is every number but 1.
+- **Should a comma before a bare set, as in `x != 1, [0, 3]`, be refused if the two overlap?** It
+  means "or", so that's the whole line, though the learner may have meant "and".
 - **Should `R - 1 - 2` be refused as unclear?** What follows the first minus is read as one number,
   so it's every number but -1. The learner may have meant every number but 1 and 2.
 
@@ -39,7 +37,8 @@
   the answer is read or refused as it would be without it. Alone, or joined on by `or` or `U`, it's
   every real number, even in the middle of `x < -2, x ∈ ℝ or x > 2`.
 - Any other comma in an answer means "or", but means "and" before `x != …`. Before another
-  condition that overlaps the rest, as in `x > 0, x < 5`, it's refused as unclear.
+  condition that overlaps the rest, as in `x > 0, x < 5` or `x > 1, x ∈ (0, 5)`, it's refused as
+  unclear.
 - `[1, inf]` is accepted, since it has the same real numbers as `[1, inf)`.
 - An interval with its larger end first is refused as a slip. `3 < x < 1` is the empty set.
 - Each interval or point where an answer is wrong gets its own number to try, and a zero denominator

@@ -86,8 +86,14 @@ fn Reader.after_comma(edit self, before: NumberSet) -> NumberSet {
     return before.intersection(@intersection())
   }
 
+  // Joined on by `or` or `U`, `x ∈ ℝ` is the whole line, and puts no condition on x.
+  is_whole_line =
+    @peek(1) is :member and @peek(2) is :everything and @peek(3) is :union | :logical_or
   after = @intersection()
-  is_condition = @tokens[first..@at].any(token => token.kind is :relation(_))
+  is_condition = @tokens[first..@at].any(token => {
+    token.kind is :relation(_) or (token.kind is :member and not is_whole_line)
+  })
+
   if is_condition and not before.intersection(after).is_empty() {
     fail @misread_at(first - 1, "does this comma mean \"and\" or \"or\"? Write the word")
   }
