@@ -108,6 +108,11 @@ test "x ∈ takes in a whole union, whichever side an and is on" {
   ) == "(1, 2) ∪ (3, 4)"
 }
 
+test "so does an and beside a union that has no x ∈" {
+  expect answer(each("(-inf, 2) U (3, inf) and x != 0", "x ≠ 0 and (3, ∞) ∪ (-∞, 2)"))
+    == "(-∞, 0) ∪ (0, 2) ∪ (3, ∞)"
+}
+
 test "lists of numbers" {
   expect answer(each("x != 1, 3", "x ≠ 2 ± 1", "R - \{1, 3}", "all reals except 1 and 3"))
     == "(-∞, 1) ∪ (1, 3) ∪ (3, ∞)"
