@@ -16,8 +16,13 @@ const endpoints: List<List<Text>> = [
 // Endpoint n is cell 2n + 1, and the even cells are the gaps around them.
 const cell_count = 2 * endpoints.size + 1
 
-// If it ends in `x ∈ A`, a U or a ∩ after it would be part of A.
-pub data Answer { text: Text, cells: List<Bool>, ends_in_membership: Bool = false }
+pub data Answer {
+  text: Text,
+  cells: List<Bool>,
+  starts_with_set: Bool = true,  // Otherwise it starts with a condition.
+  ends_in_sets: Bool = false,  // A U and a set after it would be part of those sets.
+  ends_in_membership: Bool = false,  // It ends in `x ∈ A`, so a U or a ∩ would be part of A.
+}
 
 fn answer_of(text: Text, covers: fn(Int) -> Bool) -> Answer {
   Answer { text, cells: List.filled_by(cell_count, cell => covers(cell)) }
@@ -37,7 +42,7 @@ fn draw_end(edit rng: Rng) -> End {
 fn one_of(edit rng: Rng, spellings: [Str]) -> Text { spellings[rng.below(spellings.size)] }
 
 // The ends may be one number in two spellings, or infinite.
-fn draw_interval(edit rng: Rng) -> Answer {
+pub fn draw_interval(edit rng: Rng) -> Answer {
   first = rng.below(endpoints.size + 1) - 1
   last = max(first, 0) + rng.below(endpoints.size + 1 - max(first, 0))
   low = if first < 0 {
@@ -74,7 +79,7 @@ fn holds(left: Int, symbol: Str, right: Int) -> Bool {
   }
 }
 
-fn draw_condition(edit rng: Rng) -> Answer {
+pub fn draw_condition(edit rng: Rng) -> Answer {
   (left, right) = (draw_end(edit rng), draw_end(edit rng))
   (first, second) = (pick(edit rng, symbols), pick(edit rng, symbols))
   match rng.below(3) {
@@ -96,12 +101,13 @@ fn draw_list(edit rng: Rng, separators: [Str]) -> Answer {
 }
 
 fn Answer.inside(self, before: Str, after: Str) -> Answer {
-  Answer { text: "{before}{@text}{after}", cells: @cells }
+  starts_with_set = if before == "(" { @starts_with_set } else { before.starts_with("\{") }
+  Answer { text: "{before}{@text}{after}", cells: @cells, starts_with_set }
 }
 
 fn Answer.joined(self, word: Str, other: Answer, rule: fn(Bool, Bool) -> Bool) -> Answer {
   both = answer_of("{@text} {word} {other.text}", cell => rule(@cells[cell], other.cells[cell]))
-  Answer { ..both, ends_in_membership: other.ends_in_membership }
+  Answer { ..other, text: both.text, cells: both.cells, starts_with_set: @starts_with_set }
 }
 
 fn draw_membership(edit rng: Rng) -> Answer {
@@ -121,7 +127,7 @@ fn draw_membership(edit rng: Rng) -> Answer {
 fn draw_piece(edit rng: Rng, depth: Int) -> Answer {
   match rng.below(if depth > 0 { 13 } else { 10 }) {
     0..=2 => draw_interval(edit rng)
-    3..=5 => draw_condition(edit rng)
+    3..=5 => Answer { ..draw_condition(edit rng), starts_with_set: false }
     6 => draw_list(edit rng, [", ", "; "]).inside("\{", "}")
     7 => draw_membership(edit rng)
     8 => answer_of(one_of(edit rng, ["R", "ℝ", "all reals"]), _ => true)
@@ -135,16 +141,35 @@ fn draw_piece(edit rng: Rng, depth: Int) -> Answer {
   }
 }
 
-fn draw_intersection(edit rng: Rng, depth: Int) -> Answer {
+fn draw_overlap(edit rng: Rng, depth: Int) -> Answer {
   var answer = draw_piece(edit rng, depth)
-  while rng.below(3) == 0 {
-    word = if answer.ends_in_membership {
-      "and"
-    } else {
-      one_of(edit rng, ["and", "∩", "∧", "AND"])
-    }
+  while not answer.ends_in_membership and rng.below(8) == 0 {
+    answer = answer.joined("∩", draw_piece(edit rng, depth), (a, b) => a and b)
+  }
 
-    answer = answer.joined(word, draw_piece(edit rng, depth), (a, b) => a and b)
+  answer
+}
+
+const union_signs: List<Text> = ["U", "u", "∪", "union"]
+
+// Sets that are joined by U are one set, whatever words are around them.
+fn draw_united_sets(edit rng: Rng, depth: Int) -> Answer {
+  var answer = draw_overlap(edit rng, depth)
+  while answer.starts_with_set and not answer.ends_in_membership and rng.below(3) == 0 {
+    next = draw_overlap(edit rng, depth)
+    if next.starts_with_set {
+      answer = answer.joined(pick(edit rng, union_signs), next, (a, b) => a or b)
+    }
+  }
+
+  Answer { ..answer, ends_in_sets: answer.starts_with_set }
+}
+
+fn draw_conjunction(edit rng: Rng, depth: Int) -> Answer {
+  var answer = draw_united_sets(edit rng, depth)
+  while rng.below(4) == 0 {
+    word = one_of(edit rng, ["and", "∧", "AND"])
+    answer = answer.joined(word, draw_united_sets(edit rng, depth), (a, b) => a and b)
   }
 
   answer
@@ -152,16 +177,18 @@ fn draw_intersection(edit rng: Rng, depth: Int) -> Answer {
 
 // `and` binds tighter than `or`, and `except` applies to all that's before it.
 pub fn draw_answer(edit rng: Rng, depth: Int) -> Answer {
-  var answer = draw_intersection(edit rng, depth)
+  var answer = draw_conjunction(edit rng, depth)
   for _ in 0..rng.below(3) {
     if rng.below(3) > 0 {
-      word = if answer.ends_in_membership {
-        "or"
+      next = draw_conjunction(edit rng, depth)
+      needs_word = answer.ends_in_membership or (answer.ends_in_sets and next.starts_with_set)
+      word = if needs_word or rng.below(3) == 0 {
+        one_of(edit rng, ["or", "∨"])
       } else {
-        one_of(edit rng, ["or", "U", "u", "∪", "∨", "union"])
+        pick(edit rng, union_signs)
       }
 
-      answer = answer.joined(word, draw_intersection(edit rng, depth), (a, b) => a or b)
+      answer = answer.joined(word, next, (a, b) => a or b)
     } else {
       removed = if rng.below(2) == 0 {
         draw_piece(edit rng, depth)

@@ -313,3 +313,13 @@ test "and, or and except mean what the model says, however an endpoint is writte
   expect (drawn.text, reading(drawn.text)) == (drawn.text, expected)
   expect answer(expected) == expected
 }
+
+test "a condition joined on by and holds all through a union of sets" (seed: u64) {
+  var rng = random.new(seed), sets = List<Text>()
+  for _ in 0..2 + rng.below(2) { sets.push(answer_model.draw_interval(edit rng).text) }
+  (union, condition) = (sets.join(" U "), answer_model.draw_condition(edit rng).text)
+  expected = answer("({union}) and ({condition})")
+  for text in ["{union} and {condition}", "{condition} and {union}"] {
+    expect (text, answer(text)) == (text, expected)
+  }
+}
