@@ -29,8 +29,8 @@
 - In an answer's conditions the variable stands alone, so the inequality can't be copied as its own
   answer unless it's already solved.
 - In an answer, `and` binds tighter than `or`, and `\` or `except` applies to all that's before it.
-- After `x ∈`, sets that are joined by `U` or `∩` count as one, so the `and` in
-  `x ∈ (0, 2) U (3, 4) and x > 1` applies to both. Elsewhere `U` is `or`, and `∩` is `and`.
+- Sets that are joined by `U` or `∩` count as one, so the `and` in `(0, 2) U (3, 4) and x > 1`
+  applies to both. Between conditions, `U` is `or`, and `∩` is `and`.
 - An `and` straight after a removal, as in `x ∈ ℝ \ {1} and x > 0`, is refused.
 - Each ± in one number takes the same sign, so `x = ±1 ± 2` is 3 or -3.
 - `x ∈ ℝ`, set off by a comma or a semicolon, only says what kind of number x is. Wherever it stands,

@@ -19,8 +19,8 @@ const cell_count = 2 * endpoints.size + 1
 pub data Answer {
   text: Text,
   cells: List<Bool>,
-  starts_with_set: Bool = true,  // Otherwise it starts with a condition.
-  ends_in_sets: Bool = false,  // A U and a set after it would be part of those sets.
+  starts_with_set: Bool = true,      // Otherwise it starts with a condition.
+  ends_in_sets: Bool = false,        // A U and a set after it would be part of those sets.
   ends_in_membership: Bool = false,  // It ends in `x ∈ A`, so a U or a ∩ would be part of A.
 }
 

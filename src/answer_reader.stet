@@ -65,10 +65,10 @@ fn ends_a_part(kind: Kind) -> Bool {
 
 // Unions and removals go from left to right, so a removal applies to all that came before it.
 fn Reader.union(edit self) -> NumberSet {
-  var set = @intersection()
+  var set = @conjunction()
   loop {
     if @eat(:union) or @eat(:logical_or) {
-      set = set.union(@intersection())
+      set = set.union(@conjunction())
     } else if @eat(:without) or @eat(:minus) {
       set = set.without(if @is_value_next() { @values() } else { @piece() })
     } else if @eat(:comma) {
@@ -83,13 +83,13 @@ fn Reader.union(edit self) -> NumberSet {
 fn Reader.after_comma(edit self, before: NumberSet) -> NumberSet {
   first = @at
   if @peek() is :letter(_) and @peek(1) is :relation(:unequal) {
-    return before.intersection(@intersection())
+    return before.intersection(@conjunction())
   }
 
   // Joined on by `or` or `U`, `x ∈ ℝ` is the whole line, and puts no condition on x.
   is_whole_line =
     @peek(1) is :member and @peek(2) is :everything and @peek(3) is :union | :logical_or
-  after = @intersection()
+  after = @conjunction()
   is_condition = @tokens[first..@at].any(token => {
     token.kind is :relation(_) or (token.kind is :member and not is_whole_line)
   })
@@ -101,9 +101,23 @@ fn Reader.after_comma(edit self, before: NumberSet) -> NumberSet {
   before.union(after)
 }
 
+fn Reader.conjunction(edit self) -> NumberSet {
+  var set = @united_sets()
+  while @eat(:logical_and) { set = set.intersection(@united_sets()) }
+  set
+}
+
+// In `A ∪ B and x ≠ 1`, the `and` applies to the whole of A ∪ B. After a condition, ∪ is just "or".
+fn Reader.united_sets(edit self) -> NumberSet {
+  starts_with_set = @is_set_next()
+  var set = @intersection()
+  while starts_with_set and @eat_before_set(:union) { set = set.union(@intersection()) }
+  set
+}
+
 fn Reader.intersection(edit self) -> NumberSet {
   var set = @piece()
-  while @eat(:intersection) or @eat(:logical_and) { set = set.intersection(@piece()) }
+  while @eat(:intersection) { set = set.intersection(@piece()) }
   set
 }
 
@@ -124,18 +138,19 @@ fn Reader.overlap_of_sets(edit self) -> NumberSet {
   set
 }
 
-// Takes a ∪ or a ∩ if a set comes after it, and not a condition.
+// Takes a ∪ or a ∩ if a set comes after it.
 fn Reader.eat_before_set(edit self, kind: Kind) -> Bool {
-  if @peek() != kind { return false }
+  @peek() == kind and @is_set_next(1) and @eat(kind)
+}
 
-  value = @scan_value(1)
-  is_set = match @peek(1 + value.size) {
+// Whether a set comes next, and not a condition or a number.
+fn Reader.is_set_next(self, ahead: Size = 0) -> Bool {
+  value = @scan_value(ahead)
+  match @peek(ahead + value.size) {
     :open_square | :close_square | :open_curly | :everything | :nothing => true
     :comma => value.depth > 0
     else => false
   }
-
-  is_set and @eat(kind)
 }
 
 fn Reader.plain_piece(edit self) -> NumberSet {
