@@ -179,6 +179,15 @@ test "a comma before x ∈ isn't taken for or where it could be and" with scenar
   })
 }
 
+test "what may or may not be left out is asked about, and isn't marked" with scenarios {
+  problem = each("1/((x - 1)(x - 2))^2 > 0", "1/(x - 1)^2 > 0")
+  answer = each("all reals except x = 1 or x = 2", `R \ {1} U {2}`, `R - {1}, {2}`)
+  with_tool(() => {
+    run = signchart([problem, answer])
+    expect run.exit_code == 2 and run.stderr.contains("left out too?")
+  })
+}
+
 // The rest of this file reads a whole page back, and compares each thing on it with the model.
 
 fn printed_value(text: Str, x: Real) -> Real? {
