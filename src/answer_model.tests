@@ -22,6 +22,7 @@ pub data Answer {
   starts_with_set: Bool = true,      // Otherwise it starts with a condition.
   ends_in_sets: Bool = false,        // A U and a set after it would be part of those sets.
   ends_in_membership: Bool = false,  // It ends in `x ∈ A`, so a U or a ∩ would be part of A.
+  ends_in_removal: Bool = false,  // What comes after it might be meant as more to leave out.
 }
 
 fn answer_of(text: Text, covers: fn(Int) -> Bool) -> Answer {
@@ -91,7 +92,7 @@ pub fn draw_condition(edit rng: Rng) -> Answer {
   }
 }
 
-fn draw_list(edit rng: Rng, separators: [Str]) -> Answer {
+pub fn draw_list(edit rng: Rng, separators: [Str]) -> Answer {
   var ends = List<End>()
   for _ in 0..=rng.below(3) { ends.push(draw_end(edit rng)) }
   answer_of(
@@ -105,9 +106,17 @@ fn Answer.inside(self, before: Str, after: Str) -> Answer {
   Answer { text: "{before}{@text}{after}", cells: @cells, starts_with_set }
 }
 
-fn Answer.joined(self, word: Str, other: Answer, rule: fn(Bool, Bool) -> Bool) -> Answer {
+pub fn Answer.joined(self, word: Str, other: Answer, rule: fn(Bool, Bool) -> Bool) -> Answer {
   both = answer_of("{@text} {word} {other.text}", cell => rule(@cells[cell], other.cells[cell]))
   Answer { ..other, text: both.text, cells: both.cells, starts_with_set: @starts_with_set }
+}
+
+pub fn Answer.overlaps(self, other: Answer) -> Bool {
+  any cell in 0..cell_count { @cells[cell] and other.cells[cell] }
+}
+
+pub fn Answer.without(self, word: Str, removed: Answer) -> Answer {
+  Answer { ..@joined(word, removed, (a, b) => a and not b), ends_in_removal: true }
 }
 
 fn draw_membership(edit rng: Rng) -> Answer {
@@ -181,6 +190,10 @@ pub fn draw_answer(edit rng: Rng, depth: Int) -> Answer {
   for _ in 0..rng.below(3) {
     if rng.below(3) > 0 {
       next = draw_conjunction(edit rng, depth)
+      if answer.ends_in_removal and answer.overlaps(next) {
+        answer = Answer { ..answer.inside("(", ")"), ends_in_sets: answer.starts_with_set }
+      }
+
       needs_word = answer.ends_in_membership or (answer.ends_in_sets and next.starts_with_set)
       word = if needs_word or rng.below(3) == 0 {
         one_of(edit rng, ["or", "∨"])
@@ -196,7 +209,7 @@ pub fn draw_answer(edit rng: Rng, depth: Int) -> Answer {
         draw_list(edit rng, [", ", " and ", " or "])
       }
 
-      answer = answer.joined(one_of(edit rng, ["except", "\\"]), removed, (a, b) => a and not b)
+      answer = answer.without(one_of(edit rng, ["except", "\\"]), removed)
     }
   }
 
@@ -204,7 +217,7 @@ pub fn draw_answer(edit rng: Rng, depth: Int) -> Answer {
 }
 
 // The set as its fewest intervals, with each endpoint in its first spelling.
-pub fn Answer.intervals(self) -> List<Text> {
+pub fn Answer.printed(self) -> Text {
   var intervals = List<Text>(), first = 0
   for last, is_in in @cells {
     if not is_in { first = last + 1 }
@@ -221,5 +234,5 @@ pub fn Answer.intervals(self) -> List<Text> {
     )
   }
 
-  intervals
+  if intervals.is_empty() { "∅" } else { intervals.join(" ∪ ") }
 }

@@ -308,8 +308,7 @@ test "parts between commas mean what the model says" (parts: Parts, letter_pick:
 test "and, or and except mean what the model says, however an endpoint is written" (seed: u64) {
   var rng = random.new(seed)
   drawn = answer_model.draw_answer(edit rng, 2)
-  intervals = drawn.intervals()
-  expected = if intervals.is_empty() { "∅" } else { intervals.join(" ∪ ") }
+  expected = drawn.printed()
   expect (drawn.text, reading(drawn.text)) == (drawn.text, expected)
   expect answer(expected) == expected
 }
@@ -321,5 +320,32 @@ test "a condition joined on by and holds all through a union of sets" (seed: u64
   expected = answer("({union}) and ({condition})")
   for text in ["{union} and {condition}", "{condition} and {union}"] {
     expect (text, answer(text)) == (text, expected)
+  }
+}
+
+test "what follows a removal is added only if there's none of it to leave out" (seed: u64) {
+  var rng = random.new(seed)
+  removed = match rng.below(3) {
+    0 => answer_model.draw_interval(edit rng)
+    1 => answer_model.draw_condition(edit rng)
+    else => answer_model.draw_list(edit rng, [", ", " or "])
+  }
+
+  rest = answer_model.draw_interval(edit rng).without(each("except", "\\"), removed)
+  for word in ["or", "U", ","] {
+    next = if word == "," or rng.below(2) == 0 {
+      answer_model.draw_interval(edit rng)
+    } else {
+      answer_model.draw_condition(edit rng)
+    }
+
+    whole = rest.joined(word, next, (a, b) => a or b)
+    if rest.overlaps(next) {
+      expect (whole.text, reading(whole.text).contains("left out too?")) == (whole.text, true)
+    } else {
+      expect (whole.text, reading(whole.text)) == (whole.text, whole.printed())
+    }
+
+    expect answer("{rest.text} and {next.text}") fails Misread { .. }
   }
 }
