@@ -31,6 +31,8 @@
 - In an answer, `and` binds tighter than `or`, and `\` or `except` applies to all that's before it.
 - Sets that are joined by `U` or `∩` count as one, so the `and` in `(0, 2) U (3, 4) and x > 1`
   applies to both. Between conditions, `U` is `or`, and `∩` is `and`.
+- What's joined on straight after a removal is refused if it overlaps what's left, since it could be
+  more to leave out, as in `all reals except x = 1 or x = 2`. `(0, 5) \ {1} U {7}` adds 7.
 - An `and` straight after a removal, as in `x ∈ ℝ \ {1} and x > 0`, is refused.
 - Each ± in one number takes the same sign, so `x = ±1 ± 2` is 3 or -3.
 - `x ∈ ℝ`, set off by a comma or a semicolon, only says what kind of number x is. Wherever it stands,

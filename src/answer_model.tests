@@ -22,7 +22,7 @@ pub data Answer {
   starts_with_set: Bool = true,      // Otherwise it starts with a condition.
   ends_in_sets: Bool = false,        // A U and a set after it would be part of those sets.
   ends_in_membership: Bool = false,  // It ends in `x ∈ A`, so a U or a ∩ would be part of A.
-  ends_in_removal: Bool = false,  // What comes after it might be meant as more to leave out.
+  ends_in_removal: Bool = false,     // What comes after it might be meant as more to leave out.
 }
 
 fn answer_of(text: Text, covers: fn(Int) -> Bool) -> Answer {

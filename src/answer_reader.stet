@@ -67,10 +67,13 @@ fn ends_a_part(kind: Kind) -> Bool {
 fn Reader.union(edit self) -> NumberSet {
   var set = @conjunction()
   loop {
+    joiner = @at
     if @eat(:union) or @eat(:logical_or) {
-      set = set.union(@conjunction())
+      after = @conjunction()
+      set = @united(set, joiner, after)
     } else if @eat(:without) or @eat(:minus) {
       set = set.without(if @is_value_next() { @values() } else { @piece() })
+      @end_removal()
     } else if @eat(:comma) {
       set = @after_comma(set)
     } else {
@@ -96,6 +99,24 @@ fn Reader.after_comma(edit self, before: NumberSet) -> NumberSet {
 
   if is_condition and not before.intersection(after).is_empty() {
     fail @misread_at(first - 1, "does this comma mean \"and\" or \"or\"? Write the word")
+  }
+
+  @united(before, first - 1, after)
+}
+
+const unclear_removal: Str =
+  `is what follows left out too? Use brackets, as in R \ {1, 2} or (R \ [0, 5]) U {2}`
+
+// `R except x > 0 and x < 5` has two readings.
+fn Reader.end_removal(edit self) {
+  if @peek() is :logical_and | :intersection { fail @misread(unclear_removal) }
+  @removal_ends.push(@at)
+}
+
+// So has `R \ {1} U {2}`. But in `(0, 5) \ {1} U {7}` there's no 7 to leave out, so it's added.
+fn Reader.united(self, before: NumberSet, joiner: Size, after: NumberSet) -> NumberSet {
+  if @removal_ends.has(joiner) and not before.intersection(after).is_empty() {
+    fail @misread_at(joiner, unclear_removal)
   }
 
   before.union(after)

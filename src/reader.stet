@@ -15,6 +15,8 @@ type Reader {
   variable: Char?,  // In an inequality, this is the first letter that was read.
   bars: Bars = Bars {},
   plus_minus: Kind = :plus_minus,  // What ± is being read as.
+  // The tokens that might join more on to what an answer leaves out.
+  removal_ends: List<Size> = [],
 }
 
 pub fn read_inequality(text: Str) -> Inequality {
