@@ -113,6 +113,15 @@ test "so does an and beside a union that has no x ∈" {
     == "(-∞, 0) ∪ (0, 2) ∪ (3, ∞)"
 }
 
+test "a removal after x ∈ is part of that set" {
+  expect answer(each(`x < 0 or x ∈ ℝ \ (-5, 5)`, "x < 0 or x in R - (-5, 5)")) == "(-∞, 0) ∪ [5, ∞)"
+  expect answer(`x ∈ ℝ \ {1} and x > 0`) == "(0, 1) ∪ (1, ∞)"
+  expect answer("x < 0 or x ∈ (1, 5) except -1") == "(-∞, -1) ∪ (-1, 0) ∪ (1, 5)"
+  expect answer(
+    each(`x ∈ ℝ \ {1} and {2}`, `x ∈ ℝ \ {1} U {2}`, `x ∈ ℝ \ {1}, {2}`)
+  ) fails Misread { .. }
+}
+
 test "lists of numbers" {
   expect answer(each("x != 1, 3", "x ≠ 2 ± 1", "R - \{1, 3}", "all reals except 1 and 3"))
     == "(-∞, 1) ∪ (1, 3) ∪ (3, ∞)"
