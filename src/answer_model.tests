@@ -21,7 +21,7 @@ pub data Answer {
   cells: List<Bool>,
   starts_with_set: Bool = true,      // Otherwise it starts with a condition.
   ends_in_sets: Bool = false,        // A U and a set after it would be part of those sets.
-  ends_in_membership: Bool = false,  // It ends in `x ∈ A`, so a U or a ∩ would be part of A.
+  ends_in_membership: Bool = false,  // It ends in `x ∈ A`, so a U, ∩ or \ would be part of A.
   ends_in_removal: Bool = false,     // What comes after it might be meant as more to leave out.
 }
 
@@ -119,18 +119,35 @@ pub fn Answer.without(self, word: Str, removed: Answer) -> Answer {
   Answer { ..@joined(word, removed, (a, b) => a and not b), ends_in_removal: true }
 }
 
-fn draw_membership(edit rng: Rng) -> Answer {
+// Intervals that are joined by U, ∩ and signs for a removal, from left to right.
+pub fn draw_set(edit rng: Rng) -> Answer {
   var set = draw_interval(edit rng)
   while rng.below(2) == 0 {
     var part = draw_interval(edit rng)
     if rng.below(3) == 0 {
+      if rng.below(3) == 0 { part = draw_list(edit rng, [", "]).inside("\{", "}") }
+      set = set.without(one_of(edit rng, ["\\", "-", "\u{2216}"]), part)
+      continue
+    }
+
+    if rng.below(3) == 0 {
       part = part.joined("∩", draw_interval(edit rng), (a, b) => a and b)
     }
 
+    if set.ends_in_removal and set.overlaps(part) { set = set.inside("(", ")") }
     set = set.joined(one_of(edit rng, ["U", "∪"]), part, (a, b) => a or b)
   }
 
-  Answer { ..set.inside(one_of(edit rng, ["x in ", "x ∈ "]), ""), ends_in_membership: true }
+  set
+}
+
+fn draw_membership(edit rng: Rng) -> Answer {
+  set = draw_set(edit rng)
+  Answer {
+    ..set.inside(one_of(edit rng, ["x in ", "x ∈ "]), ""),
+    ends_in_membership: true,
+    ends_in_removal: set.ends_in_removal,
+  }
 }
 
 fn draw_piece(edit rng: Rng, depth: Int) -> Answer {
@@ -178,7 +195,9 @@ fn draw_conjunction(edit rng: Rng, depth: Int) -> Answer {
   var answer = draw_united_sets(edit rng, depth)
   while rng.below(4) == 0 {
     word = one_of(edit rng, ["and", "∧", "AND"])
-    answer = answer.joined(word, draw_united_sets(edit rng, depth), (a, b) => a and b)
+    next = draw_united_sets(edit rng, depth)
+    if answer.ends_in_removal and next.starts_with_set { answer = answer.inside("(", ")") }
+    answer = answer.joined(word, next, (a, b) => a and b)
   }
 
   answer
@@ -209,7 +228,8 @@ pub fn draw_answer(edit rng: Rng, depth: Int) -> Answer {
         draw_list(edit rng, [", ", " and ", " or "])
       }
 
-      answer = answer.without(one_of(edit rng, ["except", "\\"]), removed)
+      word = if answer.ends_in_membership or rng.below(2) == 0 { "except" } else { "\\" }
+      answer = answer.without(word, removed)
     }
   }
 

@@ -358,3 +358,14 @@ test "what follows a removal is added only if there's none of it to leave out" (
     expect answer("{rest.text} and {next.text}") fails Misread { .. }
   }
 }
+
+test "x ∈ takes in a whole set, whatever condition is beside it" (seed: u64) {
+  var rng = random.new(seed)
+  (set, condition) = (answer_model.draw_set(edit rng), answer_model.draw_condition(edit rng))
+  word = each("and", "or")
+  expected =
+    set.joined(word, condition, (a, b) => if word == "or" { a or b } else { a and b }).printed()
+  for text in ["x ∈ {set.text} {word} {condition.text}", "{condition.text} {word} x ∈ {set.text}"] {
+    expect (text, reading(text)) == (text, expected)
+  }
+}
