@@ -28,12 +28,13 @@
 - The number where two cases meet belongs to the case on its right.
 - In an answer's conditions the variable stands alone, so the inequality can't be copied as its own
   answer unless it's already solved.
-- In an answer, `and` binds tighter than `or`, and `\` or `except` applies to all that's before it.
+- In an answer, `and` binds tighter than `or`, and a removal applies to all that's before it. But
+  after `x ∈`, a `\` or a minus is part of that set, so `x < 0 or x ∈ ℝ \ (-5, 5)` has -1.
 - Sets that are joined by `U` or `∩` count as one, so the `and` in `(0, 2) U (3, 4) and x > 1`
   applies to both. Between conditions, `U` is `or`, and `∩` is `and`.
-- What's joined on straight after a removal is refused if it overlaps what's left, since it could be
-  more to leave out, as in `all reals except x = 1 or x = 2`. `(0, 5) \ {1} U {7}` adds 7.
-- An `and` straight after a removal, as in `x ∈ ℝ \ {1} and x > 0`, is refused.
+- What's joined on straight after a removal is refused if it could be more to leave out: always after
+  `and` or `∩`, and otherwise if it overlaps what's left, as in `all reals except x = 1 or x = 2`.
+  So `(0, 5) \ {1} U {7}` adds 7. A condition after `x ∈ ℝ \ {1}` is never part of the removal.
 - Each ± in one number takes the same sign, so `x = ±1 ± 2` is 3 or -3.
 - `x ∈ ℝ`, set off by a comma or a semicolon, only says what kind of number x is. Wherever it stands,
   the answer is read or refused as it would be without it. Alone, or joined on by `or` or `U`, it's

@@ -119,23 +119,36 @@ pub fn Answer.without(self, word: Str, removed: Answer) -> Answer {
   Answer { ..@joined(word, removed, (a, b) => a and not b), ends_in_removal: true }
 }
 
+fn draw_union_of_intervals(edit rng: Rng) -> Answer {
+  var set = draw_interval(edit rng)
+  while rng.below(3) == 0 {
+    set = if rng.below(3) == 0 {
+      part = draw_interval(edit rng).joined("∩", draw_interval(edit rng), (a, b) => a and b)
+      set.joined("∪", part, (a, b) => a or b)
+    } else {
+      set.joined(one_of(edit rng, ["U", "∪"]), draw_interval(edit rng), (a, b) => a or b)
+    }
+  }
+
+  set
+}
+
 // Intervals that are joined by U, ∩ and signs for a removal, from left to right.
 pub fn draw_set(edit rng: Rng) -> Answer {
-  var set = draw_interval(edit rng)
-  while rng.below(2) == 0 {
-    var part = draw_interval(edit rng)
-    if rng.below(3) == 0 {
-      if rng.below(3) == 0 { part = draw_list(edit rng, [", "]).inside("\{", "}") }
-      set = set.without(one_of(edit rng, ["\\", "-", "\u{2216}"]), part)
-      continue
+  var set = draw_union_of_intervals(edit rng)
+  while rng.below(3) == 0 {
+    removed = if rng.below(3) == 0 {
+      draw_list(edit rng, [", "]).inside("\{", "}")
+    } else {
+      draw_interval(edit rng)
     }
 
-    if rng.below(3) == 0 {
-      part = part.joined("∩", draw_interval(edit rng), (a, b) => a and b)
+    set = set.without(one_of(edit rng, ["\\", "-", "\u{2216}"]), removed)
+    if rng.below(2) == 0 {
+      more = draw_union_of_intervals(edit rng)
+      if set.overlaps(more) { set = set.inside("(", ")") }
+      set = set.joined("U", more, (a, b) => a or b)
     }
-
-    if set.ends_in_removal and set.overlaps(part) { set = set.inside("(", ")") }
-    set = set.joined(one_of(edit rng, ["U", "∪"]), part, (a, b) => a or b)
   }
 
   set

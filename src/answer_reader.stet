@@ -71,8 +71,8 @@ fn Reader.union(edit self) -> NumberSet {
     if @eat(:union) or @eat(:logical_or) {
       after = @conjunction()
       set = @united(set, joiner, after)
-    } else if @eat(:without) or @eat(:minus) {
-      set = set.without(if @is_value_next() { @values() } else { @piece() })
+    } else if @peek() is :except | :without | :minus {
+      set = set.without(@removal())
       @end_removal()
     } else if @eat(:comma) {
       set = @after_comma(set)
@@ -102,6 +102,12 @@ fn Reader.after_comma(edit self, before: NumberSet) -> NumberSet {
   }
 
   @united(before, first - 1, after)
+}
+
+// Reads the word or the sign for a removal, and returns what it leaves out.
+fn Reader.removal(edit self) -> NumberSet {
+  @at += 1
+  if @is_value_next() { @values() } else { @piece() }
 }
 
 const unclear_removal: Str =
@@ -146,8 +152,29 @@ fn Reader.piece(edit self) -> NumberSet {
   if not (@peek() is :letter(_) and @peek(1) is :member) { return @plain_piece() }
   @require_variable()
   @at += 1
+  @whole_set()
+}
 
-  // In `x ∈ A ∪ B and x ≠ 1`, x is in the whole of A ∪ B.
+// What comes after `x ∈`, which is all the sets that are joined by signs and not by words.
+fn Reader.whole_set(edit self) -> NumberSet {
+  var set = @union_of_sets()
+  loop {
+    joiner = @at
+    if @eat_before_set(:union) {
+      after = @union_of_sets()
+      set = @united(set, joiner, after)
+    } else if @peek() is :without | :minus and (@is_set_next(1) or @is_value_next(1)) {
+      set = set.without(@removal())
+
+      // A condition, as in `x ∈ ℝ \ {1} and x > 0`, can't be more of the set.
+      if @is_set_next(1) { @end_removal() }
+    } else {
+      return set
+    }
+  }
+}
+
+fn Reader.union_of_sets(edit self) -> NumberSet {
   var set = @overlap_of_sets()
   while @eat_before_set(:union) { set = set.union(@overlap_of_sets()) }
   set

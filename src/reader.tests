@@ -122,6 +122,10 @@ test "a removal after x ∈ is part of that set" {
   ) fails Misread { .. }
 }
 
+test "any of the sets after a removal could be more to leave out" {
+  expect reading(each("", "x ∈ ") + `(0, 5) \ {1} U {7} U {2}`).contains("left out too?")
+}
+
 test "lists of numbers" {
   expect answer(each("x != 1, 3", "x ≠ 2 ± 1", "R - \{1, 3}", "all reals except 1 and 3"))
     == "(-∞, 1) ∪ (1, 3) ∪ (3, ∞)"

@@ -31,6 +31,7 @@ pub type Kind =
   | logical_or
   | logical_and
   | without
+  | except
   | infinity
   | nothing
   | everything
@@ -75,7 +76,8 @@ const spellings: List<(Kind, List<Text>)> = [
   (:intersection, ["∩"]),
   (:logical_or, ["or", "∨"]),
   (:logical_and, ["and", "∧"]),
-  (:without, ["except", "\\", "\u{2216}"]),
+  (:without, ["\\", "\u{2216}"]),
+  (:except, ["except"]),
   (:infinity, ["inf", "infinity", "oo", "∞"]),
   (:nothing, ["none", "empty", "empty set", "no solution", "no solutions", "∅", "Ø"]),
   (:everything, ["all", "reals", "all reals", "all numbers", "all real numbers", "ℝ"]),

@@ -2,7 +2,7 @@ fn kinds(text: Str) -> List<Kind> { split(text).map(token => token.kind) }
 
 test "keyboard and printed spellings are the same tokens" {
   expect kinds("sqrt 2*x-1 <= Infinity") == kinds("√2·x−1≤∞")
-  expect kinds("All Real Numbers except") == [:everything, :without, :end]
+  expect kinds("All Real Numbers except") == [:everything, :except, :end]
   expect kinds("2x<") == [:number(Fraction.of(2)), :letter('x'), :relation(:less), :end]
 }
 
