@@ -126,6 +126,12 @@ test "any of the sets after a removal could be more to leave out" {
   expect reading(each("", "x ∈ ") + `(0, 5) \ {1} U {7} U {2}`).contains("left out too?")
 }
 
+test "a minus that could subtract or leave out is asked about" {
+  expect answer("R - 1 - 2") fails Misread { at: 6, .. }
+  expect answer(each("R - (1 - 2)", `R - {1 - 2}`, "R - -1", "R - 2*-1/2", "R except 1 - 2"))
+    == "(-∞, -1) ∪ (-1, ∞)"
+}
+
 test "lists of numbers" {
   expect answer(each("x != 1, 3", "x ≠ 2 ± 1", "R - \{1, 3}", "all reals except 1 and 3"))
     == "(-∞, 1) ∪ (1, 3) ∪ (3, ∞)"
