@@ -92,6 +92,13 @@ pub fn draw_condition(edit rng: Rng) -> Answer {
   }
 }
 
+// One number, which may be in parentheses or braces.
+pub fn draw_point(edit rng: Rng) -> Answer {
+  end = draw_end(edit rng)
+  (open, close) = pick(edit rng, [("", ""), ("", ""), ("(", ")"), ("\{", "}")])
+  answer_of("{open}{end.text}{close}", cell => cell == end.cell)
+}
+
 pub fn draw_list(edit rng: Rng, separators: [Str]) -> Answer {
   var ends = List<End>()
   for _ in 0..=rng.below(3) { ends.push(draw_end(edit rng)) }

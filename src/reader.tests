@@ -379,3 +379,20 @@ test "x ∈ takes in a whole set, whatever condition is beside it" (seed: u64) {
     expect (text, reading(text)) == (text, expected)
   }
 }
+
+test "numbers that a minus leaves out in turn are all left out, or it's refused" (seed: u64) {
+  var rng = random.new(seed), drawn = answer_model.draw_interval(edit rng), are_in_braces = true
+  for _ in 0..=rng.below(3) {
+    point = answer_model.draw_point(edit rng)
+    if not point.text.starts_with("\{") { are_in_braces = false }
+    drawn = drawn.without("-", point)
+  }
+
+  text = each("", "x ∈ ") + drawn.text
+  read = answer(text) catch _ {
+    expect not are_in_braces
+    return
+  }
+
+  expect (text, read) == (text, drawn.printed())
+}
