@@ -3,8 +3,6 @@
 ## Open questions
 - **Should a comma before a bare set, as in `x != 1, [0, 3]`, be refused if the two overlap?** It
   means "or", so that's the whole line, though the learner may have meant "and".
-- **Should `R - 1 - 2` be refused as unclear?** What follows the first minus is read as one number,
-  so it's every number but -1. The learner may have meant every number but 1 and 2.
 
 ## Rules that must always hold
 1. A number that makes one of my denominators zero is never in the solution, even if the factor
@@ -35,6 +33,8 @@
 - What's joined on straight after a removal is refused if it could be more to leave out: always after
   `and` or `∩`, and otherwise if it overlaps what's left, as in `all reals except x = 1 or x = 2`.
   So `(0, 5) \ {1} U {7}` adds 7. A condition after `x ∈ ℝ \ {1}` is never part of the removal.
+- `R - 1 - 2` is refused, since the second minus could subtract or leave out 2. After `\` or `except`,
+  `1 - 2` is one number.
 - Each ± in one number takes the same sign, so `x = ±1 ± 2` is 3 or -3.
 - `x ∈ ℝ`, set off by a comma or a semicolon, only says what kind of number x is. Wherever it stands,
   the answer is read or refused as it would be without it. Alone, or joined on by `or` or `U`, it's

@@ -106,8 +106,35 @@ fn Reader.after_comma(edit self, before: NumberSet) -> NumberSet {
 
 // Reads the word or the sign for a removal, and returns what it leaves out.
 fn Reader.removal(edit self) -> NumberSet {
+  sign = @at
   @at += 1
-  if @is_value_next() { @values() } else { @piece() }
+  if not @is_value_next() { return @piece() }
+
+  points = @values()
+  if @tokens[sign].kind is :minus and @subtraction_since(sign) is some(minus) {
+    fail @misread_at(
+      minus,
+      `does this minus subtract, or leave out another number? Use braces, as in R - {1, 2}`,
+    )
+  }
+
+  points
+}
+
+// The first minus after this token that follows a number, and isn't inside parentheses.
+fn Reader.subtraction_since(self, token: Size) -> Size? {
+  var depth = 0
+  for at in token + 1..@at {
+    follows_number = @tokens[at - 1].kind is :number(_) | :superscript(_) | :close_round | :bar
+    match @tokens[at].kind {
+      :open_round => depth += 1
+      :close_round => depth -= 1
+      :minus if depth == 0 and follows_number => return at
+      else => {}
+    }
+  }
+
+  none
 }
 
 const unclear_removal: Str =
