@@ -66,6 +66,13 @@ test "a wide chart is drawn in panels" with scenarios {
   })
 }
 
+test "a wide number line has one blank line after each panel" with scenarios {
+  with_tool(() => {
+    page = signchart(["x^2 < 2", "(1, 2) U (3, 4) U (5, 6) U (7, 8) U (9, 10)"]).stdout
+    expect page.count("  solution ") == 2 and not page.contains("\n\n\n")
+  })
+}
+
 test "what can't be read or solved is refused" with scenarios {
   with_tool(() => {
     expect signchart(["x² + < 1"]) == CommandResult {
