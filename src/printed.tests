@@ -48,10 +48,12 @@ fn unwrapped(panels: [List<Text>], ruler: Size) -> List<Row> {
   rows
 }
 
-// A number line's blank rows can put several empty lines together.
 pub fn paragraphs(page: Str) -> List<List<Text>> {
   lines = page.lines().map(line => "{line}")
-  lines.split_where(line => line.is_empty()).filter(run => not run.is_empty()).map(run => copy run)
+  lines.split_where(line => line.is_empty()).map(run => {
+    if run.is_empty() { panic("there's an extra blank line") }
+    copy run
+  })
 }
 
 // The rows of the chart whose first panel is the first of these paragraphs.
@@ -60,7 +62,7 @@ pub fn chart(rest: [List<Text>]) -> List<Row> {
   unwrapped(rest[..count], 1)
 }
 
-// The rows of a number line that has an answer below the solution. A row of labels may be blank.
+// The rows of a number line that has an answer below the solution. A panel may lack a row of labels.
 pub fn number_line(page: Str) -> List<Row> {
   var panels = List<List<Text>>()
   lines = page.lines().map(line => "{line}") + [""]
