@@ -25,7 +25,7 @@ pub fn draw(rows: [Row]) -> List<Text> {
     for row in rows {
       var line = margin + row.label.pad_end(label_width)
       for at in first..end { line.add(row.cells[at].centered(widths[at])) }
-      lines.push(line.trim_end())
+      if not line.is_blank() { lines.push(line.trim_end()) }
     }
 
     first = end
