@@ -62,7 +62,8 @@ pub fn chart(rest: [List<Text>]) -> List<Row> {
   unwrapped(rest[..count], 1)
 }
 
-// The rows of a number line that has an answer below the solution. A panel may lack a row of labels.
+// The rows of a number line that has an answer below the solution. A panel may lack a row of
+// labels.
 pub fn number_line(page: Str) -> List<Row> {
   var panels = List<List<Text>>()
   lines = page.lines().map(line => "{line}") + [""]

@@ -35,3 +35,10 @@ expect_text err 'x^3 - 2'
 
 expect_exit 0 "$PROGRAM" --help
 expect_text out usage
+
+# Output that's lost is reported, however the answer was marked.
+to_full_disk() { "$@" > /dev/full; }
+for answer in '(2, inf)' '(1, inf)'; do
+  expect_exit 2 to_full_disk "$PROGRAM" 'x > 1' "$answer"
+  expect_text err 'the disk is full'
+done
