@@ -49,8 +49,8 @@ means undefined. On a number line, ━ and ● are in the set, and ─ and ○ a
 An absolute value can also be written with bars, as in `|x - 2|`, and a set's colon as a bar.
 An `x ∈ ℝ` that's set off by a comma only says what kind of number x is, so `x > 1, x ∈ ℝ` is `x > 1`.
 
-The exit code is 0 for a right answer or none, 1 for a wrong one, 2 for input that can't be read,
-and 3 for a problem that can't be solved exactly, such as `x^3 > 2`.
+The exit code is 0 for a right answer or none, 1 for a wrong one, 2 for input that can't be read or
+output that can't be written, and 3 for a problem that can't be solved exactly, such as `x^3 > 2`.
 
 A problem has to split into linear and quadratic factors. If one factor doesn't, the command names it
 and refuses the problem, unless that factor is never zero in its case. Where the coefficients are

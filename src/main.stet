@@ -26,6 +26,7 @@ table Outcome  | exit_code: u8 {
   done         | 0
   wrong_answer | 1
   unreadable   | 2
+  io_failed    | 2
   unsolved     | 3
 }
 
@@ -73,7 +74,7 @@ fn read_answer(typed: Str, problem: Inequality) -> NumberSet {
 
 fn show(problem: Inequality, solution: solver.Solution, answer: NumberSet?) -> Outcome {
   proved require if sturm_is_right() { solution.solves(problem) }
-  claim if sturm_is_right() {
+  claim if succeeds and sturm_is_right() {
     result
       == if answer is some(set) and not marking.is_right(set, problem) {
         Outcome.wrong_answer
@@ -92,7 +93,7 @@ fn show(problem: Inequality, solution: solver.Solution, answer: NumberSet?) -> O
     paragraphs.push(drawing.number_line([("", solution.set)]))
   }
 
-  Console.print(report.page(paragraphs))
+  io.write_stdout(report.page(paragraphs) + "\n")
   outcome
 }
 
@@ -128,9 +129,9 @@ fn practice_one(typed: Str) {
   problem = read_problem(typed)
   solution = solve(problem)  // She shouldn't work out an answer that can't be marked.
   answer = ask_for_answer(problem)
-  Console.print("")
+  io.write_stdout("\n")
   _ = show(problem, solution, answer)
-  Console.print("")
+  io.write_stdout("\n")
 }
 
 fn run(options: Options) -> Outcome {
@@ -154,7 +155,7 @@ fn main() -> u8 {
       }
       io.Error(error) => {
         io.print_error("signchart: {error}")
-        Outcome.unreadable
+        Outcome.io_failed
       }
     }
   }
