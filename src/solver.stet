@@ -32,6 +32,12 @@ pub spec fn Solution.solves(self, problem: Inequality) -> Bool {
   }
 }
 
+pub spec fn Working.is_right_for(self, comparison: Comparison) -> Bool {
+  @comparison == comparison
+    and (every chart in @charts { chart.is_right_for(comparison) })
+    and every x: Value { @set.contains(x) == comparison.is_true_at(x) }
+}
+
 // What each column says is true all through its cell, and not just at the number that was tried.
 pub spec fn Chart.is_right_for(self, comparison: Comparison) -> Bool {
   every column in @columns {
@@ -51,6 +57,12 @@ pub spec fn Column.is_right_at(self, x: Value, comparison: Comparison) -> Bool {
 
 pub fn solve(problem: Inequality) -> Solution {
   claim if succeeds and sturm_is_right() { result.solves(problem) }
+
+  // Each comparison has its own charts, which are right for it.
+  claim if succeeds and sturm_is_right() {
+    result.workings.size == problem.comparisons.size
+      and every at, working in result.workings { working.is_right_for(problem.comparisons[at]) }
+  }
 
   // A number that makes a denominator zero is never in the solution, even if the factor cancels.
   claim every x: Value {
@@ -72,10 +84,7 @@ pub fn solve(problem: Inequality) -> Solution {
 }
 
 fn work_out(comparison: Comparison) -> Working {
-  claim if succeeds and sturm_is_right() {
-    (every chart in result.charts { chart.is_right_for(comparison) })
-      and every x: Value { result.set.contains(x) == comparison.is_true_at(x) }
-  }
+  claim if succeeds and sturm_is_right() { result.is_right_for(comparison) }
 
   difference = comparison.difference()
   proof same_meaning(comparison, difference)
