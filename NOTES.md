@@ -1,6 +1,16 @@
 # Notes
 
 ## Open questions
+- **Should `x < 2 or x > 3 and x != 0` be refused as unclear?** `and` binds tighter, as in logic, so
+  that set has 0, though the learner probably meant to leave it out. `, x != 0` does leave it out.
+- **Should `(-∞, 1) and (2, ∞)` be refused as unclear?** It's read as their overlap, which is empty,
+  though in everyday English it lists both.
+- **Should `{0} U R \ (-1, 1)` be refused as unclear?** The removal applies to all that's before it,
+  as it has to in `(-∞, 2) U (3, ∞) \ {0}`, so that set lacks 0.
+- **Should a comma between two digits be refused in a list of numbers?** `x = 1,5` is 1 or 5, and
+  `x = 1,000` is 1 or 0. It could be a decimal comma, or separate thousands.
+- **Should there be a limit on exponents?** The spec gives none, so a slip such as `x^100000 > 1` runs
+  until it's stopped. A limit would refuse it at once.
 - **Should a comma before a bare set, as in `x != 1, [0, 3]`, be refused if the two overlap?** It
   means "or", so that's the whole line, though the learner may have meant "and".
 

@@ -40,7 +40,7 @@ means undefined. On a number line, ━ and ● are in the set, and ─ and ○ a
 ## What you can type
 | | Examples |
 |-|-|
-| Inequalities, in any one letter | `x + 1 <= 3/(x - 1)`, `abs(2t - 1) > t²`, `1 < abs(x - 2) ≤ 3` |
+| Inequalities, in one letter from a to z | `x + 1 <= 3/(x - 1)`, `abs(2t - 1) > t²`, `1 < abs(x - 2) ≤ 3` |
 | Intervals | `(-inf, -1] U (2, 3)`, `]2; ∞[`, `R \ {1}`, `{1, 2}`, `{}` |
 | Conditions | `x <= -1 or 2 < x < 3`, `x > 0, x != 2`, `x = ±√2`, `all reals except 1`, `no solution` |
 | Set-builder form | `{x : x > 1, x ∈ ℝ}`, `{x in R : x > 1}` |
@@ -52,14 +52,16 @@ An `x ∈ ℝ` that's set off by a comma only says what kind of number x is, so 
 The exit code is 0 for a right answer or none, 1 for a wrong one, 2 for input that can't be read or
 output that can't be written, and 3 for a problem that can't be solved exactly, such as `x^3 > 2`.
 
-A problem has to split into linear and quadratic factors. If one factor doesn't, the command names it
-and refuses the problem, unless that factor is never zero in its case. Where the coefficients are
-rational, it finds every rational or quadratic root, and splits what's left if that's a quartic like
-`x^4 - 2`. It doesn't split a longer remainder, or a multiplied-out cubic or higher with square roots
-in its coefficients, so it refuses a few problems whose endpoints could be written.
+A problem has to split into linear and quadratic factors. If one factor doesn't, the command names
+it and refuses the problem, unless that factor is never zero in its case or at either end of it.
+Where the coefficients are rational, it finds every rational or quadratic root, and splits what's
+left if that's a quartic like `x^4 - 2`. It doesn't split a longer remainder, or a multiplied-out
+cubic or higher with square roots in its coefficients, so it refuses a few problems whose endpoints
+could be written.
 
 Problems with hundreds of factors or cases take seconds. One endpoint that adds up more than about
-ten different square roots can take minutes or longer, and so can an exponent of many thousands.
+ten different square roots can take minutes or longer, and so can square roots nested more than
+twenty deep, or an exponent of many thousands.
 
 ## How it's checked
 The proofs start once your inequality and answer have been read, and stop before anything is printed.
@@ -93,9 +95,11 @@ showing a solution.
 
 **Only tested:**
 - Reading what you type. Generated answers are compared with models of commas and `x ∈ ℝ`, and of
-  `and`, `or`, `U`, `∩` and `except` with each endpoint written in several ways.
-- That a problem is only refused when it has to be. Generated problems are compared with models, and
-  some are built from their roots, so that it's known which must be solved and which refused.
+  `and`, `or`, `U`, `∩`, `\` and `except` with each endpoint written in several ways. They also check
+  that an unclear comma or removal is refused.
+- That a problem is only refused for a factor that's beyond the limits above. Generated problems are
+  compared with models, and some are built from their roots, so that it's known which must be solved
+  and which refused.
 - Counting roots by Sturm's theorem, on polynomials whose roots are known.
 - All that's printed, including the rounded decimals, and the exit code. For generated problems the
   charts, the number line and the marking are read back from the page, and compared with a model
