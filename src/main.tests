@@ -6,7 +6,7 @@ import ./answer_model
 import ./cells { Run }
 import ./number_line { NumberLine }
 import ./printed { Row }
-import ./problem_model { Problem }
+import ./problem_model { Formula, Problem }
 import ./real { Real }
 import ./sign { Sign }
 
@@ -229,15 +229,15 @@ fn expect_true_chart(problem: Problem, link: Size, rest: [List<Text>]) -> List<(
     cells = rows[3..].map(row => row.entries()[at])
     expect cells.all(cell => cell.lines_up_with(column))
 
-    var overall = Sign.positive
+    var overall = Sign.positive, is_zero_below = false
     for place, row in rows[3..rows.size - 2] {
       sign = (printed_value(row.label.trim_suffix(" (below)"), x) else panic("it's defined")).sign()
       expect cells[place].text == sign.symbol
       overall = overall.times(sign)
-      if sign is :zero {
-        expect row.label.ends_with(" (below)") == (printed_value(factored, x) is none)
-      }
+      if sign is :zero and row.label.ends_with(" (below)") { is_zero_below = true }
     }
+
+    expect is_zero_below == (printed_value(factored, x) is none)
 
     holds = problem.link_holds_at(link, x)
     expect cells[cells.size - 1].text == if holds { "yes" } else { "no" }
@@ -271,6 +271,21 @@ fn expect_true_heading(line: Str, x: Real) {
     (inside, some(opened)) = line[1..].cut_text("| = ") else panic("it's an equation")
     expect reader.read_inequality("abs({inside}) = {opened}").holds_at(x)
   }
+}
+
+test "a factor above and one below can share a root" with scenarios {
+  above = Formula.sum(:power(:variable, 2), :constant(-2, 1))
+  problem = Problem {
+    sides: [:quotient(above, :sum(:variable, :constant(1, 2))), :constant(0, 1)],
+    links: [problem_model.links[0]],
+  }
+
+  with_tool(() => {
+    paragraphs = printed.paragraphs(signchart([problem.typed()]).stdout)
+    expect expect_true_chart(problem, 0, paragraphs[1..]).size == 5
+    expect printed.chart(paragraphs[2..])[3..5].map(row => row.label)
+      == ["x^2 - 2", "x + √2 (below)"]
+  })
 }
 
 test "the charts say what the model and the solution do" (seed: u64) with scenarios {
