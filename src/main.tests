@@ -195,6 +195,26 @@ test "what may or may not be left out is asked about, and isn't marked" with sce
   })
 }
 
+test "an x != that may apply to the whole answer is asked about, and isn't marked" with scenarios {
+  answer = "x < 2 or x > 3 and x != 0"
+  with_tool(() => {
+    expect signchart([each("(x - 2)(x - 3)/x^2 > 0", "(x - 2)(x - 3) > 0"), answer])
+      == CommandResult {
+        exit_code: 2,
+        stderr: "signchart: can't read the answer: does this apply to the whole answer? "
+          + "Add parentheses.\n  {answer}\n                     ^\n",
+      }
+  })
+}
+
+test "an x != is marked if no other side has its number" with scenarios {
+  problem = "(x - 2)(x - 3)/(x - 5)^2 > 0"
+  with_tool(() => {
+    marked = signchart([problem, "x < 2 or x > 3 and x != 5"])
+    expect marked.exit_code == 0 and marked == signchart([problem, "(-∞, 2) ∪ (3, 5) ∪ (5, ∞)"])
+  })
+}
+
 // The rest of this file reads a whole page back, and compares each thing on it with the model.
 
 fn printed_value(text: Str, x: Real) -> Real? {

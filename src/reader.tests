@@ -206,6 +206,43 @@ fn reading(text: Str, variable: Char = 'x') -> Text {
   }
 }
 
+test "an x != after and is asked about if another side has its number" {
+  expect reading(
+    each(
+      "x < 2 or x > 3 and x != 0",
+      "x < 2 U x > 3 and x != 0",
+      "x < 2, x > 3 and x != 0",
+      "x != 5 and x < 2 or x > 3",
+      "x != 5 and x < 2; (3, inf)",
+      "x != 5 and x < 0 or x = 1 or x > 3",
+      "x < 2 or x > 3 and x != 5, 0 and x < 9",
+      "x < 2 or x > 3 and 0 ≠ x",
+      "(x < 2) or (x > 3) and (x != 0)",
+      "x < 2 or x > 3 and (x != 0 and x != 5)",
+      "x > 3, x != 0 and x != 5 or x < 2",
+      `{x | x < 2 or x > 3 and x != 0, x ∈ ℝ}`,
+    )
+  ) == "does this apply to the whole answer? Add parentheses"
+}
+
+test "parentheses settle what an x != applies to, and so does a comma or a second one" {
+  expect answer(each("x < 2 or (x > 3 and x != 0)", "x < 2 or (x > 3 and x != 0) and x > 1"))
+    == "(-∞, 2) ∪ (3, ∞)"
+  expect answer(
+    each(
+      "(x < 2 or x > 3) and x != 0",
+      "x < 2 or x > 3, x != 0",
+      "x < 2 or x > 3, x != 2 and x != 0",
+      "x < 2 and x != 0 or x > 3 and x != 0",
+    )
+  ) == "(-∞, 0) ∪ (0, 2) ∪ (3, ∞)"
+}
+
+test "an x != that no and joins on stays on its own side" {
+  expect answer(each("x < 2 or x > 3 ∩ x != 0", "x > 3, x != 0 or x < 2")) == "(-∞, 2) ∪ (3, ∞)"
+  expect answer("x > 3 and x < 9 or x != 5") == "(-∞, ∞)"
+}
+
 test "x ∈ ℝ is passed over wherever a comma sets it off" {
   expect answer("x < -2 or x > 2, x ∈ ℝ") == "(-∞, -2) ∪ (2, ∞)"
   expect answer(each("x ∈ ℝ, 2", "2, x ∈ ℝ")) == `{2}`
