@@ -23,7 +23,13 @@ pub data Answer {
   ends_in_sets: Bool = false,        // A U and a set after it would be part of those sets.
   ends_in_membership: Bool = false,  // It ends in `x ∈ A`, so a U, ∩ or \ would be part of A.
   ends_in_removal: Bool = false,     // What comes after it might be meant as more to leave out.
+  is_exclusion: Bool = false,        // It's nothing but `x != …`.
+  left_out: List<Int> = [],          // The cells of each `x != …` that an `and` could join on.
+  joined_on: List<Int> = [],         // The cells of each that an `and` has joined on.
+  questions: List<Text> = [],        // If there are any, it has to be refused with one of them.
 }
+
+pub const scope_question: Str = "does this apply to the whole answer? Add parentheses"
 
 fn answer_of(text: Text, covers: fn(Int) -> Bool) -> Answer {
   Answer { text, cells: List.filled_by(cell_count, cell => covers(cell)) }
@@ -80,16 +86,30 @@ fn holds(left: Int, symbol: Str, right: Int) -> Bool {
   }
 }
 
-pub fn draw_condition(edit rng: Rng) -> Answer {
+pub fn draw_condition(edit rng: Rng) -> Answer { draw_comparison(edit rng, symbols) }
+
+pub fn draw_range(edit rng: Rng) -> Answer { draw_comparison(edit rng, symbols[..6]) }
+
+pub fn draw_exclusion(edit rng: Rng) -> Answer { draw_comparison(edit rng, symbols[7..]) }
+
+fn draw_comparison(edit rng: Rng, choices: [Text]) -> Answer {
   (left, right) = (draw_end(edit rng), draw_end(edit rng))
-  (first, second) = (pick(edit rng, symbols), pick(edit rng, symbols))
-  match rng.below(3) {
+  (first, second) = (pick(edit rng, choices), pick(edit rng, choices))
+  var answer = match rng.below(3) {
     0 => answer_of("{left.text} {first} x", cell => holds(left.cell, first, cell))
     1 => answer_of("x {second} {right.text}", cell => holds(cell, second, right.cell))
     else => answer_of("{left.text} {first} x {second} {right.text}", cell => {
       holds(left.cell, first, cell) and holds(cell, second, right.cell)
     })
   }
+
+  used = answer.text.words().filter(word => symbols.any(symbol => symbol == word))
+  answer.is_exclusion = used.all(symbol => symbol is "!=" | "≠")
+  for cell, is_in in answer.cells {
+    if answer.is_exclusion and not is_in { answer.left_out.push(cell) }
+  }
+
+  answer
 }
 
 // One number, which may be in parentheses or braces.
@@ -108,14 +128,46 @@ pub fn draw_list(edit rng: Rng, separators: [Str]) -> Answer {
   )
 }
 
-fn Answer.inside(self, before: Str, after: Str) -> Answer {
+pub fn Answer.inside(self, before: Str, after: Str) -> Answer {
   starts_with_set = if before == "(" { @starts_with_set } else { before.starts_with("\{") }
-  Answer { text: "{before}{@text}{after}", cells: @cells, starts_with_set }
+  is_exclusion = before == "(" and @is_exclusion
+  Answer {
+    text: "{before}{@text}{after}",
+    cells: @cells,
+    starts_with_set,
+    is_exclusion,
+    left_out: if is_exclusion { @left_out } else { [] },
+    questions: @questions,
+  }
 }
 
-pub fn Answer.joined(self, word: Str, other: Answer, rule: fn(Bool, Bool) -> Bool) -> Answer {
+fn Answer.joined(self, word: Str, other: Answer, rule: fn(Bool, Bool) -> Bool) -> Answer {
   both = answer_of("{@text} {word} {other.text}", cell => rule(@cells[cell], other.cells[cell]))
-  Answer { ..other, text: both.text, cells: both.cells, starts_with_set: @starts_with_set }
+  Answer {
+    ..other,
+    text: both.text,
+    cells: both.cells,
+    starts_with_set: @starts_with_set,
+    is_exclusion: @is_exclusion and other.is_exclusion,
+    left_out: @left_out + other.left_out,
+    joined_on: @joined_on + other.joined_on,
+    questions: @questions + other.questions,
+  }
+}
+
+pub fn Answer.both(self, word: Str, other: Answer) -> Answer {
+  var answer = @joined(word, other, (a, b) => a and b)
+  if word is "and" | "AND" | "∧" { answer.joined_on = answer.left_out }
+  answer
+}
+
+pub fn Answer.either(self, word: Str, other: Answer) -> Answer {
+  var answer = @joined(word, other, (a, b) => a or b)
+  if @joined_on.any(cell => other.cells[cell]) or other.joined_on.any(cell => @cells[cell]) {
+    answer.questions.push(scope_question)
+  }
+
+  Answer { ..answer, is_exclusion: false, left_out: answer.joined_on }
 }
 
 pub fn Answer.overlaps(self, other: Answer) -> Bool {
@@ -123,17 +175,22 @@ pub fn Answer.overlaps(self, other: Answer) -> Bool {
 }
 
 pub fn Answer.without(self, word: Str, removed: Answer) -> Answer {
-  Answer { ..@joined(word, removed, (a, b) => a and not b), ends_in_removal: true }
+  Answer {
+    ..@joined(word, removed, (a, b) => a and not b),
+    ends_in_removal: true,
+    is_exclusion: @is_exclusion,
+    left_out: @left_out,
+  }
 }
 
 fn draw_union_of_intervals(edit rng: Rng) -> Answer {
   var set = draw_interval(edit rng)
   while rng.below(3) == 0 {
     set = if rng.below(3) == 0 {
-      part = draw_interval(edit rng).joined("∩", draw_interval(edit rng), (a, b) => a and b)
-      set.joined("∪", part, (a, b) => a or b)
+      part = draw_interval(edit rng).both("∩", draw_interval(edit rng))
+      set.either("∪", part)
     } else {
-      set.joined(one_of(edit rng, ["U", "∪"]), draw_interval(edit rng), (a, b) => a or b)
+      set.either(one_of(edit rng, ["U", "∪"]), draw_interval(edit rng))
     }
   }
 
@@ -154,7 +211,7 @@ pub fn draw_set(edit rng: Rng) -> Answer {
     if rng.below(2) == 0 {
       more = draw_union_of_intervals(edit rng)
       if set.overlaps(more) { set = set.inside("(", ")") }
-      set = set.joined("U", more, (a, b) => a or b)
+      set = set.either("U", more)
     }
   }
 
@@ -182,7 +239,7 @@ fn draw_piece(edit rng: Rng, depth: Int) -> Answer {
     11 => draw_answer(edit rng, depth - 1)
       .inside(one_of(edit rng, ["\{x | ", "\{x: ", "\{x ∈ ℝ | "]), "}")
     else => draw_interval(edit rng)
-      .joined(one_of(edit rng, ["|", ":"]), draw_answer(edit rng, depth - 1), (a, b) => a and b)
+      .both(one_of(edit rng, ["|", ":"]), draw_answer(edit rng, depth - 1))
       .inside("\{x ∈ ", "}")
   }
 }
@@ -190,7 +247,7 @@ fn draw_piece(edit rng: Rng, depth: Int) -> Answer {
 fn draw_overlap(edit rng: Rng, depth: Int) -> Answer {
   var answer = draw_piece(edit rng, depth)
   while not answer.ends_in_membership and rng.below(8) == 0 {
-    answer = answer.joined("∩", draw_piece(edit rng, depth), (a, b) => a and b)
+    answer = answer.both("∩", draw_piece(edit rng, depth))
   }
 
   answer
@@ -203,9 +260,7 @@ fn draw_united_sets(edit rng: Rng, depth: Int) -> Answer {
   var answer = draw_overlap(edit rng, depth)
   while answer.starts_with_set and not answer.ends_in_membership and rng.below(3) == 0 {
     next = draw_overlap(edit rng, depth)
-    if next.starts_with_set {
-      answer = answer.joined(pick(edit rng, union_signs), next, (a, b) => a or b)
-    }
+    if next.starts_with_set { answer = answer.either(pick(edit rng, union_signs), next) }
   }
 
   Answer { ..answer, ends_in_sets: answer.starts_with_set }
@@ -217,7 +272,7 @@ fn draw_conjunction(edit rng: Rng, depth: Int) -> Answer {
     word = one_of(edit rng, ["and", "∧", "AND"])
     next = draw_united_sets(edit rng, depth)
     if answer.ends_in_removal and next.starts_with_set { answer = answer.inside("(", ")") }
-    answer = answer.joined(word, next, (a, b) => a and b)
+    answer = answer.both(word, next)
   }
 
   answer
@@ -240,7 +295,7 @@ pub fn draw_answer(edit rng: Rng, depth: Int) -> Answer {
         pick(edit rng, union_signs)
       }
 
-      answer = answer.joined(word, next, (a, b) => a or b)
+      answer = answer.either(word, next)
     } else {
       removed = if rng.below(2) == 0 {
         draw_piece(edit rng, depth)
@@ -254,6 +309,11 @@ pub fn draw_answer(edit rng: Rng, depth: Int) -> Answer {
   }
 
   answer
+}
+
+// What the reader may say of it.
+pub fn Answer.readings(self) -> List<Text> {
+  if @questions.is_empty() { [@printed()] } else { @questions }
 }
 
 // The set as its fewest intervals, with each endpoint in its first spelling.

@@ -357,9 +357,14 @@ test "the charts say what the model and the solution do" (seed: u64) with scenar
   })
 }
 
-// The solution, with each of its points and gaps in or out by chance, or else any answer at all.
+// The solution, with each of its points and gaps in or out by chance, or else any clear answer.
 fn draw_attempt(edit rng: Rng, solution: solver.Solution) -> Text {
-  if rng.below(4) == 0 { return answer_model.draw_answer(edit rng, 1).text }
+  if rng.below(4) == 0 {
+    loop {
+      drawn = answer_model.draw_answer(edit rng, 1)
+      if drawn.questions.is_empty() { return drawn.text }
+    }
+  }
 
   line = NumberLine(solution.set.line.points + solution.domain.line.points)
   var parts: List<Text> = ["∅"]

@@ -361,12 +361,49 @@ test "parts between commas mean what the model says" (parts: Parts, letter_pick:
   }
 }
 
+fn expect_reading(drawn: answer_model.Answer) {
+  read = reading(drawn.text)
+  if not drawn.questions.has(read) {
+    expect (drawn.text, [read]) == (drawn.text, drawn.readings())
+  }
+}
+
 test "and, or and except mean what the model says, however an endpoint is written" (seed: u64) {
   var rng = random.new(seed)
-  drawn = answer_model.draw_answer(edit rng, 2)
-  expected = drawn.printed()
-  expect (drawn.text, reading(drawn.text)) == (drawn.text, expected)
-  expect answer(expected) == expected
+  loop {
+    drawn = answer_model.draw_answer(edit rng, 2)
+    expect_reading(drawn)
+    expect answer(drawn.printed()) == drawn.printed()
+    if drawn.questions.is_empty() { break }
+  }
+}
+
+// This goes by the two things that could be meant, and not by the model's questions.
+test "an x != among ors is read just if it makes no difference what it applies to" (seed: u64) {
+  var rng = random.new(seed)
+  (range, exclusion) = (answer_model.draw_range(edit rng), answer_model.draw_exclusion(edit rng))
+  side = each(range.both("and", exclusion), exclusion.both("and", range))
+  var bare = side, narrow = side.inside("(", ")"), rest = range
+  for _ in 0..=rng.below(3) {
+    other = if rng.below(2) == 0 {
+      answer_model.draw_interval(edit rng)
+    } else {
+      answer_model.draw_range(edit rng)
+    }
+
+    word = ["or", "U"][rng.below(2)]
+    is_first = rng.below(2) == 0
+    bare = if is_first { other.either(word, bare) } else { bare.either(word, other) }
+    narrow = if is_first { other.either(word, narrow) } else { narrow.either(word, other) }
+    rest = rest.either(word, other)
+  }
+
+  wide = rest.inside("(", ")").both("and", exclusion)
+  expected = if narrow.cells == wide.cells { wide.printed() } else { answer_model.scope_question }
+  expect (bare.text, reading(bare.text)) == (bare.text, expected)
+  for settled in [narrow, wide] {
+    expect (settled.text, reading(settled.text)) == (settled.text, settled.printed())
+  }
 }
 
 test "a condition joined on by and holds all through a union of sets" (seed: u64) {
@@ -395,7 +432,7 @@ test "what follows a removal is added only if there's none of it to leave out" (
       answer_model.draw_condition(edit rng)
     }
 
-    whole = rest.joined(word, next, (a, b) => a or b)
+    whole = rest.either(word, next)
     if rest.overlaps(next) {
       expect (whole.text, reading(whole.text).contains("left out too?")) == (whole.text, true)
     } else {
@@ -409,11 +446,10 @@ test "what follows a removal is added only if there's none of it to leave out" (
 test "x ∈ takes in a whole set, whatever condition is beside it" (seed: u64) {
   var rng = random.new(seed)
   (set, condition) = (answer_model.draw_set(edit rng), answer_model.draw_condition(edit rng))
-  word = each("and", "or")
-  expected =
-    set.joined(word, condition, (a, b) => if word == "or" { a or b } else { a and b }).printed()
-  for text in ["x ∈ {set.text} {word} {condition.text}", "{condition.text} {word} x ∈ {set.text}"] {
-    expect (text, reading(text)) == (text, expected)
+  member = set.inside("x ∈ ", "")
+  for (left, right) in [(member, condition), (condition, member)] {
+    expect_reading(left.both("and", right))
+    expect_reading(left.either("or", right))
   }
 }
 
