@@ -1,8 +1,6 @@
 # Notes
 
 ## Open questions
-- **Should `x < 2 or x > 3 and x != 0` be refused as unclear?** `and` binds tighter, as in logic, so
-  that set has 0, though the learner probably meant to leave it out. `, x != 0` does leave it out.
 - **Should `(-∞, 1) and (2, ∞)` be refused as unclear?** It's read as their overlap, which is empty,
   though in everyday English it lists both.
 - **Should `{0} U R \ (-1, 1)` be refused as unclear?** The removal applies to all that's before it,
@@ -38,6 +36,9 @@
   answer unless it's already solved.
 - In an answer, `and` binds tighter than `or`, and a removal applies to all that's before it. But
   after `x ∈`, a `\` or a minus is part of that set, so `x < 0 or x ∈ ℝ \ (-5, 5)` has -1.
+- An `x != …` that's joined on by `and`, before or after, is refused if another side of an `or`, a
+  `U` or a comma has a number that it leaves out. So is `0 != x`. Parentheses settle it, unless they
+  hold nothing else, as in `x < 2 or x > 3 and (x != 0)`.
 - Sets that are joined by `U` or `∩` count as one, so the `and` in `(0, 2) U (3, 4) and x > 1`
   applies to both. Between conditions, `U` is `or`, and `∩` is `and`.
 - What's joined on straight after a removal is refused if it could be more to leave out: always after

@@ -2,6 +2,7 @@
 part of reader
 
 import ./number_set { NumberSet }
+import ./phrase { LeftOut, Phrase }
 import ./relation { Relation }
 import ./sign { Sign }
 
@@ -10,7 +11,7 @@ pub fn read_answer(text: Str, variable: Char) -> NumberSet {
     tokens.split(text).map(token => Token { ..token, kind: in_answer(token.kind, variable) })
   var reader = Reader { text, tokens: without_declarations(symbols, variable), variable }
   is_one_value = reader.is_value_next() and reader.peek(reader.scan_value().size) is :end
-  set = if is_one_value { reader.values() } else { reader.union() }
+  set = if is_one_value { reader.values() } else { reader.union().set }
   reader.require_next(:end, "U or the end of the answer")
   set
 }
@@ -64,26 +65,26 @@ fn ends_a_part(kind: Kind) -> Bool {
 }
 
 // Unions and removals go from left to right, so a removal applies to all that came before it.
-fn Reader.union(edit self) -> NumberSet {
-  var set = @conjunction()
+fn Reader.union(edit self) -> Phrase {
+  var phrase = @conjunction()
   loop {
     joiner = @at
     if @eat(:union) or @eat(:logical_or) {
       after = @conjunction()
-      set = @united(set, joiner, after)
+      phrase = @united(phrase, joiner, after)
     } else if @peek() is :except | :without | :minus {
-      set = set.without(@removal())
+      phrase = phrase.without(@removal())
       @end_removal()
     } else if @eat(:comma) {
-      set = @after_comma(set)
+      phrase = @after_comma(phrase)
     } else {
-      return set
+      return phrase
     }
   }
 }
 
 // A comma means "and" in `x > 0, x ≠ 2`, and "or" in `x < 1, x > 3`.
-fn Reader.after_comma(edit self, before: NumberSet) -> NumberSet {
+fn Reader.after_comma(edit self, take before: Phrase) -> Phrase {
   first = @at
   if @peek() is :letter(_) and @peek(1) is :relation(:unequal) {
     return before.intersection(@conjunction())
@@ -97,7 +98,7 @@ fn Reader.after_comma(edit self, before: NumberSet) -> NumberSet {
     token.kind is :relation(_) or (token.kind is :member and not is_whole_line)
   })
 
-  if is_condition and not before.intersection(after).is_empty() {
+  if is_condition and before.overlaps(after) {
     fail @misread_at(first - 1, "does this comma mean \"and\" or \"or\"? Write the word")
   }
 
@@ -108,7 +109,7 @@ fn Reader.after_comma(edit self, before: NumberSet) -> NumberSet {
 fn Reader.removal(edit self) -> NumberSet {
   sign = @at
   @at += 1
-  if not @is_value_next() { return @piece() }
+  if not @is_value_next() { return @piece().set }
 
   points = @values()
   if @tokens[sign].kind is :minus and @subtraction_since(sign) is some(minus) {
@@ -147,35 +148,43 @@ fn Reader.end_removal(edit self) {
 }
 
 // So has `R \ {1} U {2}`. But in `(0, 5) \ {1} U {7}` there's no 7 to leave out, so it's added.
-fn Reader.united(self, before: NumberSet, joiner: Size, after: NumberSet) -> NumberSet {
-  if @removal_ends.has(joiner) and not before.intersection(after).is_empty() {
+fn Reader.united(self, take before: Phrase, joiner: Size, after: Phrase) -> Phrase {
+  if @removal_ends.has(joiner) and before.overlaps(after) {
     fail @misread_at(joiner, unclear_removal)
+  }
+
+  // In `x < 2 or x > 3 and x ≠ 0`, the 0 may be meant to be left out of both sides.
+  if (before.exclusion_from(after) else after.exclusion_from(before)) is some(token) {
+    fail @misread_at(token, "does this apply to the whole answer? Add parentheses")
   }
 
   before.union(after)
 }
 
-fn Reader.conjunction(edit self) -> NumberSet {
-  var set = @united_sets()
-  while @eat(:logical_and) { set = set.intersection(@united_sets()) }
-  set
+fn Reader.conjunction(edit self) -> Phrase {
+  var phrase = @united_sets()
+  if @peek() is not :logical_and { return phrase }
+
+  while @eat(:logical_and) { phrase = phrase.intersection(@united_sets()) }
+  for edit left in phrase.left_out { left.is_joined_on = true }
+  phrase
 }
 
 // In `A ∪ B and x ≠ 1`, the `and` applies to the whole of A ∪ B. After a condition, ∪ is just "or".
-fn Reader.united_sets(edit self) -> NumberSet {
+fn Reader.united_sets(edit self) -> Phrase {
   starts_with_set = @is_set_next()
-  var set = @intersection()
-  while starts_with_set and @eat_before_set(:union) { set = set.union(@intersection()) }
-  set
+  var phrase = @intersection()
+  while starts_with_set and @eat_before_set(:union) { phrase = phrase.union(@intersection()) }
+  phrase
 }
 
-fn Reader.intersection(edit self) -> NumberSet {
-  var set = @piece()
-  while @eat(:intersection) { set = set.intersection(@piece()) }
-  set
+fn Reader.intersection(edit self) -> Phrase {
+  var phrase = @piece()
+  while @eat(:intersection) { phrase = phrase.intersection(@piece()) }
+  phrase
 }
 
-fn Reader.piece(edit self) -> NumberSet {
+fn Reader.piece(edit self) -> Phrase {
   if not (@peek() is :letter(_) and @peek(1) is :member) { return @plain_piece() }
   @require_variable()
   @at += 1
@@ -183,34 +192,34 @@ fn Reader.piece(edit self) -> NumberSet {
 }
 
 // What comes after `x ∈`, which is all the sets that are joined by signs and not by words.
-fn Reader.whole_set(edit self) -> NumberSet {
-  var set = @union_of_sets()
+fn Reader.whole_set(edit self) -> Phrase {
+  var phrase = @union_of_sets()
   loop {
     joiner = @at
     if @eat_before_set(:union) {
       after = @union_of_sets()
-      set = @united(set, joiner, after)
+      phrase = @united(phrase, joiner, after)
     } else if @peek() is :without | :minus and (@is_set_next(1) or @is_value_next(1)) {
-      set = set.without(@removal())
+      phrase = phrase.without(@removal())
 
       // A condition, as in `x ∈ ℝ \ {1} and x > 0`, can't be more of the set.
       if @is_set_next(1) { @end_removal() }
     } else {
-      return set
+      return phrase
     }
   }
 }
 
-fn Reader.union_of_sets(edit self) -> NumberSet {
-  var set = @overlap_of_sets()
-  while @eat_before_set(:union) { set = set.union(@overlap_of_sets()) }
-  set
+fn Reader.union_of_sets(edit self) -> Phrase {
+  var phrase = @overlap_of_sets()
+  while @eat_before_set(:union) { phrase = phrase.union(@overlap_of_sets()) }
+  phrase
 }
 
-fn Reader.overlap_of_sets(edit self) -> NumberSet {
-  var set = @plain_piece()
-  while @eat_before_set(:intersection) { set = set.intersection(@plain_piece()) }
-  set
+fn Reader.overlap_of_sets(edit self) -> Phrase {
+  var phrase = @plain_piece()
+  while @eat_before_set(:intersection) { phrase = phrase.intersection(@plain_piece()) }
+  phrase
 }
 
 // Takes a ∪ or a ∩ if a set comes after it.
@@ -228,23 +237,23 @@ fn Reader.is_set_next(self, ahead: Size = 0) -> Bool {
   }
 }
 
-fn Reader.plain_piece(edit self) -> NumberSet {
+fn Reader.plain_piece(edit self) -> Phrase {
   max_depth 400  // This keeps the stack from overflowing.
 
-  if @eat(:everything) { return NumberSet.everything() }
-  if @eat(:nothing) { return NumberSet.of_points([]) }
-  if @eat(:open_curly) { return @rest_of_braces() }
-  if @peek() is :open_square | :close_square { return @interval() }
+  if @eat(:everything) { return Phrase { set: NumberSet.everything() } }
+  if @eat(:nothing) { return Phrase { set: NumberSet.of_points([]) } }
+  if @eat(:open_curly) { return Phrase { set: @rest_of_braces() } }
+  if @peek() is :open_square | :close_square { return Phrase { set: @interval() } }
 
   // A parenthesis may start (1 + √5)/2 < x, or (1, 2), or (x < 1 or x > 2).
   value = @scan_value()
   if @peek() is not :open_round or value.depth == 0 { return @condition() }
-  if value.depth == 1 and @peek(value.size) is :comma { return @interval() }
+  if value.depth == 1 and @peek(value.size) is :comma { return Phrase { set: @interval() } }
 
   @at += 1
-  set = @union()
+  phrase = @union()
   @require_next(:close_round, "a closing )")
-  set
+  phrase.in_parentheses()
 }
 
 fn Reader.rest_of_braces(edit self) -> NumberSet {
@@ -256,8 +265,8 @@ fn Reader.rest_of_braces(edit self) -> NumberSet {
   }
 
   // The first part of {x ∈ ℝ | x > 0} is a set too.
-  var set = if @is_value_next() { @values() } else { @union() }
-  if @eat(:bar) or @eat(:colon) { set = set.intersection(@union()) }
+  var set = if @is_value_next() { @values() } else { @union().set }
+  if @eat(:bar) or @eat(:colon) { set = set.intersection(@union().set) }
   @require_next(:close_curly, "a closing }")
   set
 }
@@ -283,8 +292,18 @@ fn Reader.interval(edit self) -> NumberSet {
   low.ray(from).intersection(high.ray(to))
 }
 
+fn Reader.condition(edit self) -> Phrase {
+  first = @at
+  set = @allowed_numbers()
+  signs = @tokens[first..@at].map(token => token.kind).filter(kind => kind is :relation(_))
+  if signs.any(sign => sign is not :relation(:unequal)) { return Phrase { set } }
+
+  left_out = set.line.points.map(number => LeftOut { number, token: first })
+  Phrase { set, form: :exclusion, left_out }
+}
+
 // The variable has to stand alone, so that the inequality isn't an answer to itself.
-fn Reader.condition(edit self) -> NumberSet {
+fn Reader.allowed_numbers(edit self) -> NumberSet {
   var set = NumberSet.everything()
   has_left_side = @peek() is not :letter(_)
   if has_left_side {
