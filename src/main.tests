@@ -215,6 +215,31 @@ test "an x != is marked if no other side has its number" with scenarios {
   })
 }
 
+test "a list with and is asked about, and isn't marked as empty" with scenarios {
+  (problem, answer) = each(
+    ("(x - 1)(x - 2) > 0", "(-inf, 1) and (2, inf)"),
+    ("(x - 1)(x - 2) = 0", "x = 1 and x = 2"),
+    ("x^2 < 0", "x = 1 and x = 2"),
+  )
+
+  with_tool(() => {
+    run = signchart([problem, answer])
+    expect run.exit_code == 2 and run.stdout == ""
+    expect run.stderr.starts_with(
+      `signchart: can't read the answer: these have no number in common. Write "or" to list them all.`
+    )
+  })
+}
+
+test "inequalities that can't both hold are marked as the empty set" with scenarios {
+  problem = "(x - 1)(x - 2) > 0"
+  with_tool(() => {
+    marked = signchart([problem, "x < 1 and x > 2" + each("", ", x ∈ ℝ", " and x ∈ ℝ")])
+    expect marked.exit_code == 1 and marked.stdout.contains("Not quite. Your answer is ∅.")
+    expect marked == signchart([problem, "∅"])
+  })
+}
+
 // The rest of this file reads a whole page back, and compares each thing on it with the model.
 
 fn printed_value(text: Str, x: Real) -> Real? {

@@ -243,6 +243,40 @@ test "an x != that no and joins on stays on its own side" {
   expect answer("x > 3 and x < 9 or x != 5") == "(-∞, ∞)"
 }
 
+test "an and is asked about if it leaves nothing of a set or of an x =" {
+  expect reading(
+    each(
+      "(-inf, 0), (1, 2) and (3, inf)",
+      "x ∈ (-inf, 1) and x in (2, inf)",
+      "x > 2 and (-inf, 0) U (0, 1)",
+      `{1} and {2}`,
+      `{x | x < 1} and x > 2`,
+      `x ∈ ℝ \ (0, 5) and 1 < x < 2`,
+      "x < 0 and x = 1, 2",
+      "1 = x ∧ x > 2",
+      "(x = 1 or x = 2) and x > 2",
+      "(0, 2) and (1, 4) and x > 3",
+      "(-inf, 1), x != 0 and (2, inf)",
+      `{x | x = 1 and x = 2} U (3, 4)`,
+    )
+  ) == `these have no number in common. Write "or" to list them all`
+}
+
+test "any other and, and every ∩, has its usual meaning" {
+  expect answer(
+    each(
+      "x < 1 and x > 2",
+      "(x < 0 or x = 1) and x > 2",
+      "x < 1, x != 0 and x > 2",
+      "(-inf, 1) ∩ (2, inf)",
+      "x = 1 ∩ x = 2",
+      `{1}, x != 1`,
+    )
+  ) == "∅"
+  expect answer(each("x = 1 and 2", `{1, 2} or x < 1 and x > 2`)) == `{1} ∪ {2}`
+  expect answer(each("(0, 1] and [1, 2)", "x = 1 and x > 0")) == `{1}`
+}
+
 test "x ∈ ℝ is passed over wherever a comma sets it off" {
   expect answer("x < -2 or x > 2, x ∈ ℝ") == "(-∞, -2) ∪ (2, ∞)"
   expect answer(each("x ∈ ℝ, 2", "2, x ∈ ℝ")) == `{2}`
