@@ -23,6 +23,7 @@ pub data Answer {
   ends_in_sets: Bool = false,        // A U and a set after it would be part of those sets.
   ends_in_membership: Bool = false,  // It ends in `x ∈ A`, so a U, ∩ or \ would be part of A.
   ends_in_removal: Bool = false,     // What comes after it might be meant as more to leave out.
+  is_listing: Bool = true,           // It's a set or `x = …`, so it could be an item in a list.
   is_exclusion: Bool = false,        // It's nothing but `x != …`.
   left_out: List<Int> = [],          // The cells of each `x != …` that an `and` could join on.
   joined_on: List<Int> = [],         // The cells of each that an `and` has joined on.
@@ -30,6 +31,7 @@ pub data Answer {
 }
 
 pub const scope_question: Str = "does this apply to the whole answer? Add parentheses"
+pub const list_question: Str = `these have no number in common. Write "or" to list them all`
 
 fn answer_of(text: Text, covers: fn(Int) -> Bool) -> Answer {
   Answer { text, cells: List.filled_by(cell_count, cell => covers(cell)) }
@@ -104,6 +106,7 @@ fn draw_comparison(edit rng: Rng, choices: [Text]) -> Answer {
   }
 
   used = answer.text.words().filter(word => symbols.any(symbol => symbol == word))
+  answer.is_listing = used.any(symbol => symbol == "=")
   answer.is_exclusion = used.all(symbol => symbol is "!=" | "≠")
   for cell, is_in in answer.cells {
     if answer.is_exclusion and not is_in { answer.left_out.push(cell) }
@@ -135,6 +138,7 @@ pub fn Answer.inside(self, before: Str, after: Str) -> Answer {
     text: "{before}{@text}{after}",
     cells: @cells,
     starts_with_set,
+    is_listing: before != "(" or @is_listing,
     is_exclusion,
     left_out: if is_exclusion { @left_out } else { [] },
     questions: @questions,
@@ -157,7 +161,11 @@ fn Answer.joined(self, word: Str, other: Answer, rule: fn(Bool, Bool) -> Bool) -
 
 pub fn Answer.both(self, word: Str, other: Answer) -> Answer {
   var answer = @joined(word, other, (a, b) => a and b)
-  if word is "and" | "AND" | "∧" { answer.joined_on = answer.left_out }
+  answer.is_listing = @is_listing or other.is_listing
+  if word is not "and" | "AND" | "∧" { return answer }
+
+  answer.joined_on = answer.left_out
+  if answer.is_listing and not @overlaps(other) { answer.questions.push(list_question) }
   answer
 }
 
@@ -167,7 +175,8 @@ pub fn Answer.either(self, word: Str, other: Answer) -> Answer {
     answer.questions.push(scope_question)
   }
 
-  Answer { ..answer, is_exclusion: false, left_out: answer.joined_on }
+  is_listing = @is_listing and other.is_listing
+  Answer { ..answer, is_listing, is_exclusion: false, left_out: answer.joined_on }
 }
 
 pub fn Answer.overlaps(self, other: Answer) -> Bool {
@@ -178,6 +187,7 @@ pub fn Answer.without(self, word: Str, removed: Answer) -> Answer {
   Answer {
     ..@joined(word, removed, (a, b) => a and not b),
     ends_in_removal: true,
+    is_listing: @is_listing,
     is_exclusion: @is_exclusion,
     left_out: @left_out,
   }
@@ -195,6 +205,16 @@ fn draw_union_of_intervals(edit rng: Rng) -> Answer {
   }
 
   set
+}
+
+// Something that a learner might have in a list of the parts of her answer.
+pub fn draw_item(edit rng: Rng) -> Answer {
+  match rng.below(4) {
+    0 => draw_list(edit rng, [", ", " and "]).inside("x = ", "")
+    1 => draw_list(edit rng, [", "]).inside("\{", "}")
+    2 => draw_union_of_intervals(edit rng)
+    else => draw_union_of_intervals(edit rng).inside("x ∈ ", "")
+  }
 }
 
 // Intervals that are joined by U, ∩ and signs for a removal, from left to right.

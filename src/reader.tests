@@ -440,14 +440,31 @@ test "an x != among ors is read just if it makes no difference what it applies t
   }
 }
 
-test "a condition joined on by and holds all through a union of sets" (seed: u64) {
-  var rng = random.new(seed), sets = List<Text>()
-  for _ in 0..2 + rng.below(2) { sets.push(answer_model.draw_interval(edit rng).text) }
-  (union, condition) = (sets.join(" U "), answer_model.draw_condition(edit rng).text)
-  expected = answer("({union}) and ({condition})")
-  for text in ["{union} and {condition}", "{condition} and {union}"] {
-    expect (text, answer(text)) == (text, expected)
+test "no item of a list is lost to an and" (seed: u64) {
+  var rng = random.new(seed), list = answer_model.draw_item(edit rng), has_and = false
+  for _ in 0..=rng.below(6) {
+    item = answer_model.draw_item(edit rng)
+    if list.overlaps(item) { continue }
+
+    word = [",", "or", "and"][rng.below(3)]
+    if word == "and" { has_and = true }
+    list = list.either(word, item)
   }
+
+  expected = if has_and { answer_model.list_question } else { list.printed() }
+  expect (list.text, reading(list.text)) == (list.text, expected)
+}
+
+test "a condition joined on by and holds all through a union of sets" (seed: u64) {
+  var rng = random.new(seed), union = answer_model.draw_interval(edit rng)
+  for _ in 0..=rng.below(2) {
+    union = union.either("U", answer_model.draw_interval(edit rng))
+  }
+
+  condition = answer_model.draw_condition(edit rng)
+  expect_reading(union.inside("(", ")").both("and", condition.inside("(", ")")))
+  expect_reading(union.both("and", condition))
+  expect_reading(condition.both("and", union))
 }
 
 test "what follows a removal is added only if there's none of it to leave out" (seed: u64) {
