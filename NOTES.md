@@ -1,8 +1,6 @@
 # Notes
 
 ## Open questions
-- **Should `(-∞, 1) and (2, ∞)` be refused as unclear?** It's read as their overlap, which is empty,
-  though in everyday English it lists both.
 - **Should `{0} U R \ (-1, 1)` be refused as unclear?** The removal applies to all that's before it,
   as it has to in `(-∞, 2) U (3, ∞) \ {0}`, so that set lacks 0.
 - **Should a comma between two digits be refused in a list of numbers?** `x = 1,5` is 1 or 5, and
@@ -39,6 +37,9 @@
 - An `x != …` that's joined on by `and`, before or after, is refused if another side of an `or`, a
   `U` or a comma has a number that it leaves out. So is `0 != x`. Parentheses settle it, unless they
   hold nothing else, as in `x < 2 or x > 3 and (x != 0)`.
+- Parts that are joined by `and` or `∧` are refused if no number is in them all, and one of them is
+  `x = …` or a set. Several of those in parentheses count too, but `x ∈ ℝ` doesn't. A part takes in
+  a comma that means "and", so `(-∞, 1), x != 0 and (2, ∞)` is refused.
 - Sets that are joined by `U` or `∩` count as one, so the `and` in `(0, 2) U (3, 4) and x > 1`
   applies to both. Between conditions, `U` is `or`, and `∩` is `and`.
 - What's joined on straight after a removal is refused if it could be more to leave out: always after

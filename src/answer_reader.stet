@@ -87,7 +87,7 @@ fn Reader.union(edit self) -> Phrase {
 fn Reader.after_comma(edit self, take before: Phrase) -> Phrase {
   first = @at
   if @peek() is :letter(_) and @peek(1) is :relation(:unequal) {
-    return before.intersection(@conjunction())
+    return @rest_of_conjunction(before.intersection(@united_sets()))
   }
 
   // Joined on by `or` or `U`, `x ∈ ℝ` is the whole line, and puts no condition on x.
@@ -161,12 +161,21 @@ fn Reader.united(self, take before: Phrase, joiner: Size, after: Phrase) -> Phra
   before.union(after)
 }
 
-fn Reader.conjunction(edit self) -> Phrase {
-  var phrase = @united_sets()
-  if @peek() is not :logical_and { return phrase }
+fn Reader.conjunction(edit self) -> Phrase { @rest_of_conjunction(@united_sets()) }
 
-  while @eat(:logical_and) { phrase = phrase.intersection(@united_sets()) }
-  for edit left in phrase.left_out { left.is_joined_on = true }
+fn Reader.rest_of_conjunction(edit self, take first: Phrase) -> Phrase {
+  var phrase = first
+  while @eat(:logical_and) {
+    word = @at - 1
+    phrase = phrase.intersection(@united_sets())
+    for edit left in phrase.left_out { left.is_joined_on = true }
+
+    // `x = 1 and x = 2` may be a list, but `x < 1 and x > 2` is a mistake to be shown.
+    if phrase.form is :listing and phrase.set.is_empty() {
+      fail @misread_at(word, `these have no number in common. Write "or" to list them all`)
+    }
+  }
+
   phrase
 }
 
@@ -188,7 +197,12 @@ fn Reader.piece(edit self) -> Phrase {
   if not (@peek() is :letter(_) and @peek(1) is :member) { return @plain_piece() }
   @require_variable()
   @at += 1
-  @whole_set()
+  first = @at
+  set = @whole_set().set
+
+  // `x ∈ ℝ` only says what kind of number x is.
+  is_just_real = @at == first + 1 and @tokens[first].kind is :everything
+  Phrase { set, form: if is_just_real { :other } else { :listing } }
 }
 
 // What comes after `x ∈`, which is all the sets that are joined by signs and not by words.
@@ -240,15 +254,15 @@ fn Reader.is_set_next(self, ahead: Size = 0) -> Bool {
 fn Reader.plain_piece(edit self) -> Phrase {
   max_depth 400  // This keeps the stack from overflowing.
 
-  if @eat(:everything) { return Phrase { set: NumberSet.everything() } }
-  if @eat(:nothing) { return Phrase { set: NumberSet.of_points([]) } }
-  if @eat(:open_curly) { return Phrase { set: @rest_of_braces() } }
-  if @peek() is :open_square | :close_square { return Phrase { set: @interval() } }
+  if @eat(:everything) { return Phrase.listing(NumberSet.everything()) }
+  if @eat(:nothing) { return Phrase.listing(NumberSet.of_points([])) }
+  if @eat(:open_curly) { return Phrase.listing(@rest_of_braces()) }
+  if @peek() is :open_square | :close_square { return Phrase.listing(@interval()) }
 
   // A parenthesis may start (1 + √5)/2 < x, or (1, 2), or (x < 1 or x > 2).
   value = @scan_value()
   if @peek() is not :open_round or value.depth == 0 { return @condition() }
-  if value.depth == 1 and @peek(value.size) is :comma { return Phrase { set: @interval() } }
+  if value.depth == 1 and @peek(value.size) is :comma { return Phrase.listing(@interval()) }
 
   @at += 1
   phrase = @union()
@@ -296,7 +310,8 @@ fn Reader.condition(edit self) -> Phrase {
   first = @at
   set = @allowed_numbers()
   signs = @tokens[first..@at].map(token => token.kind).filter(kind => kind is :relation(_))
-  if signs.any(sign => sign is not :relation(:unequal)) { return Phrase { set } }
+  if signs.has(:relation(:equal)) { return Phrase.listing(set) }
+  if signs.any(sign => sign is not :relation(:unequal)) { return Phrase { set, form: :other } }
 
   left_out = set.line.points.map(number => LeftOut { number, token: first })
   Phrase { set, form: :exclusion, left_out }

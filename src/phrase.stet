@@ -4,17 +4,33 @@ import ./number_set { NumberSet }
 import ./real { Real }
 
 pub type Form =
+  | listing    // a set or `x = …`, which could be an item in a list
   | exclusion  // nothing but `x ≠ …`
   | other
+
+table form_of_union(left: Form, right: Form) -> Form {
+  :listing | :listing => :listing
+  _        | _        => :other
+}
+
+table form_of_intersection(left: Form, right: Form) -> Form {
+  :listing   | _          => :listing
+  _          | :listing   => :listing
+  :exclusion | :exclusion => :exclusion
+  _          | _          => :other
+}
 
 // A number that the `x ≠ …` at this token leaves out, and whether an `and` has joined that on.
 pub data LeftOut { number: Real, token: Size, is_joined_on: Bool = false }
 
-pub data Phrase { set: NumberSet, form: Form = :other, left_out: List<LeftOut> = [] }
+pub data Phrase { set: NumberSet, form: Form, left_out: List<LeftOut> = [] }
+
+pub fn Phrase.listing(take set: NumberSet) -> Phrase { Phrase { set, form: :listing } }
 
 pub fn Phrase.union(take self, other: Phrase) -> Phrase {
   Phrase {
     set: @set.union(other.set),
+    form: form_of_union(@form, other.form),
     left_out: (@left_out + other.left_out).filter(left => left.is_joined_on),
   }
 }
@@ -22,7 +38,7 @@ pub fn Phrase.union(take self, other: Phrase) -> Phrase {
 pub fn Phrase.intersection(take self, other: Phrase) -> Phrase {
   Phrase {
     set: @set.intersection(other.set),
-    form: if @form == other.form { @form } else { :other },
+    form: form_of_intersection(@form, other.form),
     left_out: @left_out + other.left_out,
   }
 }
