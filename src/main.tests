@@ -240,6 +240,17 @@ test "inequalities that can't both hold are marked as the empty set" with scenar
   })
 }
 
+test "a comma between a condition and a set isn't taken for or where it could be and"
+    with scenarios {
+  (problem, answer) =
+    each(("x(3 - x)/(x - 1)^2 >= 0", "x != 1, [0, 3]"), ("x^2 + 1 > 0", "x > 0, (-inf, 5)"))
+
+  with_tool(() => {
+    run = signchart([problem, answer])
+    expect run.exit_code == 2 and run.stdout == "" and run.stderr.contains("does this comma mean")
+  })
+}
+
 // The rest of this file reads a whole page back, and compares each thing on it with the model.
 
 fn printed_value(text: Str, x: Real) -> Real? {

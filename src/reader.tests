@@ -277,6 +277,29 @@ test "any other and, and every ∩, has its usual meaning" {
   expect answer(each("(0, 1] and [1, 2)", "x = 1 and x > 0")) == `{1}`
 }
 
+test "a comma before an overlapping set is asked about after any condition" {
+  expect reading(
+    each(
+      "x != 1; [0, 3]",
+      "x != 1, x ∈ ℝ, [0, 3]",
+      "x ∈ (0, 2), (1, 3)",
+      "(x > 0), all reals",
+      `x = 1, {1, 2}`,
+      "x > 0, (-5, -4) U (1, 2)",
+      "x < 0, (1, 3), (2, 4)",
+      "[0, 3], x != 1, [2, 5]",
+      `{x | x != 1, [0, 3]}`,
+    )
+  ) == `does this comma mean "and" or "or"? Write the word`
+}
+
+test "any other comma before a set means or" {
+  expect answer("x < -2, (2, inf)") == "(-∞, -2) ∪ (2, ∞)"
+  expect answer("[0, 3], x != 1") == "[0, 1) ∪ (1, 3]"
+  expect answer(each("(0, 2), (1, 3)", "x ∈ ℝ, (0, 2), (1, 3)", `{x | 0 < x < 2}, (1, 3)`))
+    == "(0, 3)"
+}
+
 test "x ∈ ℝ is passed over wherever a comma sets it off" {
   expect answer("x < -2 or x > 2, x ∈ ℝ") == "(-∞, -2) ∪ (2, ∞)"
   expect answer(each("x ∈ ℝ, 2", "2, x ∈ ℝ")) == `{2}`
