@@ -342,7 +342,7 @@ type Part =
   | below(End, spelling: u8)
   | at_least(End, spelling: u8)
   | unequal(End)
-  | unit_from(End)
+  | unit_from(End, spelling: u8)
 
 type Parts = List<Part> where 1 <= it.size <= 6
 
@@ -366,7 +366,11 @@ fn Part.written_in(self, letter: Char) -> Text {
       else => "{letter} ∈ \{{end}} ∪ ({end}, ∞)"
     }
     :unequal(end) => "{letter} != {end}"
-    :unit_from(end) => "({end}, {end + 1}]"
+    :unit_from(end, spelling) => match spelling % 3 {
+      0 => "({end}, {end + 1}]"
+      1 => "(]{end}; {end + 1}])"
+      else => "\{{end + 1}} ∪ ({end}, {end + 1})"
+    }
   }
 }
 
@@ -376,18 +380,21 @@ fn Part.halves(self) -> List<Bool> {
     :below(end, _) => at - 1 < 2 * end
     :at_least(end, _) => at - 1 >= 2 * end
     :unequal(end) => at - 1 != 2 * end
-    :unit_from(end) => 2 * end < at - 1 <= 2 * end + 2
+    :unit_from(end, _) => 2 * end < at - 1 <= 2 * end + 2
   })
 }
 
-// Returns none if a comma is unclear.
+// Returns none if a comma is unclear. One that joins on a part which overlaps the rest is clear
+// only before `x != …`, or in a list that has had nothing but bare sets.
 fn meaning(parts: [Part]) -> List<Bool>? {
   rest = parts.filter(part => part is not :is_real(_))
   first = rest.first() else return List.filled(9, true)
-  var halves = first.halves()
+  var halves = first.halves(), are_bare_sets = first is :unit_from(_, _)
   for part in rest[1..] {
+    if part is not :unit_from(_, _) { are_bare_sets = false }
     for at, is_in_part in part.halves() {
-      if part is :below(_, _) | :at_least(_, _) and halves[at] and is_in_part { return none }
+      is_clear = are_bare_sets or part is :unequal(_)
+      if halves[at] and is_in_part and not is_clear { return none }
       halves[at] = if part is :unequal(_) {
         halves[at] and is_in_part
       } else {
