@@ -7,8 +7,6 @@
   `x = 1,000` is 1 or 0. It could be a decimal comma, or separate thousands.
 - **Should there be a limit on exponents?** The spec gives none, so a slip such as `x^100000 > 1` runs
   until it's stopped. A limit would refuse it at once.
-- **Should a comma before a bare set, as in `x != 1, [0, 3]`, be refused if the two overlap?** It
-  means "or", so that's the whole line, though the learner may have meant "and".
 
 ## Rules that must always hold
 1. A number that makes one of my denominators zero is never in the solution, even if the factor
@@ -53,7 +51,8 @@
   every real number, even in the middle of `x < -2, x ∈ ℝ or x > 2`.
 - Any other comma in an answer means "or", but means "and" before `x != …`. Before another
   condition that overlaps the rest, as in `x > 0, x < 5` or `x > 1, x ∈ (0, 5)`, it's refused as
-  unclear.
+  unclear. So it is before a bare set that overlaps the rest, if any earlier part is a condition or
+  has `x ∈`, as in `x != 1, [0, 3]` or `x < 0, (1, 3), (2, 4)`. An earlier `{x | x > 0}` is a bare set.
 - `[1, inf]` is accepted, since it has the same real numbers as `[1, inf)`.
 - An interval with its larger end first is refused as a slip. `3 < x < 1` is the empty set.
 - Each interval or point where an answer is wrong gets its own number to try, and a zero denominator

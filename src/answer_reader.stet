@@ -98,7 +98,8 @@ fn Reader.after_comma(edit self, take before: Phrase) -> Phrase {
     token.kind is :relation(_) or (token.kind is :member and not is_whole_line)
   })
 
-  if is_condition and before.overlaps(after) {
+  is_set_after_condition = after.is_bare and not before.is_bare
+  if (is_condition or is_set_after_condition) and before.overlaps(after) {
     fail @misread_at(first - 1, "does this comma mean \"and\" or \"or\"? Write the word")
   }
 
@@ -254,15 +255,15 @@ fn Reader.is_set_next(self, ahead: Size = 0) -> Bool {
 fn Reader.plain_piece(edit self) -> Phrase {
   max_depth 400  // This keeps the stack from overflowing.
 
-  if @eat(:everything) { return Phrase.listing(NumberSet.everything()) }
-  if @eat(:nothing) { return Phrase.listing(NumberSet.of_points([])) }
-  if @eat(:open_curly) { return Phrase.listing(@rest_of_braces()) }
-  if @peek() is :open_square | :close_square { return Phrase.listing(@interval()) }
+  if @eat(:everything) { return Phrase.bare(NumberSet.everything()) }
+  if @eat(:nothing) { return Phrase.bare(NumberSet.of_points([])) }
+  if @eat(:open_curly) { return Phrase.bare(@rest_of_braces()) }
+  if @peek() is :open_square | :close_square { return Phrase.bare(@interval()) }
 
   // A parenthesis may start (1 + √5)/2 < x, or (1, 2), or (x < 1 or x > 2).
   value = @scan_value()
   if @peek() is not :open_round or value.depth == 0 { return @condition() }
-  if value.depth == 1 and @peek(value.size) is :comma { return Phrase.listing(@interval()) }
+  if value.depth == 1 and @peek(value.size) is :comma { return Phrase.bare(@interval()) }
 
   @at += 1
   phrase = @union()
@@ -310,7 +311,7 @@ fn Reader.condition(edit self) -> Phrase {
   first = @at
   set = @allowed_numbers()
   signs = @tokens[first..@at].map(token => token.kind).filter(kind => kind is :relation(_))
-  if signs.has(:relation(:equal)) { return Phrase.listing(set) }
+  if signs.has(:relation(:equal)) { return Phrase { set, form: :listing } }
   if signs.any(sign => sign is not :relation(:unequal)) { return Phrase { set, form: :other } }
 
   left_out = set.line.points.map(number => LeftOut { number, token: first })

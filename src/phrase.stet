@@ -23,14 +23,20 @@ table form_of_intersection(left: Form, right: Form) -> Form {
 // A number that the `x ≠ …` at this token leaves out, and whether an `and` has joined that on.
 pub data LeftOut { number: Real, token: Size, is_joined_on: Bool = false }
 
-pub data Phrase { set: NumberSet, form: Form, left_out: List<LeftOut> = [] }
+pub data Phrase {
+  set: NumberSet,
+  form: Form,
+  is_bare: Bool = false,  // It has only sets, with no `x ∈` or other condition beside them.
+  left_out: List<LeftOut> = [],
+}
 
-pub fn Phrase.listing(take set: NumberSet) -> Phrase { Phrase { set, form: :listing } }
+pub fn Phrase.bare(take set: NumberSet) -> Phrase { Phrase { set, form: :listing, is_bare: true } }
 
 pub fn Phrase.union(take self, other: Phrase) -> Phrase {
   Phrase {
     set: @set.union(other.set),
     form: form_of_union(@form, other.form),
+    is_bare: @is_bare and other.is_bare,
     left_out: (@left_out + other.left_out).filter(left => left.is_joined_on),
   }
 }
@@ -39,6 +45,7 @@ pub fn Phrase.intersection(take self, other: Phrase) -> Phrase {
   Phrase {
     set: @set.intersection(other.set),
     form: form_of_intersection(@form, other.form),
+    is_bare: @is_bare and other.is_bare,
     left_out: @left_out + other.left_out,
   }
 }
