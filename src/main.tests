@@ -251,6 +251,15 @@ test "a comma between a condition and a set isn't taken for or where it could be
   })
 }
 
+test "an exponent beyond 1000 either way is refused" with scenarios {
+  arguments = each("'x^1001 > 1'", "'x^-1001 > 1'", "'x > 1' 'x > 2^1001'", "'x^100000 > 1'")
+  with_tool(() => {
+    run = run_command(arguments)
+    expect run.exit_code == 2 and run.stdout == ""
+    expect run.stderr.contains(": this exponent is too large.\n")
+  })
+}
+
 // The rest of this file reads a whole page back, and compares each thing on it with the model.
 
 fn printed_value(text: Str, x: Real) -> Real? {

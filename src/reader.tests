@@ -62,6 +62,11 @@ test "mistakes are pointed out" {
   expect read_inequality("(".repeat(5000)) fails TooDeep {}
 }
 
+test "each exponent is judged alone, and as it was written" {
+  expect value("(x + 2)^1000 + (x + 2)^-1000 + ((x + 2)^1000)^1000") == "3"
+  expect value("4^(1999/2)/2^1000/2^999") == "1"
+}
+
 fn answer(text: Str) -> Text { "{read_answer(text, 'x')}" }
 
 test "intervals, however they're split up or ordered" {
