@@ -305,6 +305,31 @@ test "any other comma before a set means or" {
     == "(0, 3)"
 }
 
+type Quarters = Int where -8 <= it <= 8
+
+test "any exponent is refused just if it's beyond 1000, wherever it is" (near: Quarters, far: u32) {
+  quarters = 4000 + each(near, Int(far))
+  exponent = each(
+    "^({quarters}/4)",
+    "^-({quarters}/4)",
+    "**(1000 - {quarters + 4000}/4)",
+    "^{quarters / 4}.{quarters % 4 * 25}",
+    "^√({quarters}^2/16)",
+  )
+
+  for inequality in ["x > 1{exponent}", "1/|x - 1{exponent}| > 0", "x^(1{exponent}) > 0"] {
+    if quarters > 4000 {
+      expect read_inequality(inequality) fails Misread { message: "this exponent is too large", .. }
+    } else {
+      expect read_inequality(inequality).holds_at(Real.of(2))
+    }
+  }
+
+  for text in ["1{exponent}", "[1, 1{exponent}]", "x = √(1{exponent})"] {
+    expect reading(text) == if quarters > 4000 { "this exponent is too large" } else { `{1}` }
+  }
+}
+
 test "x ∈ ℝ is passed over wherever a comma sets it off" {
   expect answer("x < -2 or x > 2, x ∈ ℝ") == "(-∞, -2) ∪ (2, ∞)"
   expect answer(each("x ∈ ℝ, 2", "2, x ∈ ℝ")) == `{2}`
