@@ -5,8 +5,6 @@
   as it has to in `(-∞, 2) U (3, ∞) \ {0}`, so that set lacks 0.
 - **Should a comma between two digits be refused in a list of numbers?** `x = 1,5` is 1 or 5, and
   `x = 1,000` is 1 or 0. It could be a decimal comma, or separate thousands.
-- **Should there be a limit on exponents?** The spec gives none, so a slip such as `x^100000 > 1` runs
-  until it's stopped. A limit would refuse it at once.
 
 ## Rules that must always hold
 1. A number that makes one of my denominators zero is never in the solution, even if the factor

@@ -59,9 +59,12 @@ left if that's a quartic like `x^4 - 2`. It doesn't split a longer remainder, or
 cubic or higher with square roots in its coefficients, so it refuses a few problems whose endpoints
 could be written.
 
+An exponent above 1000 or below -1000 is refused, in an inequality or an answer. Each is judged alone,
+so a power of a power, such as `(x^1000)^1000`, is read and may be very slow.
+
 Problems with hundreds of factors or cases take seconds. One endpoint that adds up more than about
 ten different square roots can take minutes or longer, and so can square roots nested more than
-twenty deep, or an exponent of many thousands.
+twenty deep.
 
 ## How it's checked
 The proofs start once your inequality and answer have been read, and stop before anything is printed.

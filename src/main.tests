@@ -87,7 +87,8 @@ test "what can't be read or solved is refused" with scenarios {
         + "and I can't split that into linear and quadratic factors.\n",
     }
 
-    expect signchart(["(x^9999999999)^9999999999 > 0"]).exit_code == 3
+    expect signchart(["(x^9999999999)^9999999999 > 0"]).exit_code == 2
+    expect signchart(["(".repeat(7) + "x" + ")^1000".repeat(7) + " > 0"]).exit_code == 3
     expect signchart(["(".repeat(2000)]).exit_code == 2
   })
 }

@@ -5,6 +5,8 @@ import ./inequality { Comparison, Expression, Inequality, Side }
 import ./real { Real }
 import ./tokens { Kind, Misread, Token }
 
+const max_exponent = 1000  // The owner set this limit, for either sign.
+
 // The absolute value bars inside the nearest parentheses. `closed` has the closing ones' positions.
 type Bars { open: Size = 0, closed: List<Size> = [] }
 
@@ -157,6 +159,9 @@ fn Reader.power(edit self) -> Expression {
   var exponent = @constant(@atom(), exponent_at, "an exponent")
   if is_negative { exponent = exponent.neg() }
 
+  too_large = @misread_at(exponent_at, "this exponent is too large")
+  if Real.of(max_exponent).is_below(exponent.abs()) { fail too_large }
+
   // 2^(1/2) is a way to write √2.
   while exponent is :rational(fraction) and not fraction.bottom.magnitude.is_odd() {
     base = @square_root(base, first)
@@ -168,7 +173,7 @@ fn Reader.power(edit self) -> Expression {
     fail @misread_at(exponent_at, "I can only take whole powers and square roots")
   }
 
-  too_large = @misread_at(exponent_at, "this exponent is too large")
+  // Each square root has doubled the exponent, so it may no longer fit.
   size = Size.of(whole.abs().to_int() else fail too_large) else fail too_large
   :power(if whole.negative { :reciprocal(base, typed) } else { base }, size)
 }

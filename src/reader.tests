@@ -65,6 +65,7 @@ test "mistakes are pointed out" {
 test "each exponent is judged alone, and as it was written" {
   expect value("(x + 2)^1000 + (x + 2)^-1000 + ((x + 2)^1000)^1000") == "3"
   expect value("4^(1999/2)/2^1000/2^999") == "1"
+  expect read_inequality("1^(1 - 2^-70) < x") fails Misread { at: 2, .. }
 }
 
 fn answer(text: Str) -> Text { "{read_answer(text, 'x')}" }

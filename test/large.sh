@@ -10,6 +10,7 @@ series() { seq "$1" | sed "s,.*,$2," | paste -sd "$3" -; }
 "$PROGRAM" "$(series 100 '|x-&|' '+') <= 2500" '[50, 51]' > out
 "$PROGRAM" "$(series 20000 'x' '+') > 1" '(1/20000, inf)' > out
 "$PROGRAM" '(x + 1)^100 > 1' 'x < -2 or x > 0' > out
+"$PROGRAM" 'x^1000 > x^-1000' 'x < -1 or x > 1' > out
 "$PROGRAM" '1 <= x < 201' "$(series 200 '[&;&+1)' 'U')" > out
 
 # 10^-1000 is enough to make an endpoint wrong.
