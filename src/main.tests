@@ -261,6 +261,13 @@ test "an exponent beyond 1000 either way is refused" with scenarios {
   })
 }
 
+test "pasted no-break spaces are read" with scenarios {
+  with_tool(() => {
+    pasted = signchart(["x\u{a0}-\u{a0}1 >= 0", "[1,\u{a0}inf)"])
+    expect pasted.exit_code == 0 and pasted == signchart(["x - 1 >= 0", "[1, inf)"])
+  })
+}
+
 // The rest of this file reads a whole page back, and compares each thing on it with the model.
 
 fn printed_value(text: Str, x: Real) -> Real? {
