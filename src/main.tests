@@ -268,6 +268,19 @@ test "pasted no-break spaces are read" with scenarios {
   })
 }
 
+test "a no-break space does just what a space does, wherever it is" (seed: u64) with scenarios {
+  var rng = random.new(seed)
+  problem = " {problem_model.draw_problem(edit rng).typed()} "
+  drawn = answer_model.draw_answer(edit rng, 1).text
+  answer = problem_model.pick(edit rng, [drawn, "all real numbers", "no solution", "x > 1 1", " "])
+  (pasted_problem, pasted_answer) = (problem.replace(" ", "\u{a0}"), answer.replace(" ", "\u{a0}"))
+  with_tool(() => {
+    expect signchart([pasted_problem, pasted_answer]) == signchart([problem, answer])
+    expect run_command("", input: "{pasted_problem}\n{pasted_answer}\n\u{a0}\n")
+      == run_command("", input: "{problem}\n{answer}\n \n")
+  })
+}
+
 // The rest of this file reads a whole page back, and compares each thing on it with the model.
 
 fn printed_value(text: Str, x: Real) -> Real? {
