@@ -47,6 +47,7 @@ means undefined. On a number line, ━ and ● are in the set, and ─ and ○ a
 | Endpoints | `1.5`, `3/2`, `sqrt(8)/2`, `(1 + √5)/2`, `1/(√2 - 1)`, `2^(1/2)` |
 
 An absolute value can also be written with bars, as in `|x - 2|`, and a set's colon as a bar.
+A no-break space, as in text that's copied from a book, counts as a space.
 An `x ∈ ℝ` that's set off by a comma only says what kind of number x is, so `x > 1, x ∈ ℝ` is `x > 1`.
 
 The exit code is 0 for a right answer or none, 1 for a wrong one, 2 for input that can't be read or

@@ -34,7 +34,8 @@ table Outcome  | exit_code: u8 {
 data Refusal { outcome: Outcome, message: Text }
 
 // Reads what the learner typed, or fails with a message that points at the trouble.
-fn read<T>(what: Str, text: Str, parse: fn(Str) -> T fails Misread | TooDeep) -> T {
+fn read<T: Owned>(what: Str, typed: Str, parse: fn(Str) -> T fails Misread | TooDeep) -> T {
+  text = typed.replace("\u{a0}", " ")  // Text that's copied from a book has no-break spaces.
   parse(text) catch trouble {
     detail = match trouble {
       Misread(misread) => {
