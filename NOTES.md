@@ -1,10 +1,9 @@
 # Notes
 
 ## Open questions
-- **Should `{0} U R \ (-1, 1)` be refused as unclear?** The removal applies to all that's before it,
-  as it has to in `(-∞, 2) U (3, ∞) \ {0}`, so that set lacks 0.
-- **Should a comma between two digits be refused in a list of numbers?** `x = 1,5` is 1 or 5, and
-  `x = 1,000` is 1 or 0. It could be a decimal comma, or separate thousands.
+- **Should other ways to leave a number out of one side be asked about too?** Only `x != …` that's
+  joined on by `and` is. So these all have 0: `x < 2 or x > 3 ∩ x != 0`, `x > 3, x != 0 or x < 2` and
+  `x < 2 or x > 3 and x ∈ ℝ \ {0}`.
 
 ## Rules that must always hold
 1. A number that makes one of my denominators zero is never in the solution, even if the factor
@@ -13,7 +12,8 @@
 3. Endpoints are compared exactly: √8/2 is √2, and 1.41421356 is not.
 4. My answer is accepted if it's the same set as the solution, however I wrote it, and only then.
 5. If I'm told that I'm wrong, I get a number that really shows it when I put it into my inequality.
-6. If the command can't read or solve what I typed, it says so. It doesn't guess.
+6. If the command can't read or solve what I typed, it says so, and if it can't tell what my answer
+   means, it asks. It doesn't guess.
 7. Adding ", x ∈ ℝ" to my answer never changes how it's marked.
 
 ## Other rules
@@ -28,12 +28,11 @@
 - The number where two cases meet belongs to the case on its right.
 - In an answer's conditions the variable stands alone, so the inequality can't be copied as its own
   answer unless it's already solved.
-- In an answer, `and` binds tighter than `or`, and a removal applies to all that's before it. But
-  after `x ∈`, a `\` or a minus is part of that set, so `x < 0 or x ∈ ℝ \ (-5, 5)` has -1.
+- In an answer, `and` binds tighter than `or`, and `∧` is another way to write it.
 - An `x != …` that's joined on by `and`, before or after, is refused if another side of an `or`, a
   `U` or a comma has a number that it leaves out. So is `0 != x`. Parentheses settle it, unless they
   hold nothing else, as in `x < 2 or x > 3 and (x != 0)`.
-- Parts that are joined by `and` or `∧` are refused if no number is in them all, and one of them is
+- Parts that are joined by `and` are refused if no number is in them all, and one of them is
   `x = …` or a set. Several of those in parentheses count too, but `x ∈ ℝ` doesn't. A part takes in
   a comma that means "and", so `(-∞, 1), x != 0 and (2, ∞)` is refused.
 - Sets that are joined by `U` or `∩` count as one, so the `and` in `(0, 2) U (3, 4) and x > 1`
@@ -50,7 +49,7 @@
 - Any other comma in an answer means "or", but means "and" before `x != …`. Before another
   condition that overlaps the rest, as in `x > 0, x < 5` or `x > 1, x ∈ (0, 5)`, it's refused as
   unclear. So it is before a bare set that overlaps the rest, if any earlier part is a condition or
-  has `x ∈`, as in `x != 1, [0, 3]` or `x < 0, (1, 3), (2, 4)`. An earlier `{x | x > 0}` is a bare set.
+  has `x ∈`, as in `x < 0, (1, 3), (2, 4)`. An earlier `{x | x > 0}` counts as a bare set.
 - `[1, inf]` is accepted, since it has the same real numbers as `[1, inf)`.
 - An interval with its larger end first is refused as a slip. `3 < x < 1` is the empty set.
 - Each interval or point where an answer is wrong gets its own number to try, and a zero denominator

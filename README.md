@@ -50,6 +50,20 @@ An absolute value can also be written with bars, as in `|x - 2|`, and a set's co
 A no-break space, as in text that's copied from a book, counts as a space.
 An `x ∈ ℝ` that's set off by a comma only says what kind of number x is, so `x > 1, x ∈ ℝ` is `x > 1`.
 
+A removal applies to all that's before it, so `{0} U R \ (-1, 1)` lacks 0. But after `x ∈`, a `\` or a
+minus is part of that set, so `x < 0 or x ∈ ℝ \ (-5, 5)` has -1. A comma is never part of a number, so
+`x = 1,5` is 1 or 5.
+
+If an answer could mean two things, the command asks what you meant, and doesn't mark it:
+
+| It asks about | Write |
+|-|-|
+| `x < 2 or x > 3 and x != 0` | `(x < 2 or x > 3) and x != 0`, or `x < 2 or (x > 3 and x != 0)` |
+| `(-inf, 1) and (2, inf)` | `(-inf, 1) or (2, inf)`, or `(-inf, 1) ∩ (2, inf)` |
+| `x != 1, [0, 3]` | `x != 1 and [0, 3]`, or `x != 1 or [0, 3]` |
+
+`x < 1 and x > 2` isn't asked about. It's marked as the empty set.
+
 The exit code is 0 for a right answer or none, 1 for a wrong one, 2 for input that can't be read or
 output that can't be written, and 3 for a problem that can't be solved exactly, such as `x^3 > 2`.
 
@@ -100,7 +114,8 @@ showing a solution.
 **Only tested:**
 - Reading what you type. Generated answers are compared with models of commas and `x ∈ ℝ`, and of
   `and`, `or`, `U`, `∩`, `\` and `except` with each endpoint written in several ways. They also check
-  that an unclear comma or removal is refused.
+  that an unclear `and`, comma or removal is refused, as is an exponent beyond the limits, and that a
+  no-break space does what a space does.
 - That a problem is only refused for a factor that's beyond the limits above. Generated problems are
   compared with models, and some are built from their roots, so that it's known which must be solved
   and which refused.

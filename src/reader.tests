@@ -146,6 +146,11 @@ test "lists of numbers" {
   expect answer(each("\{}", "no solution", "3 < x < 1")) == "∅"
 }
 
+test "a removal applies to all that's before it, and a comma is never part of a number" {
+  expect answer(`{0} U R \ (-1, 1)`) == "(-∞, -1] ∪ [1, ∞)"
+  expect answer("x = 1,5") == `{1} ∪ {5}`
+}
+
 test "endpoints in other forms" {
   expect answer("(sqrt(8)/2, 1/(√2 - 1)] U [√(3 + 2√2), 3^(1/2) + 1)") == "(√2, 1 + √3)"
 }
