@@ -1,13 +1,11 @@
 # Notes
 
 ## Open questions
-- **Should other ways to leave a number out of one side be asked about too?** Only `x != …` that's
-  joined on by `and` is. So these all have 0: `x < 2 or x > 3 ∩ x != 0`, `x > 3, x != 0 or x < 2` and
-  `x < 2 or x > 3 and x ∈ ℝ \ {0}`.
+None.
 
 ## Rules that must always hold
 1. A number that makes one of my denominators zero is never in the solution, even if the factor
-   cancels.
+   cancels, or the other side of an `or` holds.
 2. The solution has every number that makes my inequality true, and no other.
 3. Endpoints are compared exactly: √8/2 is √2, and 1.41421356 is not.
 4. My answer is accepted if it's the same set as the solution, however I wrote it, and only then.
@@ -15,6 +13,10 @@
 6. If the command can't read or solve what I typed, it says so, and if it can't tell what my answer
    means, it asks. It doesn't guess.
 7. Adding ", x ∈ ℝ" to my answer never changes how it's marked.
+8. A checked step is said to follow exactly when it agrees with the line before, wherever the problem
+   is defined. Otherwise each number really shows the difference.
+9. If I give steps and a wrong answer, a step or the answer is said not to follow.
+10. My steps never change the solution, or whether my answer is called correct.
 
 ## Other rules
 - A decimal means exactly what it says, so 0.333 isn't 1/3.
@@ -54,4 +56,16 @@
 - An interval with its larger end first is refused as a slip. `3 < x < 1` is the empty set.
 - Each interval or point where an answer is wrong gets its own number to try, and a zero denominator
   is always mentioned apart.
-- When it asks for problems, it exits with 0 however the answers went.
+- In a problem or a step, a chain counts as one inequality, so `1 < x < 2 or x > 3` needs no
+  parentheses. `∧` and `∨` are `and` and `or`, but `U` and `∩` aren't read.
+- Each `, x != …` at the end of a problem or a step is one more comparison, with its own part and its
+  own "becomes" line. It makes the line false there, and not undefined, so it sets no number aside.
+  It takes one value, so `x != 1, 2` and `x != ±2` are refused, and it can't be inside parentheses.
+- If a problem has no letter, its steps are in x, as its answer is.
+- A step can't be checked if any one of its comparisons can't be solved exactly.
+- What a step loses is split where its own denominators are zero, and what it adds is split where
+  those of the line before are. Neither ever takes in a set-aside number.
+- An answer that has a set-aside number doesn't follow, even from a step that let the number in.
+- At the prompt, `so ` has to be in lower case and at the very start of the line. A step that's refused
+  there takes no number, and the earlier steps are kept.
+- When it asks for problems, it exits with 0 however the answers and steps went.

@@ -64,6 +64,10 @@ If an answer could mean two things, the command asks what you meant, and doesn't
 
 `x < 1 and x > 2` isn't asked about. It's marked as the empty set.
 
+Of the ways to leave a number out of one side, only an `x != …` that's joined on by `and` is asked
+about. So `x < 2 or x > 3 ∩ x != 0`, `x > 3, x != 0 or x < 2` and `x < 2 or x > 3 and x ∈ ℝ \ {0}` are
+marked, and all have 0.
+
 The exit code is 0 for a right answer or none, 1 for a wrong one, 2 for input that can't be read or
 output that can't be written, and 3 for a problem that can't be solved exactly, such as `x^3 > 2`.
 
