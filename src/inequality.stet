@@ -19,8 +19,11 @@ pub type Expression =
 pub data Side { expression: Expression, typed: Text }
 pub data Comparison { left: Side, relation: Relation, right: Side }
 
-// A chain such as 1 < |x| < 2 has several comparisons, which all have to hold.
-pub data Inequality { variable: Char, comparisons: List<Comparison> }
+// How an inequality's comparisons are joined. Each is named by its position.
+pub type Logic = comparison(Size) | all_of(List<Logic>) | any_of(List<Logic>)
+
+// The comparisons are in the order that they were typed. A chain such as 1 < |x| < 2 has several.
+pub data Inequality { variable: Char, comparisons: List<Comparison>, logic: Logic }
 
 pub data ZeroDenominator { typed: Text }
 
@@ -79,8 +82,17 @@ pub spec fn Inequality.is_defined_at(self, x: Value) -> Bool {
   every comparison in @comparisons { comparison.difference_at(x).is_defined() }
 }
 
+pub spec fn Logic.is_true_at(self, comparisons: [Comparison], x: Value) -> Bool {
+  match self {
+    :comparison(at) => at < comparisons.size and comparisons[at].is_true_at(x)
+    :all_of(parts) => every part in parts { part.is_true_at(comparisons, x) }
+    :any_of(parts) => any part in parts { part.is_true_at(comparisons, x) }
+  }
+}
+
+// A zero denominator rules a number out, even if the other side of an `or` holds.
 pub spec fn Inequality.is_true_at(self, x: Value) -> Bool {
-  every comparison in @comparisons { comparison.is_true_at(x) }
+  @is_defined_at(x) and @logic.is_true_at(@comparisons, x)
 }
 
 pub Comparison is Shown {
@@ -202,7 +214,22 @@ pub fn Comparison.holds_at(self, x: Real) -> Bool {
 pub fn Inequality.holds_at(self, x: Real) -> Bool {
   claim result == @is_true_at(x.value())
 
-  @comparisons.all(comparison => comparison.holds_at(x))
+  var truths = List<Bool>()
+  for comparison in @comparisons {
+    :values(left, right) = comparison.trial(x) else return false
+    truths.push(comparison.relation.allows(left.compare(right)))
+  }
+
+  @logic.holds(truths)
+}
+
+// `truths` says whether each comparison holds.
+fn Logic.holds(self, truths: [Bool]) -> Bool {
+  match self {
+    :comparison(at) => truths[at]
+    :all_of(parts) => parts.all(part => part.holds(truths))
+    :any_of(parts) => parts.any(part => part.holds(truths))
+  }
 }
 
 // The first denominator that this number makes zero, as it was typed.

@@ -57,6 +57,58 @@ test "cases, chains and square roots are shown" with scenarios {
   })
 }
 
+test "a joined problem is shown in parts" with scenarios {
+  expected = """
+    Part 1 of 2: solve 1/x > 1
+
+    With everything on the left, in factors: -(x - 1)/x > 0
+
+      x                 0         1
+                ────────┬─────────┬───────
+      try        -1          1/2       2
+      -1          -     -     -   -    -
+      x - 1       -     -     -   0    +
+      x (below)   -     0     +   +    +
+      overall     -   undef   +   0    -
+      > 0?       no    no    yes  no  no
+
+    This part holds on (0, 1).
+
+    Part 2 of 2: solve x ≤ 0
+
+    With everything on the left, in factors: x ≤ 0
+
+      x              0
+              ───────┬───────
+      try      -1         1
+      x         -    0    +
+      overall   -    0    +
+      ≤ 0?     yes  yes  no
+
+    This part holds on (-∞, 0].
+
+    x can't be 0, which makes the denominator x zero.
+
+    Solution: (-∞, 0) ∪ (0, 1)
+
+      solution <━━━━━━○━━━━━━━━○──────>
+      yours    <━━━━━━━━━━━━━━━○──────>
+                      0        1
+
+    Not quite. Your answer is (-∞, 1).
+
+    You included \{0}. Try x = 0:
+      1/x > 1 is undefined, because the denominator x is zero.
+      x ≤ 0 becomes 0 ≤ 0, which is true.
+
+    """
+
+  with_tool(() => {
+    expect signchart(["1/x > 1 or x <= 0", "(-inf, 1)"])
+      == CommandResult { exit_code: 1, stdout: expected }
+  })
+}
+
 test "a wide chart is drawn in panels" with scenarios {
   with_tool(() => {
     lines =

@@ -1,7 +1,7 @@
 // Reads expressions and inequalities.
 part answer_reader
 
-import ./inequality { Comparison, Expression, Inequality, Side }
+import ./inequality { Comparison, Expression, Inequality, Logic, Side }
 import ./real { Real }
 import ./tokens { Kind, Misread, Token }
 
@@ -14,7 +14,8 @@ type Reader {
   text: Str,
   tokens: List<Token>,
   at: Size = 0,
-  variable: Char?,  // In an inequality, this is the first letter that was read.
+  variable: Char?,                     // In an inequality, this is the first letter that was read.
+  comparisons: List<Comparison> = [],  // Those of an inequality that have been read so far.
   bars: Bars = Bars {},
   plus_minus: Kind = :plus_minus,  // What ± is being read as.
   // The tokens that might join more on to what an answer leaves out.
@@ -23,9 +24,9 @@ type Reader {
 
 pub fn read_inequality(text: Str) -> Inequality {
   var reader = Reader { text, tokens: tokens.split(text), variable: none }
-  comparisons = reader.comparisons()
+  logic = reader.joined_chains()
   reader.require_next(:end, "the end of the inequality")
-  Inequality { variable: reader.variable else 'x', comparisons }
+  Inequality { variable: reader.variable else 'x', comparisons: reader.comparisons, logic }
 }
 
 fn Reader.peek(self, ahead: Size = 0) -> Kind {
@@ -53,17 +54,66 @@ fn Reader.typed_since(self, first: Size) -> Text {
   @text[@tokens[first].start..@tokens[@at - 1].end]
 }
 
-fn Reader.comparisons(edit self) -> List<Comparison> {
-  var left = @side(), comparisons = List<Comparison>()
+// Chains and groups that are all joined by the same word.
+fn Reader.joined_chains(edit self) -> Logic {
+  var parts: List<Logic> = [@chain_or_group()]
+  word = @peek()
+  while @peek() is :logical_and | :logical_or {
+    if not @eat(word) { fail @misread(`"and" and "or" together need parentheses`) }
+    parts.push(@chain_or_group())
+  }
+
+  if parts is [only] { return only }
+  if word is :logical_or { :any_of(parts) } else { :all_of(parts) }
+}
+
+fn Reader.chain_or_group(edit self) -> Logic {
+  max_depth 400  // This keeps the stack from overflowing.
+
+  if not @is_group_next() { return @chain() }
+  @at += 1
+  logic = @joined_chains()
+  @require_next(:close_round, "a closing )")
+  logic
+}
+
+// A parenthesis may start (x + 1)/2 < 3, or (x < 1 or x > 2). One that's never closed, as in
+// (x + 1 < 2, is taken for part of an expression unless a joining word comes after it.
+fn Reader.is_group_next(self) -> Bool {
+  if @peek() is not :open_round { return false }
+
+  var depth = 0, has_relation = false
+  for token in @tokens[@at..] {
+    match token.kind {
+      :open_round => depth += 1
+      :close_round => depth -= 1
+      :relation(_) => has_relation = true
+      :logical_and | :logical_or => return true
+      else => {}
+    }
+
+    if depth == 0 { return has_relation }
+  }
+
+  false
+}
+
+fn Reader.chain(edit self) -> Logic {
+  var left = @side(), links = List<Logic>()
   while @peek() is :relation(relation) {
     @at += 1
     right = @side()
-    comparisons.push(Comparison { left, relation, right })
+    links.push(@record(Comparison { left, relation, right }))
     left = right
   }
 
-  if comparisons.is_empty() { fail @misread("I expected <, <=, > or >=") }
-  comparisons
+  if links.is_empty() { fail @misread("I expected <, <=, > or >=") }
+  :all_of(links)
+}
+
+fn Reader.record(edit self, take comparison: Comparison) -> Logic {
+  @comparisons.push(comparison)
+  :comparison(@comparisons.size - 1)
 }
 
 // A whole expression, whose bars pair up among themselves.

@@ -37,6 +37,38 @@ test "a chain holds if each comparison does" {
   expect [-3, -2, 1, 2].map(t => chain.holds_at(Real.of(t))) == [false, true, false, true]
 }
 
+// Which of the whole numbers from -3 to 3 make it true.
+fn satisfying(text: Str) -> List<Int> {
+  inequality = read_inequality(text)
+  [-3, -2, -1, 0, 1, 2, 3].filter(x => inequality.holds_at(Real.of(x)))
+}
+
+test "inequalities and chains are joined by and or by or" {
+  expect satisfying(each("x > -2 and x < 2 and x != 0", "-2 < x < 2 ∧ x != 0")) == [-1, 1]
+  expect satisfying(each("x < -2 or 0 < x < 2 or x = 3", "x < -2 ∨ |x - 2| = 1")) == [-3, 1, 3]
+}
+
+test "parentheses may hold inequalities or start an expression" {
+  expect satisfying("(x < 0 or x > 2) and x > -2") == [-1, 3]
+  expect satisfying("x < 0 or (x > 2 and x > -2)") == [-3, -2, -1, 3]
+  expect satisfying("((x + 1)(x - 1) = 0 or ((x) > 2)) and (x + 1)/2 > 0") == [1, 3]
+}
+
+test "and and or together need parentheses" {
+  message = `"and" and "or" together need parentheses`
+  expect read_inequality("x > 0 and x > 1 or x < 0") fails Misread { message, at: 16 }
+  expect read_inequality("x = 5 or (x > 0 or x > 1 and x < 0)") fails Misread { message, at: 25 }
+}
+
+test "a slip in joining is pointed out" {
+  expect read_inequality("x > 0 or") fails Misread { at: 8, .. }
+  expect read_inequality("x or x > 0") fails Misread { at: 2, .. }
+  expect read_inequality("x > 0 or y > 0") fails Misread { at: 9, .. }
+  expect read_inequality("(x > 0 or x < -1") fails Misread { at: 16, .. }
+  expect read_inequality("(x > 0) + 1 > 0") fails Misread { at: 8, .. }
+  expect read_inequality("(".repeat(500) + "x > 0" + ")".repeat(500)) fails TooDeep {}
+}
+
 test "what could mean two things is refused" {
   expect read_inequality("1/2x < 1") fails Misread { at: 3, .. }
   expect read_inequality("1/(x-1)(x+2) < 1") fails Misread { at: 7, .. }

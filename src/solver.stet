@@ -3,7 +3,7 @@ part proofs/solver
 
 import ./cases { Case }
 import ./cells
-import ./inequality { Comparison, Expression, Inequality }
+import ./inequality { Comparison, Expression, Inequality, Logic }
 import ./number_line { NumberLine, are_alike, is_among }
 import ./number_set { NumberSet }
 import ./quotient
@@ -72,15 +72,32 @@ pub fn solve(problem: Inequality) -> Solution {
   }
 
   workings = problem.comparisons.map(comparison => work_out(comparison))
-  var set = NumberSet.everything(), domain = NumberSet.everything()
+  var domain = NumberSet.everything()
   for done, working in workings {
-    invariant if sturm_is_right() { solves_first(set, domain, problem, done) }
+    invariant if sturm_is_right() { is_domain_of_first(domain, problem, done) }
 
-    set = set.intersection(working.set)
     domain = domain.intersection(set_where(working.charts, column => column.sign is not none))
   }
 
+  set = joined(problem.logic, workings).intersection(domain)
   Solution { workings, set, domain }
+}
+
+// Puts the comparisons' sets together, as the inequality's `and`s and `or`s say.
+fn joined(logic: Logic, workings: [Working]) -> NumberSet {
+  match logic {
+    :comparison(at) => workings[at].set
+    :all_of(parts) => {
+      var set = NumberSet.everything()
+      for part in parts { set = set.intersection(joined(part, workings)) }
+      set
+    }
+    :any_of(parts) => {
+      var set = NumberSet.of_points([])
+      for part in parts { set = set.union(joined(part, workings)) }
+      set
+    }
+  }
 }
 
 fn work_out(comparison: Comparison) -> Working {

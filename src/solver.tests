@@ -39,6 +39,18 @@ test "absolute values and chains" {
   expect solved("1 < |x - 2| <= 3") == "[-1, 1) ∪ (3, 5]"
 }
 
+test "and and or" {
+  expect solved("x^2 > 4 or |x| < 1") == "(-∞, -2) ∪ (-1, 1) ∪ (2, ∞)"
+  expect solved("(x > 2 and x + 1 <= 3(x - 2)) or (x < 2 and x + 1 >= 3(x - 2))")
+    == "(-∞, 2) ∪ [7/2, ∞)"
+  expect solved("x > 0 or x^3 > 2") fails CannotFactor { .. }
+}
+
+test "a zero denominator is left out, even if the other side of an or holds" {
+  expect solved(each("1/x > 1 or x <= 0", "x < 1 or (x > 5 and 1/x > 1)")) == "(-∞, 0) ∪ (0, 1)"
+  expect solved("1 < 2 or 1/(|x| - x) > 0") == "(-∞, 0)"
+}
+
 test "roots that floating point can't tell apart are put in order" {
   expect solved("(x^2 - 2)(x - 1.4142135623730950488) < 0")
     == "(-∞, -√2) ∪ (1.4142135623730950488, √2)"

@@ -1,12 +1,10 @@
 // Why one number can stand for each column of a chart.
 part of solver
 
-spec fn solves_first(set: NumberSet, domain: NumberSet, problem: Inequality, count: Int) -> Bool {
+spec fn is_domain_of_first(domain: NumberSet, problem: Inequality, count: Int) -> Bool {
   first = problem.comparisons[..max(0, min(count, problem.comparisons.size))]
   every x: Value {
-    set.contains(x) == (every comparison in first { comparison.is_true_at(x) })
-      and domain.contains(x)
-        == every comparison in first { comparison.difference_at(x).is_defined() }
+    domain.contains(x) == every comparison in first { comparison.difference_at(x).is_defined() }
   }
 }
 
