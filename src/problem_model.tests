@@ -167,3 +167,69 @@ fn Formula.degrees(self) -> Degrees {
 
   Degrees { top, bottom, highest: max(inner, max(top, bottom)) }
 }
+
+// Chains that are joined by words.
+pub type Clause = chain(Problem) | joined(word: Text, List<Clause>)
+
+// A whole problem or step, which ends with `, x != n` for each n that's left out.
+pub data Statement { clause: Clause, left_out: List<Int> = [] }
+
+pub fn draw_statement(edit rng: Rng, depth: Int) -> Statement {
+  var statement = Statement { clause: draw_clause(edit rng, depth) }
+  for _ in 0..pick(edit rng, [0, 0, 1, 2]) { statement.left_out.push(rng.below(5) - 2) }
+  statement
+}
+
+fn draw_clause(edit rng: Rng, depth: Int) -> Clause {
+  if depth == 0 or rng.below(3) == 0 { return :chain(draw_problem(edit rng)) }
+
+  var parts = List<Clause>()
+  for _ in 0..pick(edit rng, [1, 2, 2, 3]) { parts.push(draw_clause(edit rng, depth - 1)) }
+  :joined(pick(edit rng, ["and", "or"]), parts)
+}
+
+fn Clause.typed(self) -> Text {
+  match self {
+    :chain(chain) => chain.typed()
+    :joined(word, parts) => parts
+      .map(part => if part is :chain(_) { part.typed() } else { "({part.typed()})" })
+      .join(" {word} ")
+  }
+}
+
+fn Clause.chains(self) -> List<Problem> {
+  match self {
+    :chain(chain) => [chain]
+    :joined(_, parts) => parts.flat_map(part => part.chains())
+  }
+}
+
+fn Clause.holds_at(self, x: Real) -> Bool {
+  match self {
+    :chain(chain) => chain.holds_at(x)
+    :joined(word, parts) => parts.count(part => part.holds_at(x))
+      >= if word == "or" { 1 } else { parts.size }
+  }
+}
+
+pub fn Statement.typed(self) -> Text {
+  @clause.typed() + @left_out.map(number => ", x != {number}").join("")
+}
+
+// Every chain in the order that it's typed, with one for each number that's left out.
+pub fn Statement.chains(self) -> List<Problem> {
+  @clause.chains() + @left_out.map(number => Problem {
+    sides: [:variable, :constant(number, 1)],
+    links: [links[5]],
+  })
+}
+
+pub fn Statement.is_defined_at(self, x: Real) -> Bool {
+  @chains().all(chain => chain.is_defined_at(x))
+}
+
+pub fn Statement.holds_at(self, x: Real) -> Bool {
+  @is_defined_at(x)
+    and @clause.holds_at(x)
+    and not @left_out.any(number => Real.of(number).equals(x))
+}

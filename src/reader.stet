@@ -24,9 +24,14 @@ type Reader {
 
 pub fn read_inequality(text: Str) -> Inequality {
   var reader = Reader { text, tokens: tokens.split(text), variable: none }
-  logic = reader.joined_chains()
+  var parts: List<Logic> = [reader.joined_chains()]
+  while reader.is_exclusion_next() { parts.push(reader.exclusion()) }
   reader.require_next(:end, "the end of the inequality")
-  Inequality { variable: reader.variable else 'x', comparisons: reader.comparisons, logic }
+  Inequality {
+    variable: reader.variable else 'x',
+    comparisons: reader.comparisons,
+    logic: :all_of(parts),
+  }
 }
 
 fn Reader.peek(self, ahead: Size = 0) -> Kind {
@@ -109,6 +114,19 @@ fn Reader.chain(edit self) -> Logic {
 
   if links.is_empty() { fail @misread("I expected <, <=, > or >=") }
   :all_of(links)
+}
+
+fn Reader.is_exclusion_next(self) -> Bool {
+  @peek() is :comma and @peek(1) is :letter(_) and @peek(2) is :relation(:unequal)
+}
+
+// Reads a `, x ≠ …`, which applies to all that came before it.
+fn Reader.exclusion(edit self) -> Logic {
+  @at += 1
+  left = @side()
+  @at += 1
+  right = @side()
+  @record(Comparison { left, relation: :unequal, right })
 }
 
 fn Reader.record(edit self, take comparison: Comparison) -> Logic {

@@ -60,6 +60,25 @@ test "and and or together need parentheses" {
   expect read_inequality("x = 5 or (x > 0 or x > 1 and x < 0)") fails Misread { message, at: 25 }
 }
 
+test "an x != after a comma applies to all that's before it" {
+  expect satisfying("x < 0 or x > 1, x != -2") == [-3, -1, 2, 3]
+  expect satisfying("x < 0 or x > 1, x != -2; x ≠ √9") == [-3, -1, 2]
+  expect read_inequality("1 < 4, t != 2").variable == 't'
+}
+
+test "a comma is only read before an x != at the end" {
+  expect read_inequality("x > 0, " + each("", "x < 5", "2 != x", "2x != 4")) fails Misread {
+    at: 5,
+    ..,
+  }
+
+  expect read_inequality("x > 0, y != 1") fails Misread { at: 7, .. }
+  expect read_inequality(
+    "x > 0, x != 1" + each("or x < 0", "and x < 5", ", 2", "< 2")
+  ) fails Misread { at: 13, .. }
+  expect read_inequality("(x > 0, x != 1) or x < 0") fails Misread { at: 6, .. }
+}
+
 test "a slip in joining is pointed out" {
   expect read_inequality("x > 0 or") fails Misread { at: 8, .. }
   expect read_inequality("x or x > 0") fails Misread { at: 2, .. }

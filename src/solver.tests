@@ -184,6 +184,22 @@ test "chains, equations and square roots are solved as the model says" (seed: u6
   }
 }
 
+test "joined inequalities are solved as the model says" (seed: u64) {
+  var rng = random.new(seed)
+  problem = problem_model.draw_statement(edit rng, 2)
+  typed = reader.read_inequality(problem.typed())
+  solution = solve(typed) catch CannotFactor(refusal) {
+    expect_fair_refusal(refusal.piece)
+    return
+  }
+
+  for x in numbers_to_try(solution) {
+    expected = (problem.is_defined_at(x), problem.holds_at(x))
+    expect (solution.domain.has(x), solution.set.has(x)) == expected
+    expect (typed.zero_denominator_at(x) is none, typed.holds_at(x)) == expected
+  }
+}
+
 // The tests above can't know a root that the solver missed. These start from the roots.
 
 // A factor in whole numbers, with the constant first, and all its real roots.
