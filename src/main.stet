@@ -1,4 +1,4 @@
-// signchart [INEQUALITY [ANSWER]]
+// signchart [INEQUALITY [[STEP...] ANSWER]]
 import cli
 import io
 import system
@@ -11,31 +11,41 @@ import ./reader
 import ./report
 import ./solver
 import ./span { CannotFactor, sturm_is_right }
+import ./steps { Step }
 import ./tokens { Misread }
 
-// Solves an inequality with a sign chart, and checks your answer if you give one. With no
+// Solves an inequality with a sign chart, and checks your answer if you give one. Arguments between
+// the two are the steps of your working, and each is compared with the line before. With no
 // arguments, it asks for both.
 data Options {
   inequality: cli.AnyText?,  // such as "(x^2 - 1)/(x - 1) >= 0"
-  answer: cli.AnyText?,      // such as "[-1, 1) U (1, inf)"
+  lines: List<cli.AnyText>,  // any steps, like "x + 1 >= 0", then your answer, like "[-1, inf)"
 }
 
-Options is cli.Cli { inequality as "INEQUALITY", answer as "ANSWER" }
+Options is cli.Cli { inequality as "INEQUALITY", lines as "LINE" }
 
-table Outcome  | exit_code: u8 {
-  done         | 0
-  wrong_answer | 1
-  unreadable   | 2
-  io_failed    | 2
-  unsolved     | 3
+table Outcome    | exit_code: u8 {
+  done           | 0
+  wrong_answer   | 1
+  wrong_step     | 1
+  unreadable     | 2
+  io_failed      | 2
+  unsolved       | 3
+  unchecked_step | 3
 }
+
+// What the learner gives after a problem.
+data Attempt { steps: List<Step> = [], answer: NumberSet? = none }
 
 // Why there's no solution to show.
 data Refusal { outcome: Outcome, message: Text }
 
+// Text that's copied from a book has no-break spaces.
+fn with_plain_spaces(typed: Str) -> Text { typed.replace("\u{a0}", " ") }
+
 // Reads what the learner typed, or fails with a message that points at the trouble.
 fn read<T: Owned>(what: Str, typed: Str, parse: fn(Str) -> T fails Misread | TooDeep) -> T {
-  text = typed.replace("\u{a0}", " ")  // Text that's copied from a book has no-break spaces.
+  text = with_plain_spaces(typed)
   parse(text) catch trouble {
     detail = match trouble {
       Misread(misread) => {
@@ -45,7 +55,7 @@ fn read<T: Owned>(what: Str, typed: Str, parse: fn(Str) -> T fails Misread | Too
       TooDeep(_) => "it's nested too deeply."
     }
 
-    fail Refusal { outcome: :unreadable, message: "can't read the {what}: {detail}" }
+    fail Refusal { outcome: :unreadable, message: "can't read {what}: {detail}" }
   }
 }
 
@@ -66,11 +76,17 @@ fn solve(problem: Inequality) -> solver.Solution {
 }
 
 fn read_problem(typed: Str) -> Inequality {
-  read("inequality", typed, text => reader.read_inequality(text))
+  read("the inequality", typed, text => reader.read_inequality(text))
+}
+
+fn Attempt.add_step(edit self, typed: Str, problem: Inequality) {
+  inequality =
+    read("step {@steps.size + 1}", typed, text => reader.read_inequality(text, problem.variable))
+  @steps.push(Step { typed: with_plain_spaces(typed), inequality })
 }
 
 fn read_answer(typed: Str, problem: Inequality) -> NumberSet {
-  read("answer", typed, text => reader.read_answer(text, problem.variable))
+  read("the answer", typed, text => reader.read_answer(text, problem.variable))
 }
 
 fn show(problem: Inequality, solution: solver.Solution, answer: NumberSet?) -> Outcome {
@@ -96,6 +112,22 @@ fn show(problem: Inequality, solution: solver.Solution, answer: NumberSet?) -> O
 
   io.write_stdout(report.page(paragraphs) + "\n")
   outcome
+}
+
+// The solution is shown and the answer is marked before any step is looked at.
+fn respond(problem: Inequality, solution: solver.Solution, attempt: Attempt) -> Outcome {
+  proved require if sturm_is_right() { solution.solves(problem) }
+
+  marked = show(problem, solution, attempt.answer)
+  if attempt.steps.is_empty() { return marked }
+
+  review = steps.review(problem, solution, attempt.steps)
+  paragraphs = report.checked_steps(problem, attempt.steps, review)
+  io.write_stdout("\n{report.page(paragraphs)}\n")
+
+  if marked is :wrong_answer { return marked }
+  if review.has_slip() { return :wrong_step }
+  if review.checks.any(check => check is none) { :unchecked_step } else { :done }
 }
 
 fn complain(refusal: Refusal) { io.print_error("signchart: {refusal.message}") }
@@ -142,8 +174,13 @@ fn run(options: Options) -> Outcome {
   }
 
   problem = read_problem(typed.text())
-  answer = options.answer.map(given => read_answer(given.text(), problem))
-  show(problem, solve(problem), answer)
+  var attempt = Attempt {}
+  if options.lines.last() is some(answer) {
+    for step in options.lines[..options.lines.size - 1] { attempt.add_step(step.text(), problem) }
+    attempt.answer = read_answer(answer.text(), problem)
+  }
+
+  respond(problem, solve(problem), attempt)
 }
 
 fn main() -> u8 {

@@ -333,6 +333,61 @@ test "a no-break space does just what a space does, wherever it is" (seed: u64) 
   })
 }
 
+test "a step that can't be read is refused by its number" with scenarios {
+  with_tool(() => {
+    mixed = "x > 0 and x > 1 or x < 0 and x < 1"
+    expect signchart(["x(x - 1) > 0", "x^2 - x > 0", mixed, "x < 0 or x > 1"]) == CommandResult {
+      exit_code: 2,
+      stderr: `signchart: can't read step 2: "and" and "or" together need parentheses.`
+        + "\n  {mixed}\n                  ^\n",
+    }
+
+    expect signchart(["t > 0", "x > 0", "t > 0"]) == CommandResult {
+      exit_code: 2,
+      stderr: "signchart: can't read step 1: there can only be one variable, and it's t.\n  x > 0\n  ^\n",
+    }
+  })
+}
+
+test "a step is shown as it was typed, with the numbers that show its slip" with scenarios {
+  with_tool(() => {
+    expect signchart(["t^2 <= 2", "-√2<t  <=\u{a0}√2", "[-√2, √2]"]).stdout.contains("""
+      Correct: your answer is the same set.
+
+      Step 1: -√2<t  <= √2
+        This loses \{-√2}. Try t = -√2 (≈-1.414):
+          Before: t^2 ≤ 2 becomes 2 ≤ 2, which is true.
+          Now: -√2 < t becomes -√2 (≈-1.414) < -√2 (≈-1.414), which is false.
+          Now: t ≤ √2 becomes -√2 (≈-1.414) ≤ √2 (≈1.414), which is true.
+
+      """)
+  })
+}
+
+test "anything that's wrong outranks a step that can't be checked" with scenarios {
+  (lines, exit_code) = each(
+    ("'2x > 4' 'x > 2'", 0),
+    ("'2x > 4' 'x > 3'", 1),
+    ("'2x > 5' '2x > 4' 'x > 2'", 1),
+    ("'x^3 > 6' 'x > 2'", 3),
+    ("'x^3 > 6' 'x > 3'", 1),
+    ("'x^3 > 6' '2x > 5' 'x > 2'", 1),
+    ("'2x > 5' 'x^3 > 6' 'x > 2'", 1),
+  )
+
+  with_tool(() => { expect run_command("'x > 2' {lines}").exit_code == exit_code })
+}
+
+test "letting in a set-aside number isn't a mistake" with scenarios {
+  with_tool(() => {
+    run = signchart(["x/x > 0", "1 > 0", "x != 0"])
+    expect run.exit_code == 0
+      and run.stdout.contains(
+        "  This follows.\n  Watch out: this lets in \{0}, where the problem is undefined.\n"
+      )
+  })
+}
+
 // The rest of this file reads a whole page back, and compares each thing on it with the model.
 
 fn printed_value(text: Str, x: Real) -> Real? {

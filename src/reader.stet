@@ -22,8 +22,9 @@ type Reader {
   removal_ends: List<Size> = [],
 }
 
-pub fn read_inequality(text: Str) -> Inequality {
-  var reader = Reader { text, tokens: tokens.split(text), variable: none }
+// A step is read with its problem's variable, and can't have another.
+pub fn read_inequality(text: Str, variable: Char? = none) -> Inequality {
+  var reader = Reader { text, tokens: tokens.split(text), variable }
   var parts: List<Logic> = [reader.joined_chains()]
   while reader.is_exclusion_next() { parts.push(reader.exclusion()) }
   reader.require_next(:end, "the end of the inequality")

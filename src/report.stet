@@ -7,6 +7,7 @@ import ./marking { Mistake }
 import ./number_set { NumberSet }
 import ./real { Real }
 import ./solver { Solution, Working }
+import ./steps { Check, Review, Step }
 
 // Paragraphs, each a list of lines.
 pub type Paragraphs = List<List<Text>>
@@ -94,21 +95,53 @@ pub fn verdict(problem: Inequality, answer: NumberSet, mistakes: [Mistake]) -> P
 fn explanation(problem: Inequality, mistake: Mistake) -> List<Text> {
   x = mistake.witness
   action = if mistake.fault is :left_out { "left out" } else { "included" }
-  var lines: List<Text> = [
-    "You {action} {mistake.place}. Try {problem.variable} = {with_decimal(x)}:",
-  ]
-  for comparison in problem.comparisons {
-    lines.push(match comparison.trial(x) {
-      :undefined(denominator) =>
-        "  {comparison} is undefined, because the denominator {denominator} is zero."
-      :values(left, right) => {
-        numbers = "{with_decimal(left)} {comparison.relation.symbol} {with_decimal(right)}"
-        "  {comparison} becomes {numbers}, which is {comparison.holds_at(x)}."
-      }
-    })
+  ["You {action} {mistake.place}. Try {problem.variable} = {with_decimal(x)}:"]
+    + trials("  ", problem, x)
+}
+
+// A paragraph for each step.
+pub fn checked_steps(problem: Inequality, given: [Step], review: Review) -> Paragraphs {
+  var paragraphs = Paragraphs()
+  for at, step in given {
+    findings: List<Text> = match review.checks[at] {
+      some(check) => check_lines(steps.line(problem, given, check.before), step.inequality, check)
+      none => ["  I can't check this exactly."]
+    }
+
+    paragraphs.push(["Step {at + 1}: {step.typed}"] + findings)
+  }
+
+  paragraphs
+}
+
+fn check_lines(before: Inequality, now: Inequality, check: Check) -> List<Text> {
+  var lines = List<Text>()
+  if check.follows() { lines.push("  This follows.") }
+  for difference in check.differences {
+    x = difference.witness
+    lines.push(
+      "  This {difference.change.name} {difference.place}. Try {now.variable} = {with_decimal(x)}:"
+    )
+    lines.append(trials("    Before: ", before, x) + trials("    Now: ", now, x))
+  }
+
+  if not check.let_in.is_empty() {
+    lines.push("  Watch out: this lets in {check.let_in}, where the problem is undefined.")
   }
 
   lines
+}
+
+// A line for each comparison, which says what it comes to at x.
+fn trials(prefix: Str, inequality: Inequality, x: Real) -> List<Text> {
+  inequality.comparisons.map(comparison => match comparison.trial(x) {
+    :undefined(denominator) =>
+      "{prefix}{comparison} is undefined, because the denominator {denominator} is zero."
+    :values(left, right) => {
+      numbers = "{with_decimal(left)} {comparison.relation.symbol} {with_decimal(right)}"
+      "{prefix}{comparison} becomes {numbers}, which is {comparison.holds_at(x)}."
+    }
+  })
 }
 
 fn with_decimal(number: Real) -> Text {

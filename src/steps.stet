@@ -71,3 +71,8 @@ fn surplus(one: Solved, other: Solved, domain: NumberSet, change: Change) -> Lis
 }
 
 pub fn Check.follows(self) -> Bool { @differences.is_empty() }
+
+// Whether any step was found not to follow.
+pub fn Review.has_slip(self) -> Bool {
+  @checks.any(check => check is some(checked) and not checked.follows())
+}
