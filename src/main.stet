@@ -122,7 +122,8 @@ fn respond(problem: Inequality, solution: solver.Solution, attempt: Attempt) -> 
   if attempt.steps.is_empty() { return marked }
 
   review = steps.review(problem, solution, attempt.steps)
-  paragraphs = report.checked_steps(problem, attempt.steps, review)
+  var paragraphs = report.checked_steps(problem, attempt.steps, review)
+  if attempt.answer is some(set) { paragraphs.push([report.conclusion(review, set)]) }
   io.write_stdout("\n{report.page(paragraphs)}\n")
 
   if marked is :wrong_answer { return marked }

@@ -333,6 +333,122 @@ test "a no-break space does just what a space does, wherever it is" (seed: u64) 
   })
 }
 
+// Expects the page that the problem and the answer get by themselves, and then these paragraphs.
+fn expect_checked(arguments: [Text], exit_code: u8, paragraphs: Str) {
+  with_tool(() => {
+    page = signchart([arguments[0], arguments[arguments.size - 1]]).stdout
+    expect signchart(arguments) == CommandResult { exit_code, stdout: "{page}\n{paragraphs}" }
+  })
+}
+
+test "multiplying by a denominator is blamed once" with scenarios {
+  expected = """
+    Step 1: x + 1 <= 3(x - 2)
+      This loses (-∞, 2). Try x = 0:
+        Before: (x + 1)/(x - 2) ≤ 3 becomes -1/2 ≤ 3, which is true.
+        Now: x + 1 ≤ 3(x - 2) becomes 1 ≤ -6, which is false.
+
+    Step 2: -2x <= -7
+      This follows.
+
+    Your answer follows from step 2.
+
+    """
+
+  expect_checked(
+    ["(x + 1)/(x - 2) <= 3", "x + 1 <= 3(x - 2)", "-2x <= -7", "[7/2, inf)"],
+    1,
+    expected,
+  )
+}
+
+test "cases can be written out" with scenarios {
+  expected = """
+    Step 1: (x > 2 and x + 1 <= 3(x - 2)) or (x < 2 and x + 1 >= 3(x - 2))
+      This follows.
+
+    Step 2: x >= 7/2 or x <= 2, x != 2
+      This follows.
+
+    Your answer follows from step 2.
+
+    """
+
+  expect_checked(
+    [
+      "(x + 1)/(x - 2) <= 3",
+      "(x > 2 and x + 1 <= 3(x - 2)) or (x < 2 and x + 1 >= 3(x - 2))",
+      "x >= 7/2 or x <= 2, x != 2",
+      "(-inf, 2) U [7/2, inf)",
+    ],
+    0,
+    expected,
+  )
+}
+
+test "canceling a factor lets in a number that the answer has to leave out" with scenarios {
+  expected = """
+    Step 1: x + 1 >= 0
+      This follows.
+      Watch out: this lets in \{1}, where the problem is undefined.
+
+    Step 2: x >= -1
+      This follows.
+
+    Your answer doesn't follow from step 2, which gives [-1, 1) ∪ (1, ∞).
+
+    """
+
+  expect_checked(["(x^2 - 1)/(x - 1) >= 0", "x + 1 >= 0", "x >= -1", "[-1, inf)"], 1, expected)
+}
+
+test "a wrong step is shown even if the answer is right" with scenarios {
+  expected = """
+    Step 1: 2x - 1 > 3 or 2x - 1 > -3
+      This loses (-∞, -1). Try x = -2:
+        Before: |2x - 1| > 3 becomes 5 > 3, which is true.
+        Now: 2x - 1 > 3 becomes -5 > 3, which is false.
+        Now: 2x - 1 > -3 becomes -5 > -3, which is false.
+      This adds (-1, 2]. Try x = 0:
+        Before: |2x - 1| > 3 becomes 1 > 3, which is false.
+        Now: 2x - 1 > 3 becomes -1 > 3, which is false.
+        Now: 2x - 1 > -3 becomes -1 > -3, which is true.
+
+    Your answer doesn't follow from step 1, which gives (-1, ∞).
+
+    """
+
+  expect_checked(["|2x - 1| > 3", "2x - 1 > 3 or 2x - 1 > -3", "x < -1 or x > 2"], 1, expected)
+}
+
+test "a step that can't be solved is passed over" with scenarios {
+  expected = """
+    Step 1: x^3 > 6
+      I can't check this exactly.
+
+    Step 2: x > 2
+      This follows.
+
+    Your answer follows from step 2.
+
+    """
+
+  expect_checked(["x^3 - 1 > 7", "x^3 > 6", "x > 2", "(2, inf)"], 3, expected)
+}
+
+test "if no step can be solved, the answer is compared with the problem" with scenarios {
+  (answer, exit_code, ending) = each(
+    ("x > 2", 3, "follows from the problem"),
+    ("x >= 2", 1, "doesn't follow from the problem, which gives (2, ∞)"),
+  )
+
+  expect_checked(
+    ["x^3 > 8", "x^3 > 6", answer],
+    u8(exit_code),
+    "Step 1: x^3 > 6\n  I can't check this exactly.\n\nYour answer {ending}.\n",
+  )
+}
+
 test "a step that can't be read is refused by its number" with scenarios {
   with_tool(() => {
     mixed = "x > 0 and x > 1 or x < 0 and x < 1"

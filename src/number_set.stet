@@ -106,6 +106,10 @@ pub fn NumberSet.without(self, other: NumberSet) -> NumberSet {
   NumberSet(@points_with(other), x => @has(x) and not other.has(x))
 }
 
+pub fn NumberSet.equals(self, other: NumberSet) -> Bool {
+  @without(other).is_empty() and other.without(self).is_empty()
+}
+
 pub NumberSet is Shown {
   fn text(self) -> Text {
     if @is_empty() { return "∅" }

@@ -132,6 +132,13 @@ fn check_lines(before: Inequality, now: Inequality, check: Check) -> List<Text> 
   lines
 }
 
+// Whether the answer follows from the working.
+pub fn conclusion(review: Review, answer: NumberSet) -> Text {
+  source = if review.last == 0 { "the problem" } else { "step {review.last}" }
+  if review.leads_to(answer) { return "Your answer follows from {source}." }
+  "Your answer doesn't follow from {source}, which gives {review.gives}."
+}
+
 // A line for each comparison, which says what it comes to at x.
 fn trials(prefix: Str, inequality: Inequality, x: Real) -> List<Text> {
   inequality.comparisons.map(comparison => match comparison.trial(x) {

@@ -19,8 +19,11 @@ pub data Check {
   let_in: NumberSet,              // The set-aside numbers that it has, and that line hasn't.
 }
 
-// There's a check for each step, which is none if the step can't be solved exactly.
-pub data Review { checks: List<Check?> }
+pub data Review {
+  checks: List<Check?>,  // Each step has one, which is none if it can't be solved exactly.
+  last: Size,            // The number of the last line that was solved.
+  gives: NumberSet,      // That line's set, less the set-aside numbers.
+}
 
 // Line 0 is the problem, and the steps are numbered from 1.
 pub fn line(problem: Inequality, steps: [Step], number: Size) -> read Inequality {
@@ -47,7 +50,7 @@ pub fn review(problem: Inequality, solution: Solution, steps: [Step]) -> Review 
     before = now
   }
 
-  Review { checks }
+  Review { checks, last, gives: before.solution.set.intersection(solution.domain) }
 }
 
 // Returns none if it can't be solved exactly.
@@ -76,3 +79,5 @@ pub fn Check.follows(self) -> Bool { @differences.is_empty() }
 pub fn Review.has_slip(self) -> Bool {
   @checks.any(check => check is some(checked) and not checked.follows())
 }
+
+pub fn Review.leads_to(self, answer: NumberSet) -> Bool { answer.equals(@gives) }
