@@ -16,7 +16,7 @@ import ./tokens { Misread }
 
 // Solves an inequality with a sign chart, and checks your answer if you give one. Arguments between
 // the two are the steps of your working, and each is compared with the line before. With no
-// arguments, it asks for both.
+// arguments, it asks for both. To give a step at the answer's prompt, begin it with "so ".
 data Options {
   inequality: cli.AnyText?,  // such as "(x^2 - 1)/(x - 1) >= 0"
   lines: List<cli.AnyText>,  // any steps, like "x + 1 >= 0", then your answer, like "[-1, inf)"
@@ -140,15 +140,23 @@ fn ask(prompt: Str) -> Text? {
   line.utf8_lossy()
 }
 
-// Asks again after a typo. A blank answer just shows the solution.
-fn ask_for_answer(problem: Inequality) -> NumberSet? {
-  loop {
-    typed = try ask("Your answer (Enter to see the solution): ")
-    if typed.is_blank() { return none }
-    return read_answer(typed, problem) catch Refusal(refusal) {
-      complain(refusal)
-      continue
-    }
+// Asks again after a step or a typo. A blank answer just shows the solution.
+fn ask_for_attempt(problem: Inequality) -> Attempt {
+  var attempt = Attempt {}
+  while attempt.answer is none {
+    typed = ask("Your answer (Enter to see the solution): ") else break
+    if typed.is_blank() { break }
+    attempt.add_line(typed, problem) catch Refusal(refusal) { complain(refusal) }
+  }
+
+  attempt
+}
+
+fn Attempt.add_line(edit self, typed: Str, problem: Inequality) {
+  if with_plain_spaces(typed).strip_prefix("so ") is some(step) {
+    @add_step(step, problem)
+  } else {
+    @answer = read_answer(typed, problem)
   }
 }
 
@@ -162,9 +170,9 @@ fn practice() {
 fn practice_one(typed: Str) {
   problem = read_problem(typed)
   solution = solve(problem)  // She shouldn't work out an answer that can't be marked.
-  answer = ask_for_answer(problem)
+  attempt = ask_for_attempt(problem)
   io.write_stdout("\n")
-  _ = show(problem, solution, answer)
+  _ = respond(problem, solution, attempt)
   io.write_stdout("\n")
 }
 

@@ -504,6 +504,50 @@ test "letting in a set-aside number isn't a mistake" with scenarios {
   })
 }
 
+test "at the prompt, a line that begins with so is a step" with scenarios {
+  input = "t^3 >= t^2\nso t^3/t^2 >= 1\nso t >= 1\n\nx + 1 < x + 4\nso 1 < 4\nall reals\n\n"
+  (problem, answer) = ("Inequality (Enter to stop): ", "Your answer (Enter to see the solution): ")
+  first = """
+    Step 1: t^3/t^2 >= 1
+      This loses \{0}. Try t = 0:
+        Before: t^3 ≥ t^2 becomes 0 ≥ 0, which is true.
+        Now: t^3/t^2 ≥ 1 is undefined, because the denominator t^2 is zero.
+
+    Step 2: t >= 1
+      This follows.
+
+    """
+
+  second = "Step 1: 1 < 4\n  This follows.\n\nYour answer follows from step 1.\n"
+  with_tool(() => {
+    first_page = signchart(["t^3 >= t^2"]).stdout
+    second_page = signchart(["x + 1 < x + 4", "all reals"]).stdout
+    expect run_command("", input) == CommandResult {
+      stdout: "{problem}{answer.repeat(3)}\n{first_page}\n{first}\n"
+        + "{problem}{answer.repeat(2)}\n{second_page}\n{second}\n{problem}",
+    }
+  })
+}
+
+test "a typo at the prompt takes no number, and loses no step" with scenarios {
+  with_tool(() => {
+    session = run_command("", input: "x > 1\nso 2x > 2\nso x >\n(1,\nso\u{a0}x > 0\nso \nx > 0\n")
+    expect session.exit_code == 0
+    expect session.stdout.contains(signchart(["x > 1", "2x > 2", "x > 0", "x > 0"]).stdout)
+    expect session.stderr.lines()
+        .filter(line => line.starts_with("signchart: "))
+        .map(line => printed.between(line, "can't read ", ":"))
+      == ["step 2", "the answer", "step 3"]
+  })
+}
+
+test "steps are checked if the input ends after them" with scenarios {
+  with_tool(() => {
+    expect run_command("", input: "x > 1\nso 2x > 2").stdout
+      .ends_with("Step 1: 2x > 2\n  This follows.\n\nInequality (Enter to stop): ")
+  })
+}
+
 // The rest of this file reads a whole page back, and compares each thing on it with the model.
 
 fn printed_value(text: Str, x: Real) -> Real? {
