@@ -6,7 +6,7 @@ import ./answer_model
 import ./cells { Run }
 import ./number_line { NumberLine }
 import ./printed { Row }
-import ./problem_model { Formula, Problem }
+import ./problem_model { Formula, Problem, Statement }
 import ./real { Real }
 import ./sign { Sign }
 
@@ -734,6 +734,21 @@ fn without_decimals(text: Str) -> Text {
   before + without_decimals(rest.cut(')').1 else panic("the decimal ends"))
 }
 
+// The line says what one link of a chain comes to at x.
+fn expect_true_trial(line: Str, problem: Problem, link: Size, x: Real) {
+  if problem.difference_at(link, x) is none {
+    denominator = printed.between(line, "because the denominator ", " is zero.")
+    expect printed_value(denominator, x) is some(value) and value.is_zero()
+  } else {
+    expect line.ends_with("which is {problem.link_holds_at(link, x)}.")
+    shown = reader.read_inequality(without_decimals(printed.between(line, " becomes ", ", which")))
+    expect shown.holds_at(x) == problem.link_holds_at(link, x)
+    expect shown.comparisons[0].trial(x) is :values(left, right)
+      and problem.sides[link].at(x)?.equals(left) == true
+      and problem.sides[link + 1].at(x)?.equals(right) == true
+  }
+}
+
 // Checks each number that's offered to show a mistake, and returns all the places that are named.
 fn expect_true_mistakes(page: Str, problem: Problem, answer: NumberSet) -> NumberSet {
   var named = NumberSet.of_points([])
@@ -748,20 +763,7 @@ fn expect_true_mistakes(page: Str, problem: Problem, answer: NumberSet) -> Numbe
     named = named.union(place)
 
     expect lines.size == 1 + problem.links.size
-    for link, line in lines[1..] {
-      if problem.difference_at(link, x) is none {
-        denominator = printed.between(line, "because the denominator ", " is zero.")
-        expect printed_value(denominator, x) is some(value) and value.is_zero()
-      } else {
-        expect line.ends_with("which is {problem.link_holds_at(link, x)}.")
-        shown =
-          reader.read_inequality(without_decimals(printed.between(line, " becomes ", ", which")))
-        expect shown.holds_at(x) == problem.link_holds_at(link, x)
-        expect shown.comparisons[0].trial(x) is :values(left, right)
-          and problem.sides[link].at(x)?.equals(left) == true
-          and problem.sides[link + 1].at(x)?.equals(right) == true
-      }
-    }
+    for link, line in lines[1..] { expect_true_trial(line, problem, link, x) }
   }
 
   named
@@ -786,5 +788,150 @@ test "the number line and the marking say what the model and the solution do" (s
     expect run.stdout.contains(
       if named.is_empty() { "Correct: " } else { "Not quite. Your answer is {answer}.\n" }
     )
+  })
+}
+
+// Most steps keep some of the line before, so that they often follow or nearly do.
+fn draw_step(edit rng: Rng, before: Statement) -> Statement {
+  other = problem_model.draw_statement(edit rng, 0)
+  match rng.below(5) {
+    0 => before
+    1 => Statement { ..before, left_out: other.left_out }
+    2 => Statement {
+      ..before,
+      clause: :joined(problem_model.pick(edit rng, ["and", "or"]), [before.clause, other.clause]),
+    }
+    else => other
+  }
+}
+
+fn solution_of(line: Statement) -> solver.Solution? {
+  solver.solve(reader.read_inequality(line.typed())) catch CannotFactor(_) { return none }
+}
+
+// Checks the line for each of a statement's comparisons, and returns how many there are.
+fn expect_true_trials(lines: [Text], prefix: Str, statement: Statement, x: Real) -> Size {
+  var count: Size = 0
+  for chain in statement.chains() {
+    for link in 0..chain.links.size {
+      expect lines[count].starts_with(prefix)
+      expect_true_trial(lines[count], chain, link, x)
+      count += 1
+    }
+  }
+
+  count
+}
+
+// Checks what's under a solved step's heading, and returns whether the step is said to follow.
+fn expect_true_step(
+  paragraph: [Text],
+  problem: Statement,
+  before: Statement,
+  now: Statement,
+  numbers: [Real],
+) -> Bool {
+  var end = paragraph.size, let_in = NumberSet.of_points([])
+  if paragraph[end - 1].starts_with("  Watch out: ") {
+    end -= 1
+    let_in = reader.read_answer(printed.between(paragraph[end], "lets in ", ", where"), 'x')
+    expect not let_in.is_empty()
+  }
+
+  follows = paragraph[..end] == ["  This follows."]
+  var at: Size = 0
+  var lost = NumberSet.of_points([])
+  var added = NumberSet.of_points([])
+  var previous: Real? = none
+  while not follows and at < end {
+    is_lost = paragraph[at].starts_with("  This loses ")
+    place = reader.read_answer(
+      printed.between(paragraph[at], if is_lost { "loses " } else { "  This adds " }, ". Try"),
+      'x',
+    )
+    x = printed_number(without_decimals(printed.between(paragraph[at], "Try x = ", ":")))
+    expect place.has(x) and problem.is_defined_at(x)
+    expect before.holds_at(x) == is_lost and now.holds_at(x) != is_lost
+    expect previous?.is_below(x) != false
+    previous = x
+
+    // A zero denominator is mentioned apart.
+    defined = [before.is_defined_at(x), now.is_defined_at(x)]
+    expect numbers.all(
+      y => not place.has(y) or [before.is_defined_at(y), now.is_defined_at(y)] == defined
+    )
+
+    if is_lost { lost = lost.union(place) } else { added = added.union(place) }
+    at += 1
+    at += expect_true_trials(paragraph[at..end], "    Before: ", before, x)
+    at += expect_true_trials(paragraph[at..end], "    Now: ", now, x)
+  }
+
+  expect follows or at > 0
+  for x in numbers {
+    (counts, was, is_now) = (problem.is_defined_at(x), before.holds_at(x), now.holds_at(x))
+    expect lost.has(x) == (counts and was and not is_now)
+    expect added.has(x) == (counts and is_now and not was)
+    expect let_in.has(x) == (not counts and is_now and not was)
+  }
+
+  follows
+}
+
+test "what's said of each step and of the answer is what the model says" (seed: u64)
+    with scenarios {
+  var rng = random.new(seed)
+  problem = problem_model.draw_statement(edit rng, 1)
+  solution = solution_of(problem) else return
+  var lines: List<Statement> = [problem]
+  for _ in 0..=rng.below(3) { lines.push(draw_step(edit rng, lines[lines.size - 1])) }
+
+  solutions = lines.map(line => solution_of(line))
+  solved = solutions.filter_map(found => found)
+  attempt =
+    draw_attempt(edit rng, problem_model.pick(edit rng, [solution, solved[solved.size - 1]]))
+  answer = reader.read_answer(attempt, 'x')
+  points = solved.flat_map(found => found.set.line.points + found.domain.line.points)
+  numbers = NumberLine(points + answer.line.points).samples()
+
+  with_tool(() => {
+    alone = signchart([problem.typed(), attempt])
+    run = signchart(lines.map(line => line.typed()) + [attempt])
+    rest = run.stdout.strip_prefix(alone.stdout + "\n") else panic("the steps changed the page")
+    paragraphs = printed.paragraphs(rest)
+    expect paragraphs.size == lines.size
+
+    var last: Size = 0, has_slip = false
+    for number in 1..lines.size {
+      paragraph = paragraphs[number - 1]
+      expect paragraph[0] == "Step {number}: {lines[number].typed()}"
+      if solutions[number] is none {
+        expect paragraph[1..] == ["  I can't check this exactly."]
+        continue
+      }
+
+      if not expect_true_step(paragraph[1..], problem, lines[last], lines[number], numbers) {
+        has_slip = true
+      }
+
+      last = number
+    }
+
+    source = if last == 0 { "the problem" } else { "step {last}" }
+    gives = NumberSet(points, x => problem.is_defined_at(x) and lines[last].holds_at(x))
+    ending = paragraphs[paragraphs.size - 1]
+    follows = numbers.all(x => answer.has(x) == gives.has(x))
+    expect ending == [
+      if follows {
+        "Your answer follows from {source}."
+      } else {
+        "Your answer doesn't follow from {source}, which gives {gives}."
+      },
+    ]
+
+    is_wrong = numbers.any(x => answer.has(x) != problem.holds_at(x))
+    expect not is_wrong or has_slip or not follows
+    expect run.exit_code
+      == if is_wrong or has_slip { 1 } else if solved.size < lines.size { 3 } else { 0 }
   })
 }
