@@ -215,7 +215,13 @@ pub fn Inequality.holds_at(self, x: Real) -> Bool {
   claim result == @is_true_at(x.value())
 
   var truths = List<Bool>()
-  for comparison in @comparisons {
+  for done, comparison in @comparisons {
+    invariant truths.size == done
+    invariant every at in 0..done {
+      truths[at] == @comparisons[at].is_true_at(x.value())
+        and @comparisons[at].difference_at(x.value()).is_defined()
+    }
+
     :values(left, right) = comparison.trial(x) else return false
     truths.push(comparison.relation.allows(left.compare(right)))
   }
@@ -225,6 +231,13 @@ pub fn Inequality.holds_at(self, x: Real) -> Bool {
 
 // `truths` says whether each comparison holds.
 fn Logic.holds(self, truths: [Bool]) -> Bool {
+  claim every comparisons: List<Comparison>, x: Value {
+    if truths.size == comparisons.size
+        and (every at, truth in truths { truth == comparisons[at].is_true_at(x) }) {
+      result == @is_true_at(comparisons, x)
+    }
+  }
+
   match self {
     :comparison(at) => truths[at]
     :all_of(parts) => parts.all(part => part.holds(truths))

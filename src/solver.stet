@@ -85,16 +85,40 @@ pub fn solve(problem: Inequality) -> Solution {
 
 // Puts the comparisons' sets together, as the inequality's `and`s and `or`s say.
 fn joined(logic: Logic, workings: [Working]) -> NumberSet {
+  claim every comparisons: List<Comparison>, x: Value {
+    if are_right_at(workings, comparisons, x) {
+      result.contains(x) == logic.is_true_at(comparisons, x)
+    }
+  }
+
   match logic {
     :comparison(at) => workings[at].set
     :all_of(parts) => {
       var set = NumberSet.everything()
-      for part in parts { set = set.intersection(joined(part, workings)) }
+      for done, part in parts {
+        invariant every comparisons: List<Comparison>, x: Value {
+          if are_right_at(workings, comparisons, x) {
+            set.contains(x) == every earlier in parts[..done] { earlier.is_true_at(comparisons, x) }
+          }
+        }
+
+        set = set.intersection(joined(part, workings))
+      }
+
       set
     }
     :any_of(parts) => {
       var set = NumberSet.of_points([])
-      for part in parts { set = set.union(joined(part, workings)) }
+      for done, part in parts {
+        invariant every comparisons: List<Comparison>, x: Value {
+          if are_right_at(workings, comparisons, x) {
+            set.contains(x) == any earlier in parts[..done] { earlier.is_true_at(comparisons, x) }
+          }
+        }
+
+        set = set.union(joined(part, workings))
+      }
+
       set
     }
   }

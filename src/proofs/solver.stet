@@ -8,6 +8,11 @@ spec fn is_domain_of_first(domain: NumberSet, problem: Inequality, count: Int) -
   }
 }
 
+spec fn are_right_at(workings: [Working], comparisons: [Comparison], x: Value) -> Bool {
+  workings.size == comparisons.size
+    and every at, working in workings { working.set.contains(x) == comparisons[at].is_true_at(x) }
+}
+
 spec fn agrees_with(case: Case, comparison: Comparison) -> Bool {
   case.span.is_in_order() and every x: Value {
     if case.span.contains(x) { case.agrees_at(x, comparison.difference_at(x)) }
