@@ -117,6 +117,10 @@ fn show(problem: Inequality, solution: solver.Solution, answer: NumberSet?) -> O
 // The solution is shown and the answer is marked before any step is looked at.
 fn respond(problem: Inequality, solution: solver.Solution, attempt: Attempt) -> Outcome {
   proved require if sturm_is_right() { solution.solves(problem) }
+  claim if succeeds and sturm_is_right() {
+    (result is :wrong_answer)
+      == (attempt.answer is some(set) and not marking.is_right(set, problem))
+  }
 
   marked = show(problem, solution, attempt.answer)
   if attempt.steps.is_empty() { return marked }

@@ -107,7 +107,16 @@ pub fn NumberSet.without(self, other: NumberSet) -> NumberSet {
 }
 
 pub fn NumberSet.equals(self, other: NumberSet) -> Bool {
-  @without(other).is_empty() and other.without(self).is_empty()
+  claim result == every x: Value { @contains(x) == other.contains(x) }
+
+  line = NumberLine(@points_with(other))
+  samples = line.samples()
+  proof changes_only_at_points(self, other)
+  prove every x: Value {
+    are_alike(x, samples[line.cell_at(x)].value(), @line.points + other.line.points)
+  }
+
+  samples.all(x => @has(x) == other.has(x))
 }
 
 pub NumberSet is Shown {
