@@ -151,7 +151,6 @@ pub fn Expression.value_at(self, x: Real) -> Real {
     }
     :product(factors) => {
       var total = Real.of(1)
-      proof quotient.over_one(Quotient.of(Value.of(1)), Quotient.of(Value.of(1)))
       for done, factor in factors {
         // The total is that of the factors so far.
         invariant product_at(factors, done, x.value()).has_value(total.value())

@@ -359,6 +359,7 @@ fn whole_sqrt(number: Integer) -> Real {
   var rest = copy number, root = Real.of(1)
   proof nothing_taken_out(root.value(), number.value())
   for trial in 2..=largest_trial_prime {
+    // The square of `root`, times the rest, is always the number.
     invariant rest.value() > 0 and is_taken_out(root.value(), rest.value(), number.value())
 
     divisor = Integer.from_int(trial)

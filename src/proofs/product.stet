@@ -163,8 +163,6 @@ proof fn zero_powers_dropped(all: [Factor], x: Value) {
     } else {
       quotient.cancel_in_product(factors_at(rest, x), factors_at(kept, x), last.at(x))
     }
-  } else {
-    quotient.same_parts(factors_at(all, x), factors_at(all, x))
   }
 }
 
