@@ -13,6 +13,13 @@ series() { seq "$1" | sed "s,.*,$2," | paste -sd "$3" -; }
 "$PROGRAM" 'x^1000 > x^-1000' 'x < -1 or x > 1' > out
 "$PROGRAM" '1 <= x < 201' "$(series 200 '[&;&+1)' 'U')" > out
 
+# These also need every step to follow.
+cases="x = 0 $(series 200 'or x = &' ' ')"
+"$PROGRAM" "$cases" "$cases" "{0, $(series 200 '&' ',')}" > out
+"$PROGRAM" "x > 0, $(series 200 'x != -&' ',')" 'x > 0' 'x > 0' > out
+"$PROGRAM" 'x > 1' $(series 5000 '&x>&' ' ') '(1, inf)' > out
+grep -q 'Your answer follows from step 5000' out
+
 # 10^-1000 is enough to make an endpoint wrong.
 code=0
 "$PROGRAM" 'x^2 < 2' '(-√2, √2 - 10^-1000]' > out || code=$?

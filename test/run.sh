@@ -27,6 +27,9 @@ expect_text out 'Correct'
 expect_exit 1 "$PROGRAM" '(x^2 - 1)/(x - 1) >= 0' '[-1, inf)'
 expect_text out 'Try x = 1:'
 
+expect_exit 1 "$PROGRAM" '-2x < 4' 'x < -2' '-x > 2' '(-2, inf)'
+expect_text out "Your answer doesn't follow from step 2, which gives (-∞, -2)."
+
 expect_exit 2 "$PROGRAM" '1/2x < 1'
 expect_text err 'is this in the denominator?'
 
@@ -35,6 +38,7 @@ expect_text err 'x^3 - 2'
 
 expect_exit 0 "$PROGRAM" --help
 expect_text out usage
+expect_text out 'steps of your working'
 
 # Output that's lost is reported, however the answer was marked.
 to_full_disk() { "$@" > /dev/full; }
