@@ -2,7 +2,8 @@
 
 `signchart` solves an inequality with fractions, squares and absolute values, and shows the cases,
 the factors and the sign chart. If you give it your answer and that's wrong, it names a number that
-shows why. It works offline, and never rounds an endpoint.
+shows why. If you give it your working too, it shows the line where that went wrong. It works offline,
+and never rounds an endpoint.
 
 Build it with `stet release -o out/signchart`. Then run `out/signchart` by itself to be asked for
 one problem after another, or give it an inequality and, if you like, your answer:
@@ -37,10 +38,41 @@ one problem after another, or give it an inequality and, if you like, your answe
 In a chart, `try` is a number from each gap, `(below)` marks a factor of the denominator, and `undef`
 means undefined. On a number line, ━ and ● are in the set, and ─ and ○ aren't. It isn't to scale.
 
+## Checking your working
+Put your steps between the inequality and your answer, which is always last. At the answer prompt,
+begin a line with `so ` to give a step, as in `so -2x <= -7`, and you'll be asked again. After the
+usual page comes a paragraph for each step:
+
+    $ out/signchart "(x + 1)/(x - 2) <= 3" "x + 1 <= 3(x - 2)" "-2x <= -7" "[7/2, inf)"
+    …
+    Step 1: x + 1 <= 3(x - 2)
+      This loses (-∞, 2). Try x = 0:
+        Before: (x + 1)/(x - 2) ≤ 3 becomes -1/2 ≤ 3, which is true.
+        Now: x + 1 ≤ 3(x - 2) becomes 1 ≤ -6, which is false.
+
+    Step 2: -2x <= -7
+      This follows.
+
+    Your answer follows from step 2.
+
+A step is an inequality in the problem's letter, or in none, like `1 < 4`. It follows if it's true of
+the same numbers as the line before, so one slip is blamed once. If it can't be solved exactly, you're
+told so, and what comes next is compared with the last line that was solved.
+
+Numbers where the problem is undefined are set aside. A step that lets one in gets a "Watch out", which
+isn't a mistake, but your answer has to leave it out. Your answer follows if it's the last solved
+line's set, less those numbers. Your steps never change the solution, or how your answer is marked.
+
+To write out cases, join inequalities and chains by `and` or `or`. Using both words needs parentheses.
+You can end with `, x != …`, once or more, which applies to the whole line. A number that makes any
+denominator in a line zero never satisfies it, even if the other side of an `or` holds. A problem can
+be written in the same way, and is then solved in parts.
+
 ## What you can type
 | | Examples |
 |-|-|
 | Inequalities, in one letter from a to z | `x + 1 <= 3/(x - 1)`, `abs(2t - 1) > t²`, `1 < abs(x - 2) ≤ 3` |
+| Joined inequalities | `(x > 2 and x + 1 <= 3(x - 2)) or x < 2`, `x >= 7/2 or x <= 2, x != 2` |
 | Intervals | `(-inf, -1] U (2, 3)`, `]2; ∞[`, `R \ {1}`, `{1, 2}`, `{}` |
 | Conditions | `x <= -1 or 2 < x < 3`, `x > 0, x != 2`, `x = ±√2`, `all reals except 1`, `no solution` |
 | Set-builder form | `{x : x > 1, x ∈ ℝ}`, `{x in R : x > 1}` |
@@ -68,8 +100,9 @@ Of the ways to leave a number out of one side, only an `x != …` that's joined 
 about. So `x < 2 or x > 3 ∩ x != 0`, `x > 3, x != 0 or x < 2` and `x < 2 or x > 3 and x ∈ ℝ \ {0}` are
 marked, and all have 0.
 
-The exit code is 0 for a right answer or none, 1 for a wrong one, 2 for input that can't be read or
-output that can't be written, and 3 for a problem that can't be solved exactly, such as `x^3 > 2`.
+The exit code is 2 for input that can't be read or output that can't be written, and 3 for a problem
+that can't be solved exactly, such as `x^3 > 2`. Otherwise it's 1 if your answer is wrong or a step
+doesn't follow, else 3 if a step couldn't be checked, else 0.
 
 A problem has to split into linear and quadratic factors. If one factor doesn't, the command names
 it and refuses the problem, unless that factor is never zero in its case or at either end of it.
@@ -86,7 +119,7 @@ ten different square roots can take minutes or longer, and so can square roots n
 twenty deep.
 
 ## How it's checked
-The proofs start once your inequality and answer have been read, and stop before anything is printed.
+The proofs start once your inequality, steps and answer are read, and stop before anything is printed.
 They cover calls that finish, so they don't say that a problem is solved and not refused. In them,
 "every number" is every one that can be written with arithmetic and square roots.
 
@@ -107,10 +140,15 @@ factor longer than a quadratic is never zero in its case, that's so, and it keep
 - A number that makes a denominator zero is never in the solution, even if the factor cancels.
 - The overall sign and the yes or no that are worked out for a chart's column hold all through its
   gap, and not just at the number that's tried.
-- Your answer is accepted exactly when it's the same set as the solution.
+- Your answer is accepted exactly when it's the same set as the solution, whatever your steps are.
+- Each step that can be solved is compared with the last line before it that was. It's found to follow
+  exactly when the two agree wherever the problem is defined.
+- Each number that's picked to show what a step loses or adds does show it, and isn't set aside.
+- A step is found to let in just the set-aside numbers that it's true of and the line before isn't.
+- If your answer is wrong, then a step or the answer is found not to follow.
 
-**Checked on every run,** which those four proofs rely on. If a check fails, the command stops without
-showing a solution.
+**Checked on every run,** which the proofs in that last list rely on. If a check fails, the command
+stops without showing the solution or the steps that it was working on.
 - The factors that a polynomial is split into multiply back to it.
 - Each column of a chart agrees with putting its number into the inequality as you typed it.
 - The cases cover the whole line, in order.
@@ -119,15 +157,18 @@ showing a solution.
 - Reading what you type. Generated answers are compared with models of commas and `x ∈ ℝ`, and of
   `and`, `or`, `U`, `∩`, `\` and `except` with each endpoint written in several ways. They also check
   that an unclear `and`, comma or removal is refused, as is an exponent beyond the limits, and that a
-  no-break space does what a space does.
+  no-break space does what a space does. Generated problems and steps with `and`, `or` and `, x != …`
+  are compared with a model too.
 - That a problem is only refused for a factor that's beyond the limits above. Generated problems are
   compared with models, and some are built from their roots, so that it's known which must be solved
   and which refused.
 - Counting roots by Sturm's theorem, on polynomials whose roots are known.
 - All that's printed, including the rounded decimals, and the exit code. For generated problems the
   charts, the number line and the marking are read back from the page, and compared with a model
-  and with the printed solution.
+  and with the printed solution. So are the steps' paragraphs, including the intervals that they name,
+  and the page above them is compared with the one that you'd get with no steps.
 
 To judge the claims, read what their words mean: src/value.stet defines the real numbers,
 src/quotient.stet division, and the spec functions in src/inequality.stet when an inequality is true.
-src/proofs/ has the lemmas, and the fractions that real numbers are estimated by.
+Those in src/steps.stet say when a step follows. src/proofs/ has the lemmas, and the fractions that
+real numbers are estimated by.
