@@ -1,7 +1,10 @@
 # Notes
 
 ## Open questions
-None.
+- What should `--decimals` offer when the number, rounded to two places, falls outside the interval or
+  point that it's meant to show? For `3x >= 1` answered by `x > 1/3`, only 1/3 is left out, and 0.33
+  shows no mistake. The ticket always rounds, but rules 5 and 8 outrank it. So in just those cases I
+  get another decimal from the interval, or the single point exactly, even if it's a fraction.
 
 ## Rules that must always hold
 1. A number that makes one of my denominators zero is never in the solution, even if the factor
@@ -17,6 +20,8 @@ None.
    is defined. Otherwise each number really shows the difference.
 9. If I give steps and a wrong answer, a step or the answer is said not to follow.
 10. My steps never change the solution, or whether my answer is called correct.
+11. `--decimals` never changes the solution, whether my answer is called correct, whether a step is said
+    to follow, or the exit code.
 
 ## Other rules
 - A decimal means exactly what it says, so 0.333 isn't 1/3.
@@ -69,3 +74,6 @@ None.
 - At the prompt, `so ` has to be in lower case and at the very start of the line. A step that's refused
   there takes no number, and the earlier steps are kept.
 - When it asks for problems, it exits with 0 however the answers and steps went.
+- With `--decimals`, the number to try is always in the interval or point that's named beside it. A
+  rounded number that's outside it isn't used, even if it would show some other mistake.
+- `--decimals` is also understood after the inequality, but not at a prompt.
