@@ -140,7 +140,9 @@ pub fn common_bottom(fractions: [Fraction]) -> Integer {
 }
 
 // Returns none if the decimal would go on forever.
-fn Fraction.exact_decimal(self) -> Text? {
+pub fn Fraction.exact_decimal(self) -> Text? {
+  if @is_whole() { return "{@top}" }
+
   // A bottom of 2^a * 5^b needs max(a, b) places, which is less than its length in bits.
   places = Size(@bottom.magnitude.bit_length())
   scaled = @mul(Fraction.whole(power_of_ten(places)))

@@ -1,10 +1,11 @@
-// signchart [INEQUALITY [[STEP...] ANSWER]]
+// signchart [--decimals] [INEQUALITY [[STEP...] ANSWER]]
 import cli
 import io
 import system
 import ./drawing
 import ./inequality { Inequality }
 import ./marking
+import ./notation { Notation }
 import ./number_set { NumberSet }
 import ./product { ExponentTooLarge }
 import ./reader
@@ -16,8 +17,9 @@ import ./tokens { Misread }
 
 // Solves an inequality with a sign chart, and checks your answer if you give one. Arguments between
 // the two are the steps of your working, and each is compared with the line before. With no
-// arguments, it asks for both. To give a step at the answer's prompt, begin it with "so ".
+// inequality, it asks for both. To give a step at the answer's prompt, begin it with "so ".
 data Options {
+  decimals: Bool,            // show mistakes with decimals, to key into a calculator
   inequality: cli.AnyText?,  // such as "(x^2 - 1)/(x - 1) >= 0"
   lines: List<cli.AnyText>,  // any steps, like "x + 1 >= 0", then your answer, like "[-1, inf)"
 }
@@ -89,7 +91,12 @@ fn read_answer(typed: Str, problem: Inequality) -> NumberSet {
   read("the answer", typed, text => reader.read_answer(text, problem.variable))
 }
 
-fn show(problem: Inequality, solution: solver.Solution, answer: NumberSet?) -> Outcome {
+fn show(
+  problem: Inequality,
+  solution: solver.Solution,
+  answer: NumberSet?,
+  notation: Notation,
+) -> Outcome {
   proved require if sturm_is_right() { solution.solves(problem) }
   claim if succeeds and sturm_is_right() {
     result
@@ -104,7 +111,7 @@ fn show(problem: Inequality, solution: solver.Solution, answer: NumberSet?) -> O
   if answer is some(set) {
     mistakes = marking.mistakes(problem, solution, set)
     paragraphs.push(drawing.number_line([("solution", solution.set), ("yours", set)]))
-    paragraphs.append(report.verdict(problem, set, mistakes))
+    paragraphs.append(report.verdict(problem, set, mistakes, notation))
     if not mistakes.is_empty() { outcome = :wrong_answer }
   } else {
     paragraphs.push(drawing.number_line([("", solution.set)]))
@@ -115,18 +122,23 @@ fn show(problem: Inequality, solution: solver.Solution, answer: NumberSet?) -> O
 }
 
 // The solution is shown and the answer is marked before any step is looked at.
-fn respond(problem: Inequality, solution: solver.Solution, attempt: Attempt) -> Outcome {
+fn respond(
+  problem: Inequality,
+  solution: solver.Solution,
+  attempt: Attempt,
+  notation: Notation,
+) -> Outcome {
   proved require if sturm_is_right() { solution.solves(problem) }
   claim if succeeds and sturm_is_right() {
     (result is :wrong_answer)
       == (attempt.answer is some(set) and not marking.is_right(set, problem))
   }
 
-  marked = show(problem, solution, attempt.answer)
+  marked = show(problem, solution, attempt.answer, notation)
   if attempt.steps.is_empty() { return marked }
 
   review = steps.review(problem, solution, attempt.steps)
-  var paragraphs = report.checked_steps(problem, attempt.steps, review)
+  var paragraphs = report.checked_steps(problem, attempt.steps, review, notation)
   if attempt.answer is some(set) { paragraphs.push([report.conclusion(review, set)]) }
   io.write_stdout("\n{report.page(paragraphs)}\n")
 
@@ -165,24 +177,25 @@ fn Attempt.add_line(edit self, typed: Str, problem: Inequality) {
 }
 
 // Takes one problem after another, with no shell quoting to get right.
-fn practice() {
+fn practice(notation: Notation) {
   while ask("Inequality (Enter to stop): ") is some(typed) and not typed.is_blank() {
-    practice_one(typed) catch Refusal(refusal) { complain(refusal) }
+    practice_one(typed, notation) catch Refusal(refusal) { complain(refusal) }
   }
 }
 
-fn practice_one(typed: Str) {
+fn practice_one(typed: Str, notation: Notation) {
   problem = read_problem(typed)
   solution = solve(problem)  // She shouldn't work out an answer that can't be marked.
   attempt = ask_for_attempt(problem)
   io.write_stdout("\n")
-  _ = respond(problem, solution, attempt)
+  _ = respond(problem, solution, attempt, notation)
   io.write_stdout("\n")
 }
 
 fn run(options: Options) -> Outcome {
+  notation: Notation = if options.decimals { :decimals } else { :fractions }
   typed = options.inequality else {
-    practice()
+    practice(notation)
     return :done
   }
 
@@ -193,7 +206,7 @@ fn run(options: Options) -> Outcome {
     attempt.answer = read_answer(answer.text(), problem)
   }
 
-  respond(problem, solve(problem), attempt)
+  respond(problem, solve(problem), attempt, notation)
 }
 
 fn main() -> u8 {

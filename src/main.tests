@@ -548,6 +548,80 @@ test "steps are checked if the input ends after them" with scenarios {
   })
 }
 
+// Expects the page that's given without the option as far as the first mistake, and then this.
+fn expect_decimals(arguments: [Text], ending: Str) {
+  with_tool(() => {
+    top = signchart(arguments).stdout.cut_text("\nYou ").0
+    expect signchart(["--decimals"] + arguments)
+      == CommandResult { exit_code: 1, stdout: "{top}\n{ending}\n" }
+  })
+}
+
+test "--decimals writes a fraction that's exactly a decimal as one" with scenarios {
+  expect_decimals(["x^2 < 7", "(-sqrt(7), 2]"], """
+    You left out (2, √7). Try x = 2.5:
+      x^2 < 7 becomes 6.25 < 7, which is true.
+    """)
+}
+
+test "--decimals writes a value with a square root in it as usual" with scenarios {
+  expect_decimals(["x > sqrt(2)", "x >= 7/4"], """
+    You left out (√2, 7/4). Try x = 1.5:
+      x > sqrt(2) becomes 1.5 > √2 (≈1.414), which is true.
+    """)
+}
+
+test "--decimals applies to the steps too, and leaves their sets exact" with scenarios {
+  expect_decimals(["(x + 1)/(x - 2) <= 3", "x + 1 <= 3(x - 2)", "2x > 7", "x > 7/2"], """
+    You left out (-∞, 2). Try x = 0:
+      (x + 1)/(x - 2) ≤ 3 becomes -0.5 ≤ 3, which is true.
+
+    You left out \{7/2}. Try x = 3.5:
+      (x + 1)/(x - 2) ≤ 3 becomes 3 ≤ 3, which is true.
+
+    Step 1: x + 1 <= 3(x - 2)
+      This loses (-∞, 2). Try x = 0:
+        Before: (x + 1)/(x - 2) ≤ 3 becomes -0.5 ≤ 3, which is true.
+        Now: x + 1 ≤ 3(x - 2) becomes 1 ≤ -6, which is false.
+
+    Step 2: 2x > 7
+      This loses \{7/2}. Try x = 3.5:
+        Before: x + 1 ≤ 3(x - 2) becomes 4.5 ≤ 4.5, which is true.
+        Now: 2x > 7 becomes 7 > 7, which is false.
+
+    Your answer follows from step 2.
+    """)
+}
+
+test "--decimals alone asks for problems, and applies to each" with scenarios {
+  input = "(x + 1)/(2x - 5) >= 1\n[5/2, 6]\n".repeat(2) + "\n"
+  with_tool(() => {
+    usual = run_command("", input).stdout
+    expect usual.count(`You included {5/2}. Try x = 5/2:`) == 2
+    expect run_command("--decimals", input)
+      == CommandResult { stdout: usual.replace("Try x = 5/2:", "Try x = 2.5:") }
+  })
+}
+
+test "without --decimals, fractions stay as they are" with scenarios {
+  with_tool(() => {
+    run = signchart(["1/(2x + 1) < -2", "-1 < x < -1/2"])
+    expect run.exit_code == 1 and run.stdout.ends_with("""
+      You included (-1, -3/4]. Try x = -4/5:
+        1/(2x + 1) < -2 becomes -5/3 < -2, which is false.
+
+      """)
+  })
+}
+
+test "--decimals can come later, and other dashes are still minus signs" with scenarios {
+  with_tool(() => {
+    run = signchart(["--decimals", "--d >= 1/2", "-d < -1/2", "d > 1/2"])
+    expect run.exit_code == 1 and run.stdout.count("Try d = 0.5:") == 2
+    expect signchart(["--d >= 1/2", "-d < -1/2", "d > 1/2", "--decimals"]) == run
+  })
+}
+
 // The rest of this file reads a whole page back, and compares each thing on it with the model.
 
 fn printed_value(text: Str, x: Real) -> Real? {

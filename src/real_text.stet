@@ -75,5 +75,7 @@ pub fn Real.text_before(self, factors: Str) -> Text {
 
 // The number rounded to three places, or none for a fraction, which needs no help to be read.
 pub fn Real.approximation(self) -> Text? {
-  if self is :rational(_) { none } else { fraction.decimal_text(@times(1000).round(), 3) }
+  if self is :rational(_) { none } else { @to_three_places() }
 }
+
+pub fn Real.to_three_places(self) -> Text { fraction.decimal_text(@times(1000).round(), 3) }

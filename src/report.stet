@@ -4,6 +4,7 @@ import ./cells
 import ./drawing
 import ./inequality { Inequality }
 import ./marking { Mistake }
+import ./notation { Notation }
 import ./number_set { NumberSet }
 import ./real { Real }
 import ./solver { Solution, Working }
@@ -84,27 +85,38 @@ fn exclusions(problem: Inequality, solution: Solution) -> List<Text> {
   })
 }
 
-pub fn verdict(problem: Inequality, answer: NumberSet, mistakes: [Mistake]) -> Paragraphs {
+pub fn verdict(
+  problem: Inequality,
+  answer: NumberSet,
+  mistakes: [Mistake],
+  notation: Notation,
+) -> Paragraphs {
   if mistakes.is_empty() { return [["Correct: your answer is the same set."]] }
 
   var paragraphs: Paragraphs = [["Not quite. Your answer is {answer}."]]
-  for mistake in mistakes { paragraphs.push(explanation(problem, mistake)) }
+  for mistake in mistakes { paragraphs.push(explanation(problem, mistake, notation)) }
   paragraphs
 }
 
-fn explanation(problem: Inequality, mistake: Mistake) -> List<Text> {
+fn explanation(problem: Inequality, mistake: Mistake, notation: Notation) -> List<Text> {
   x = mistake.witness
   action = if mistake.fault is :left_out { "left out" } else { "included" }
-  ["You {action} {mistake.place}. Try {problem.variable} = {with_decimal(x)}:"]
-    + trials("  ", problem, x)
+  ["You {action} {mistake.place}. Try {problem.variable} = {notation.try_text(x)}:"]
+    + trials("  ", problem, x, notation)
 }
 
 // A paragraph for each step.
-pub fn checked_steps(problem: Inequality, given: [Step], review: Review) -> Paragraphs {
+pub fn checked_steps(
+  problem: Inequality,
+  given: [Step],
+  review: Review,
+  notation: Notation,
+) -> Paragraphs {
   var paragraphs = Paragraphs()
   for at, step in given {
     findings: List<Text> = match review.checks[at] {
-      some(check) => check_lines(steps.line(problem, given, check.before), step.inequality, check)
+      some(check) =>
+        check_lines(steps.line(problem, given, check.before), step.inequality, check, notation)
       none => ["  I can't check this exactly."]
     }
 
@@ -114,15 +126,22 @@ pub fn checked_steps(problem: Inequality, given: [Step], review: Review) -> Para
   paragraphs
 }
 
-fn check_lines(before: Inequality, now: Inequality, check: Check) -> List<Text> {
+fn check_lines(
+  before: Inequality,
+  now: Inequality,
+  check: Check,
+  notation: Notation,
+) -> List<Text> {
   var lines = List<Text>()
   if check.follows() { lines.push("  This follows.") }
   for difference in check.differences {
     x = difference.witness
     lines.push(
-      "  This {difference.change.name} {difference.place}. Try {now.variable} = {with_decimal(x)}:"
+      "  This {difference.change.name} {difference.place}. Try {now.variable} = {notation.try_text(x)}:"
     )
-    lines.append(trials("    Before: ", before, x) + trials("    Now: ", now, x))
+    lines.append(
+      trials("    Before: ", before, x, notation) + trials("    Now: ", now, x, notation)
+    )
   }
 
   if not check.let_in.is_empty() {
@@ -140,17 +159,14 @@ pub fn conclusion(review: Review, answer: NumberSet) -> Text {
 }
 
 // A line for each comparison, which says what it comes to at x.
-fn trials(prefix: Str, inequality: Inequality, x: Real) -> List<Text> {
+fn trials(prefix: Str, inequality: Inequality, x: Real, notation: Notation) -> List<Text> {
   inequality.comparisons.map(comparison => match comparison.trial(x) {
     :undefined(denominator) =>
       "{prefix}{comparison} is undefined, because the denominator {denominator} is zero."
     :values(left, right) => {
-      numbers = "{with_decimal(left)} {comparison.relation.symbol} {with_decimal(right)}"
+      numbers =
+        "{notation.value_text(left)} {comparison.relation.symbol} {notation.value_text(right)}"
       "{prefix}{comparison} becomes {numbers}, which is {comparison.holds_at(x)}."
     }
   })
-}
-
-fn with_decimal(number: Real) -> Text {
-  if number.approximation() is some(decimal) { "{number} (≈{decimal})" } else { "{number}" }
 }
