@@ -109,7 +109,7 @@ fn show(
 
   var paragraphs = report.working(problem, solution), outcome = Outcome.done
   if answer is some(set) {
-    mistakes = marking.mistakes(problem, solution, set)
+    mistakes = marking.mistakes(problem, solution, set, notation)
     paragraphs.push(drawing.number_line([("solution", solution.set), ("yours", set)]))
     paragraphs.append(report.verdict(problem, set, mistakes, notation))
     if not mistakes.is_empty() { outcome = :wrong_answer }
@@ -137,7 +137,7 @@ fn respond(
   marked = show(problem, solution, attempt.answer, notation)
   if attempt.steps.is_empty() { return marked }
 
-  review = steps.review(problem, solution, attempt.steps)
+  review = steps.review(problem, solution, attempt.steps, notation)
   var paragraphs = report.checked_steps(problem, attempt.steps, review, notation)
   if attempt.answer is some(set) { paragraphs.push([report.conclusion(review, set)]) }
   io.write_stdout("\n{report.page(paragraphs)}\n")

@@ -564,6 +564,52 @@ test "--decimals writes a fraction that's exactly a decimal as one" with scenari
     """)
 }
 
+test "--decimals rounds the number to try, and puts that in" with scenarios {
+  expect_decimals(["1/x < 2", "x < 0 or x > 0"], """
+    You included (0, 1/2]. Try x = 0.33:
+      1/x < 2 becomes 100/33 (≈3.030) < 2, which is false.
+    """)
+}
+
+test "--decimals rounds a negative number" with scenarios {
+  expect_decimals(["1/(2x + 1) < -2", "no solution"], """
+    You left out (-3/4, -1/2). Try x = -0.67:
+      1/(2x + 1) < -2 becomes -50/17 (≈-2.941) < -2, which is true.
+    """)
+}
+
+test "--decimals rounds a half away from zero" with scenarios {
+  expect_decimals(["8x >= 1", "x >= 1/7"], """
+    You left out [1/8, 1/7). Try x = 0.13:
+      8x ≥ 1 becomes 1.04 ≥ 1, which is true.
+    """)
+}
+
+test "--decimals gives a single point exactly, if rounding would miss it" with scenarios {
+  expect_decimals(["(8x - 1)(3x - 1) <= 0", "1/8 < x <= 1/3", "1/8 < x < 1/3", "(1/8, 1/3)"], """
+    You left out \{1/8}. Try x = 0.125:
+      (8x - 1)(3x - 1) ≤ 0 becomes 0 ≤ 0, which is true.
+
+    You left out \{1/3}. Try x = 1/3:
+      (8x - 1)(3x - 1) ≤ 0 becomes 0 ≤ 0, which is true.
+
+    Step 1: 1/8 < x <= 1/3
+      This loses \{1/8}. Try x = 0.125:
+        Before: (8x - 1)(3x - 1) ≤ 0 becomes 0 ≤ 0, which is true.
+        Now: 1/8 < x becomes 0.125 < 0.125, which is false.
+        Now: x ≤ 1/3 becomes 0.125 ≤ 1/3 (≈0.333), which is true.
+
+    Step 2: 1/8 < x < 1/3
+      This loses \{1/3}. Try x = 1/3:
+        Before: 1/8 < x becomes 0.125 < 1/3 (≈0.333), which is true.
+        Before: x ≤ 1/3 becomes 1/3 (≈0.333) ≤ 1/3 (≈0.333), which is true.
+        Now: 1/8 < x becomes 0.125 < 1/3 (≈0.333), which is true.
+        Now: x < 1/3 becomes 1/3 (≈0.333) < 1/3 (≈0.333), which is false.
+
+    Your answer follows from step 2.
+    """)
+}
+
 test "--decimals writes a value with a square root in it as usual" with scenarios {
   expect_decimals(["x > sqrt(2)", "x >= 7/4"], """
     You left out (√2, 7/4). Try x = 1.5:

@@ -3,6 +3,7 @@ part proofs/marking
 
 import ./cells { Run }
 import ./inequality { Inequality }
+import ./notation { Notation }
 import ./number_line { NumberLine }
 import ./number_set { NumberSet }
 import ./real { Real }
@@ -40,7 +41,12 @@ pub spec fn is_right(answer: NumberSet, problem: Inequality) -> Bool {
 }
 
 // The mistakes from left to right. There are none if the answer is right.
-pub fn mistakes(problem: Inequality, solution: Solution, answer: NumberSet) -> List<Mistake> {
+pub fn mistakes(
+  problem: Inequality,
+  solution: Solution,
+  answer: NumberSet,
+  notation: Notation,
+) -> List<Mistake> {
   claim every mistake in result { mistake.is_real(problem, answer) }
   claim result.is_empty()
     == every x in common_line(solution, answer).samples() { answer.has(x) == problem.holds_at(x) }
@@ -49,11 +55,25 @@ pub fn mistakes(problem: Inequality, solution: Solution, answer: NumberSet) -> L
   line = common_line(solution, answer)
   samples = line.samples()
   proof if solution.solves(problem) { samples_decide(problem, solution, answer, line, samples) }
-  stretches(samples.map(x => fault_at(problem, answer, x))).map(((fault, run)) => Mistake {
-    fault,
-    place: number_set.interval_text(line, run),
-    witness: samples[easiest_cell(samples, run)],
+  stretches(samples.map(x => fault_at(problem, answer, x))).map(((fault, run)) => {
+    easiest = samples[easiest_cell(samples, run)]
+    witness = match notation {
+      :fractions => easiest
+      :decimals => decimal_near(easiest, x => {
+        run.has(line.cell_of(x)) and fault_at(problem, answer, x) == fault
+      })
+    }
+
+    Mistake { fault, place: number_set.interval_text(line, run), witness }
   })
+}
+
+// x to two places, unless that no longer shows the mistake.
+fn decimal_near(x: Real, shows: fn(Real) -> Bool) -> Real {
+  claim result == x or shows(result)
+
+  rounded = x.rounded(2)
+  if shows(rounded) { rounded } else { x }
 }
 
 // The runs of cells that have the same fault, from left to right.

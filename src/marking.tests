@@ -1,8 +1,8 @@
 import ./reader
 
-fn marked(inequality: Str, answer: Str) -> List<Text> {
+fn marked(inequality: Str, answer: Str, notation: Notation = :fractions) -> List<Text> {
   problem = reader.read_inequality(inequality)
-  mistakes(problem, solver.solve(problem), reader.read_answer(answer, 'x'))
+  mistakes(problem, solver.solve(problem), reader.read_answer(answer, 'x'), notation)
     .map(mistake => "{mistake.fault.name} {mistake.place} at {mistake.witness}")
 }
 
@@ -38,4 +38,23 @@ test "of all sets on the solution's cells, only the solution is accepted" {
 
     expect marked("x >= 1/x", answer).is_empty() == (choice == 0b1100110)
   }
+}
+
+test "in decimals, the number to try is rounded to two places" {
+  expect marked("8x <= -1", "x <= -1/7", :decimals) == ["left_out (-1/7, -1/8] at -0.13"]
+  expect marked("x^2 >= 2", "x < 0 or x >= √3", :decimals)
+    == ["untrue (-√2, 0) at -1", "left_out [√2, √3) at 3/2"]
+}
+
+test "a single point isn't rounded away" {
+  expect marked("3x >= 1", "x > 1/3", :decimals) == [`left_out {1/3} at 1/3`]
+  expect marked("x^2 < 2", "(-√2, √2]", :decimals) == [`untrue {√2} at √2`]
+  expect marked("1/(8x - 1)^2 > 0", "all reals", :decimals) == [`undefined {1/8} at 1/8`]
+}
+
+test "a number isn't rounded into another mistake, or onto a zero denominator" {
+  expect marked("x < 1", "(0.33, 1/3) U (1/3, 1)", :decimals)
+    == ["left_out (-∞, 0.33] at 0", `left_out {1/3} at 1/3`]
+  expect marked("1/x < 0", "x <= 0.001", :decimals)
+    == [`undefined {0} at 0`, "untrue (0, 0.001] at 0.001"]
 }

@@ -1,4 +1,4 @@
-// How the numbers that show a mistake are written.
+// How the numbers that show a mistake are picked and written.
 import ./real { Real }
 
 pub type Notation =

@@ -4,6 +4,7 @@ part proofs/steps
 
 import ./inequality { Inequality }
 import ./marking
+import ./notation { Notation }
 import ./number_set { NumberSet }
 import ./real { Real }
 import ./solver { Solution }
@@ -77,7 +78,12 @@ spec fn are_right(checks: [Check?], problem: Inequality, steps: [Step]) -> Bool 
 
 data Solved { inequality: Inequality, solution: Solution }
 
-pub fn review(problem: Inequality, solution: Solution, steps: [Step]) -> Review {
+pub fn review(
+  problem: Inequality,
+  solution: Solution,
+  steps: [Step],
+  notation: Notation,
+) -> Review {
   spec is_sound = sturm_is_right() and solution.solves(problem)
   claim result.checks.size == steps.size and is_last_solved(result.last, result.checks, steps.size)
   claim every at, check in result.checks {
@@ -120,7 +126,7 @@ pub fn review(problem: Inequality, solution: Solution, steps: [Step]) -> Review 
 
     checks.push(Check {
       before: last,
-      differences: differences(before, now, solution.domain),
+      differences: differences(before, now, solution.domain, notation),
       let_in: now.solution.set.without(solution.domain).without(before.solution.set),
     })
 
@@ -141,7 +147,12 @@ fn solved(inequality: Inequality) -> Solved? {
   Solved { inequality, solution }
 }
 
-fn differences(before: Solved, now: Solved, domain: NumberSet) -> List<Difference> {
+fn differences(
+  before: Solved,
+  now: Solved,
+  domain: NumberSet,
+  notation: Notation,
+) -> List<Difference> {
   claim every problem: Inequality {
     if before.is_right() and now.is_right() and is_domain_of(domain, problem) {
       result.is_empty() == agree(problem, before.inequality, now.inequality)
@@ -151,14 +162,21 @@ fn differences(before: Solved, now: Solved, domain: NumberSet) -> List<Differenc
     }
   }
 
-  var found = surplus(before, now, domain, :loses) + surplus(now, before, domain, :adds)
+  var found =
+    surplus(before, now, domain, :loses, notation) + surplus(now, before, domain, :adds, notation)
   found.sort_with((a, b) => a.witness.is_below(b.witness))
   found
 }
 
 // Where in the domain one line is true and the other isn't. Those numbers are marked as if they'd
 // been added to the other's answer, so that they're split up and picked as for a wrong answer.
-fn surplus(one: Solved, other: Solved, domain: NumberSet, change: Change) -> List<Difference> {
+fn surplus(
+  one: Solved,
+  other: Solved,
+  domain: NumberSet,
+  change: Change,
+  notation: Notation,
+) -> List<Difference> {
   spec is_sound = one.is_right() and other.is_right()
   claim if is_sound {
     result.is_empty() == every x: Value { not is_surplus(x, one, other, domain) }
@@ -171,7 +189,7 @@ fn surplus(one: Solved, other: Solved, domain: NumberSet, change: Change) -> Lis
   }
 
   answer = other.solution.set.union(one.solution.set.intersection(domain))
-  marking.mistakes(other.inequality, other.solution, answer)
+  marking.mistakes(other.inequality, other.solution, answer, notation)
     .map(mistake => Difference { change, place: mistake.place, witness: mistake.witness })
 }
 

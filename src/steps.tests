@@ -3,7 +3,7 @@ import ./reader
 fn reviewed(problem: Str, typed: [Text]) -> Review {
   inequality = reader.read_inequality(problem)
   steps = typed.map(text => Step { typed: text, inequality: reader.read_inequality(text) })
-  review(inequality, solver.solve(inequality), steps)
+  review(inequality, solver.solve(inequality), steps, :fractions)
 }
 
 fn checked(problem: Str, typed: [Text]) -> Check {
