@@ -75,5 +75,7 @@
   there takes no number, and the earlier steps are kept.
 - When it asks for problems, it exits with 0 however the answers and steps went.
 - With `--decimals`, the number to try is always in the interval or point that's named beside it. A
-  rounded number that's outside it isn't used, even if it would show some other mistake.
+  rounded number that's outside it isn't used, even if it would show some other mistake. An interval
+  then gets the decimal just above or below the usual number, with as few places from two up as it
+  takes, and the nearer one if both are in it.
 - `--decimals` is also understood after the inequality, but not at a prompt.

@@ -6,6 +6,8 @@ pub fn is_point(cell: Size) -> Bool { cell % 2 == 1 }
 // The cells from `first` to `last`, including both.
 pub data Run { first: Size, last: Size }
 
+pub fn Run.is_one_point(self) -> Bool { @first == @last and is_point(@first) }
+
 pub fn Run.has(self, cell: Size) -> Bool { @first <= cell <= @last }
 
 pub spec fn Run.covers(self, cell: Int) -> Bool { @first <= cell <= @last }

@@ -3,6 +3,7 @@ part proofs/marking
 
 import ./cells { Run }
 import ./inequality { Inequality }
+import ./fraction
 import ./notation { Notation }
 import ./number_line { NumberLine }
 import ./number_set { NumberSet }
@@ -59,7 +60,7 @@ pub fn mistakes(
     easiest = samples[easiest_cell(samples, run)]
     witness = match notation {
       :fractions => easiest
-      :decimals => decimal_near(easiest, x => {
+      :decimals => decimal_near(easiest, run, x => {
         run.has(line.cell_of(x)) and fault_at(problem, answer, x) == fault
       })
     }
@@ -68,12 +69,22 @@ pub fn mistakes(
   })
 }
 
-// x to two places, unless that no longer shows the mistake.
-fn decimal_near(x: Real, shows: fn(Real) -> Bool) -> Real {
-  claim result == x or shows(result)
+// x to two places, if that still shows the mistake in this run. If not, a single point stays as it
+// is. An interval has room beside x, so with enough places, a decimal on one side of x is in it.
+fn decimal_near(x: Real, run: Run, shows: fn(Real) -> Bool) -> Real {
+  claim shows(result) or (run.is_one_point() and result == x)
 
-  rounded = x.rounded(2)
-  if shows(rounded) { rounded } else { x }
+  var places: Size = 2
+  loop {
+    nearest = x.rounded(places)
+    if shows(nearest) { return nearest }
+    if run.is_one_point() { return x }
+
+    step = Real.of(x.compare(nearest).value).div(Real.whole(fraction.power_of_ten(places)))
+    other_side = nearest.add(step)
+    if shows(other_side) { return other_side }
+    places += 1
+  }
 }
 
 // The runs of cells that have the same fault, from left to right.

@@ -42,6 +42,7 @@ test "of all sets on the solution's cells, only the solution is accepted" {
 
 test "in decimals, the number to try is rounded to two places" {
   expect marked("8x <= -1", "x <= -1/7", :decimals) == ["left_out (-1/7, -1/8] at -0.13"]
+  expect marked("3x <= -1", "x <= -1/2", :decimals) == ["left_out (-1/2, -1/3] at -2/5"]
   expect marked("x^2 >= 2", "x < 0 or x >= √3", :decimals)
     == ["untrue (-√2, 0) at -1", "left_out [√2, √3) at 3/2"]
 }
@@ -57,4 +58,20 @@ test "a number isn't rounded into another mistake, or onto a zero denominator" {
     == ["left_out (-∞, 0.33] at 0", `left_out {1/3} at 1/3`]
   expect marked("1/x < 0", "x <= 0.001", :decimals)
     == [`undefined {0} at 0`, "untrue (0, 0.001] at 0.001"]
+}
+
+test "an interval that the rounded number misses gets the shortest decimal beside it" {
+  (problem, answer, mistake) = each(
+    ("3x >= 1", "x >= 1/2", "left_out [1/3, 1/2) at 0.34"),
+    ("3x <= -1", "x <= -3/8", "left_out (-3/8, -1/3] at -0.34"),
+    ("3x <= 2", "x <= 3/5", "left_out (3/5, 2/3] at 0.66"),
+    ("x > 0.331", "x >= 0.34", "left_out (0.331, 0.34) at 0.333"),
+    ("8x >= 1", "x >= 0.126", "left_out [1/8, 0.126) at 1/8"),
+    ("3x > 1", "x >= 0.333", "untrue [0.333, 1/3] at 0.333"),
+    ("3x >= 1", "x >= 0.33334", "left_out [1/3, 0.33334) at 0.333334"),
+    ("x > 0", "x >= 0.001", "left_out (0, 0.001) at 0.0001"),
+    ("x^2 < 2", "(-√2, 1.4143)", "untrue [√2, 1.4143) at 1.41422"),
+  )
+
+  expect marked(problem, answer, :decimals) == [mistake]
 }

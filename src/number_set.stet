@@ -127,7 +127,7 @@ pub NumberSet is Shown {
 }
 
 pub fn interval_text(line: NumberLine, run: Run) -> Text {
-  if run.first == run.last and cells.is_point(run.first) { return "\{{line.sample(run.first)}}" }
+  if run.is_one_point() { return "\{{line.sample(run.first)}}" }
 
   open = if cells.is_point(run.first) { "[" } else { "(" }
   low = if line.start_of(run.first) is some(point) { "{point}" } else { "-∞" }

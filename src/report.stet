@@ -77,7 +77,7 @@ fn exclusions(problem: Inequality, solution: Solution) -> List<Text> {
     x = line.sample(run.first)
     denominator =
       problem.zero_denominator_at(x) else panic("a denominator is zero outside the domain")
-    if run.first == run.last and cells.is_point(run.first) {
+    if run.is_one_point() {
       "{problem.variable} can't be {x}, which makes the denominator {denominator} zero."
     } else {
       "{problem.variable} can't be in {number_set.interval_text(line, run)}, where a denominator is zero."
