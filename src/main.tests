@@ -889,6 +889,114 @@ fn expect_true_mistakes(page: Str, problem: Problem, answer: NumberSet) -> Numbe
   named
 }
 
+// The model of rounding to two places. It goes by the halfway marks on either side.
+fn to_hundredths(x: Real) -> Real {
+  if x.sign() is :negative { return to_hundredths(x.neg()).neg() }
+  below = Real.whole(x.times(100).floor())
+  is_nearer_below = x.times(200).is_below(below.times(2).add(Real.of(1)))
+  below.add(Real.of(if is_nearer_below { 0 } else { 1 })).div(Real.of(100))
+}
+
+fn is_plain_decimal(text: Str) -> Bool {
+  text.trim_prefix("-").bytes.all(byte => byte.is_digit() or byte == '.')
+    and text != "-0"
+    and not text.ends_with(".")
+    and not (text.contains(".") and text.ends_with("0"))
+}
+
+// A fraction's decimal goes on forever if its bottom has a factor other than 2 and 5.
+fn is_endless(number: Real) -> Bool {
+  var rest = copy number
+  for _ in 0..200 {
+    if rest is :rational(exact) and exact.is_whole() { return false }
+    rest = rest.times(10)
+  }
+
+  true
+}
+
+fn expect_decimal_try(usual: Str, line: Str) {
+  heading = usual.cut_text(". Try x = ").0
+  expect line.starts_with("{heading}. Try x = ")
+
+  named = heading[heading.find_in(ascii_set(`([{`)) else panic("a place is named")..]
+  place = reader.read_answer(named, 'x')
+  (usual_text, text) =
+    (printed.between(usual, "Try x = ", ":"), printed.between(line, "Try x = ", ":"))
+  (usual_x, x) =
+    (printed_number(without_decimals(usual_text)), printed_number(without_decimals(text)))
+  expect place.has(x)
+  if place.has(to_hundredths(usual_x)) {
+    expect x.equals(to_hundredths(usual_x)) and is_plain_decimal(text)
+  } else if named.starts_with(`{`) and is_endless(x) {
+    expect text == usual_text
+  } else {
+    expect is_plain_decimal(text)
+  }
+}
+
+fn expect_decimal_value(text: Str) {
+  value = printed_number(without_decimals(text))
+  if not is_endless(value) {
+    expect is_plain_decimal(text)
+    return
+  }
+
+  decimal = printed.between(text, " (≈", ")")
+  expect text == "{value} (≈{decimal})" and decimal.cut('.').1?.size == 3
+  expect value.sub(printed_number(decimal)).abs().is_below(printed_number("0.0005"))
+}
+
+// Runs the command with --decimals, and checks that it changes the numbers that are tried and
+// nothing else.
+fn with_decimals(arguments: [Text]) -> CommandResult {
+  (usual, run) = (signchart(arguments), signchart(["--decimals"] + arguments))
+  (usual_lines, lines) = (usual.stdout.lines(), run.stdout.lines())
+  expect (run.exit_code, run.stderr, lines.size)
+    == (usual.exit_code, usual.stderr, usual_lines.size)
+  for at, line in lines {
+    if line.contains(". Try x = ") {
+      expect_decimal_try(usual_lines[at], line)
+    } else if line.contains(" becomes ") {
+      numbers = printed.between(line, " becomes ", ", which")
+      symbol = ["<", "≤", ">", "≥", "=", "≠"].first_where(symbol => numbers.contains(" {symbol} "))
+      for side in numbers.split_text(" {symbol else panic("it's a comparison")} ") {
+        expect_decimal_value(side)
+      }
+    } else if not line.contains(" is undefined, because ") {
+      expect line == usual_lines[at]
+    }
+  }
+
+  run
+}
+
+fn signchart_in(notation: Notation, arguments: [Text]) -> CommandResult {
+  if notation is :decimals { with_decimals(arguments) } else { signchart(arguments) }
+}
+
+test "--decimals shows each mistake, however narrow it is" (seed: u64) with scenarios {
+  var rng = random.new(seed)
+  (top, bottom) = (rng.below(41) - 20, 1 + rng.below(16))
+  end = Formula.quotient(
+    :constant(top, problem_model.pick(edit rng, [1, 1, 2])),
+    :constant(bottom, 1),
+  )
+  side = Formula.difference(:variable, end)
+  problem = Problem {
+    sides: [problem_model.pick(edit rng, [side, :power(side, -1)]), :constant(0, 1)],
+    links: [problem_model.pick(edit rng, problem_model.links)],
+  }
+
+  slip = "{rng.below(7) - 3}/{problem_model.pick(edit rng, [30, 100, 700, 1000, 30_000])}"
+  attempt = "x {problem_model.pick(edit rng, problem_model.links).symbol} {end.typed()} + ({slip})"
+  with_tool(() => {
+    run = with_decimals([problem.typed(), attempt, attempt])
+    named = expect_true_mistakes(run.stdout, problem, reader.read_answer(attempt, 'x'))
+    expect run.exit_code == if named.is_empty() { 0 } else { 1 }
+  })
+}
+
 test "the number line and the marking say what the model and the solution do" (seed: u64)
     with scenarios {
   var rng = random.new(seed)
@@ -896,8 +1004,9 @@ test "the number line and the marking say what the model and the solution do" (s
   solution = solver.solve(reader.read_inequality(problem.typed())) catch CannotFactor(_) { return }
   attempt = draw_attempt(edit rng, solution)
   answer = reader.read_answer(attempt, 'x')
+  notation = each(Notation.all)
   with_tool(() => {
-    run = signchart([problem.typed(), attempt])
+    run = signchart_in(notation, [problem.typed(), attempt])
     expect_true_number_line(run.stdout, printed.between(run.stdout, "Solution: ", "\n"), "{answer}")
 
     named = expect_true_mistakes(run.stdout, problem, answer)
@@ -1000,6 +1109,7 @@ fn expect_true_step(
 
 test "what's said of each step and of the answer is what the model says" (seed: u64)
     with scenarios {
+  set_time_limit(120s)
   var rng = random.new(seed)
   problem = problem_model.draw_statement(edit rng, 1)
   solution = solution_of(problem) else return
@@ -1014,9 +1124,10 @@ test "what's said of each step and of the answer is what the model says" (seed: 
   points = solved.flat_map(found => found.set.line.points + found.domain.line.points)
   numbers = NumberLine(points + answer.line.points).samples()
 
+  notation = each(Notation.all)
   with_tool(() => {
-    alone = signchart([problem.typed(), attempt])
-    run = signchart(lines.map(line => line.typed()) + [attempt])
+    alone = signchart_in(notation, [problem.typed(), attempt])
+    run = signchart_in(notation, lines.map(line => line.typed()) + [attempt])
     rest = run.stdout.strip_prefix(alone.stdout + "\n") else panic("the steps changed the page")
     paragraphs = printed.paragraphs(rest)
     expect paragraphs.size == lines.size
