@@ -68,6 +68,23 @@ You can end with `, x != …`, once or more, which applies to the whole line. A 
 denominator in a line zero never satisfies it, even if the other side of an `or` holds. A problem can
 be written in the same way, and is then solved in parts.
 
+## Using a calculator
+Put `--decimals` before the inequality, or give it alone to be asked for problems. For a wrong answer
+or a step that doesn't follow, the number to try is then rounded to two places, with a half going away
+from zero, and the lines under it put that decimal in:
+
+    $ out/signchart --decimals "1/x < 2" "x < 0 or x > 0"
+    …
+    You included (0, 1/2]. Try x = 0.33:
+      1/x < 2 becomes 100/33 (≈3.030) < 2, which is false.
+
+In those lines, a fraction that's exactly a decimal is written as one, such as `6.25`, and any other is
+followed by its decimal to three places. The rest of the page and the exit code stay as they are.
+
+The number always has to show your mistake, so it's never rounded out of the interval that's named.
+For `[1/3, 1/2)` you get `0.34`, and for `(0.331, 0.34)` you get `0.333`. If a single number is wrong,
+no other will do, so you get it exactly: `0.125`, `1/3` or `√2 (≈1.414)`.
+
 ## What you can type
 | | Examples |
 |-|-|
@@ -132,7 +149,8 @@ They cover calls that finish, so they don't say that a problem is solved and not
   sign between them.
 - Grouping a set's points and gaps into intervals adds none, loses none, and leaves no two touching.
 - Each number that's picked to show a mistake does show it: your answer has it and the inequality is
-  false or undefined there, or your answer lacks it and the inequality is true.
+  false or undefined there, or your answer lacks it and the inequality is true. That holds with
+  `--decimals` too.
 
 **Proved, supposing one thing that's only tested:** that when Sturm's theorem is used to say that a
 factor longer than a quadratic is never zero in its case, that's so, and it keeps one sign there.
@@ -146,6 +164,8 @@ factor longer than a quadratic is never zero in its case, that's so, and it keep
 - Each number that's picked to show what a step loses or adds does show it, and isn't set aside.
 - A step is found to let in just the set-aside numbers that it's true of and the line before isn't.
 - If your answer is wrong, then a step or the answer is found not to follow.
+- All of these hold with `--decimals` too, so it never changes the solution, whether your answer is
+  accepted, or whether a step is found to follow.
 
 **Checked on every run,** which the proofs in that last list rely on. If a check fails, the command
 stops without showing the solution or the steps that it was working on.
@@ -167,6 +187,8 @@ stops without showing the solution or the steps that it was working on.
   charts, the number line and the marking are read back from the page, and compared with a model
   and with the printed solution. So are the steps' paragraphs, including the intervals that they name,
   and the page above them is compared with the one that you'd get with no steps.
+- How `--decimals` rounds a number, and that it stays in the interval that's named. Generated pages are
+  compared with a model, and line by line with the page and the exit code that you'd get without it.
 
 To judge the claims, read what their words mean: src/value.stet defines the real numbers,
 src/quotient.stet division, and the spec functions in src/inequality.stet when an inequality is true.

@@ -18,8 +18,9 @@ import ./tokens { Misread }
 // Solves an inequality with a sign chart, and checks your answer if you give one. Arguments between
 // the two are the steps of your working, and each is compared with the line before. With no
 // inequality, it asks for both. To give a step at the answer's prompt, begin it with "so ".
+// With --decimals, each number to try is rounded to two places, unless that would miss the mistake.
 data Options {
-  decimals: Bool,            // show mistakes with decimals, to key into a calculator
+  decimals: Bool,  // give the numbers to try, and what they come to, as decimals for a calculator
   inequality: cli.AnyText?,  // such as "(x^2 - 1)/(x - 1) >= 0"
   lines: List<cli.AnyText>,  // any steps, like "x + 1 >= 0", then your answer, like "[-1, inf)"
 }

@@ -25,3 +25,11 @@ code=0
 "$PROGRAM" 'x^2 < 2' '(-√2, √2 - 10^-1000]' > out || code=$?
 [ "$code" = 1 ]
 grep -q 'You left out' out
+
+# A decimal needs over 1,000 places to fit in there, and a fraction's interval can be as narrow.
+for problem in 'x^2 <= 2:[-√2, √2 - 10^-1000]' '3x >= 1:x >= 1/3 + 10^-1000'; do
+  code=0
+  "$PROGRAM" --decimals "${problem%:*}" "${problem#*:}" > out || code=$?
+  [ "$code" = 1 ]
+  grep -Eq 'Try x = [01]\.[0-9]{1000,}:$' out
+done

@@ -30,6 +30,9 @@ expect_text out 'Try x = 1:'
 expect_exit 1 "$PROGRAM" '-2x < 4' 'x < -2' '-x > 2' '(-2, inf)'
 expect_text out "Your answer doesn't follow from step 2, which gives (-∞, -2)."
 
+expect_exit 1 "$PROGRAM" --decimals '1/x < 2' 'x != 0'
+expect_text out 'Try x = 0.33:'
+
 expect_exit 2 "$PROGRAM" '1/2x < 1'
 expect_text err 'is this in the denominator?'
 
@@ -39,6 +42,7 @@ expect_text err 'x^3 - 2'
 expect_exit 0 "$PROGRAM" --help
 expect_text out usage
 expect_text out 'steps of your working'
+expect_text out 'With --decimals'
 
 # Output that's lost is reported, however the answer was marked.
 to_full_disk() { "$@" > /dev/full; }
