@@ -2,8 +2,8 @@
 part proofs/marking
 
 import ./cells { Run }
-import ./inequality { Inequality }
 import ./fraction
+import ./inequality { Inequality }
 import ./notation { Notation }
 import ./number_line { NumberLine }
 import ./number_set { NumberSet }
