@@ -137,32 +137,35 @@ twenty deep.
 
 ## How it's checked
 The proofs start once your inequality, steps and answer are read, and stop before anything is printed.
-They cover calls that finish, so they don't say that a problem is solved and not refused. In them,
-"every number" is every one that can be written with arithmetic and square roots.
+They don't say that a problem is solved and not refused, or how long that takes. Below, "every number"
+is every one that can be written with arithmetic and square roots.
 
 **Proved:**
 - Adding, multiplying, dividing, whole powers, absolute values, square roots and comparison are
-  exact, however square roots are nested or written. So is rounding down a fraction.
+  exact, however square roots are nested or written.
 - Putting a number into your inequality says rightly whether it's true, false or undefined there.
 - The union, intersection and difference of two sets have just the numbers that they should.
 - A linear or quadratic factor is zero at the roots that are found and nowhere else, and keeps its
   sign between them.
-- Grouping a set's points and gaps into intervals adds none, loses none, and leaves no two touching.
+- When a set is split into intervals, no number is added or lost, and intervals that touch are joined.
 - Each number that's picked to show a mistake does show it: your answer has it and the inequality is
   false or undefined there, or your answer lacks it and the inequality is true. That holds with
   `--decimals` too.
 
-**Proved, supposing one thing that's only tested:** that when Sturm's theorem is used to say that a
-factor longer than a quadratic is never zero in its case, that's so, and it keeps one sign there.
+**Proved, if one tested part is right.** When a factor is longer than a quadratic, the command counts
+its roots by Sturm's theorem. If it finds none in a case, it takes the factor to keep one sign there.
+That part is only tested, and these proofs rely on it:
 - The solution has every number that makes your inequality true, and no other.
 - A number that makes a denominator zero is never in the solution, even if the factor cancels.
-- The overall sign and the yes or no that are worked out for a chart's column hold all through its
-  gap, and not just at the number that's tried.
+- In a chart, the overall sign and the yes or no hold all through their gap, and not just at the
+  number that's tried.
 - Your answer is accepted exactly when it's the same set as the solution, whatever your steps are.
-- Each step that can be solved is compared with the last line before it that was. It's found to follow
+- Each step that can be solved is compared with the last solved line before it. It's found to follow
   exactly when the two agree wherever the problem is defined.
-- Each number that's picked to show what a step loses or adds does show it, and isn't set aside.
-- A step is found to let in just the set-aside numbers that it's true of and the line before isn't.
+- Each number that's picked to show what a step loses or adds does show it, and the problem is defined
+  there.
+- A step's "Watch out" has just the numbers where the problem is undefined, the step is true, and the
+  line before isn't.
 - If your answer is wrong, then a step or the answer is found not to follow.
 - All of these hold with `--decimals` too, so it never changes the solution, whether your answer is
   accepted, or whether a step is found to follow.
@@ -183,6 +186,10 @@ stops without showing the solution or the steps that it was working on.
   compared with models, and some are built from their roots, so that it's known which must be solved
   and which refused.
 - Counting roots by Sturm's theorem, on polynomials whose roots are known.
+- The intervals that you're told you included, left out, lost or added, and that none is missing. The
+  proofs cover only the number to try in each.
+- The working above a chart's overall sign: how each absolute value is opened, the line in factors, and
+  each factor's row.
 - All that's printed, including the rounded decimals, and the exit code. For generated problems the
   charts, the number line and the marking are read back from the page, and compared with a model
   and with the printed solution. So are the steps' paragraphs, including the intervals that they name,
