@@ -304,6 +304,15 @@ test "a comma between a condition and a set isn't taken for or where it could be
   })
 }
 
+test "a forgotten U before a negative number is asked about, and isn't marked" with scenarios {
+  problem = each("x < -5", "x < -5 or -3 < x < 0")
+  answer = each("(-inf, -5) -3 < x < 0", "x ∈ ℝ -3 < x < 0", "R - 1 < x < 2")
+  with_tool(() => {
+    run = signchart([problem, answer])
+    expect run.exit_code == 2 and run.stdout == "" and run.stderr.contains("minus")
+  })
+}
+
 test "an exponent beyond 1000 either way is refused" with scenarios {
   arguments = each("'x^1001 > 1'", "'x^-1001 > 1'", "'x > 1' 'x > 2^1001'", "'x^100000 > 1'")
   with_tool(() => {
