@@ -189,6 +189,12 @@ test "a minus that could subtract or leave out is asked about" {
     == "(-∞, -1) ∪ (-1, ∞)"
 }
 
+test "a minus that can't be a condition's sign is a removal" {
+  expect answer(each("R - 1", "R - x = 1")) == "(-∞, 1) ∪ (1, ∞)"
+  expect answer(each("R - (1, 2)", "R - (1 < x < 2)", `R \ 1 < x < 2`)) == "(-∞, 1] ∪ [2, ∞)"
+  expect reading("0 < x - 3 < 5") == "I expected x by itself"
+}
+
 test "lists of numbers" {
   expect answer(each("x != 1, 3", "x ≠ 2 ± 1", "R - \{1, 3}", "all reals except 1 and 3"))
     == "(-∞, 1) ∪ (1, 3) ∪ (3, ∞)"
@@ -636,4 +642,26 @@ test "numbers that a minus leaves out in turn are all left out, or it's refused"
   }
 
   expect (text, read) == (text, drawn.printed())
+}
+
+test "a condition with nothing to join it on is never marked, whatever its sign" (seed: u64) {
+  var rng = random.new(seed)
+  (set, condition) = (answer_model.draw_set(edit rng), answer_model.draw_condition(edit rng))
+  minus = each("-", "− ", "–")
+  (open, close) = each(("", ""), ("x ∈ ", ""), ("x = 9 or (", ")"), ("\{x | x ∈ ", "}"))
+  for next in [condition.text, "inf < x < 0"] {
+    if next.starts_with("x") { continue }
+
+    expect answer("{open}{set.text} {next}{close}") fails Misread { .. }
+    text = "{open}{set.text} {minus}{next}{close}"
+    expect (text, reading(text).contains("minus")) == (text, true)
+  }
+}
+
+test "a condition is left out if no minus could be its sign" (seed: u64) {
+  var rng = random.new(seed)
+  (set, condition) = (answer_model.draw_interval(edit rng), answer_model.draw_condition(edit rng))
+  expect_reading(set.without(each("\\", "except"), condition))
+  expect_reading(set.without("-", condition.inside("(", ")")))
+  if condition.text.starts_with("x") { expect_reading(set.without("-", condition)) }
 }
