@@ -49,6 +49,8 @@
   So `(0, 5) \ {1} U {7}` adds 7. A condition after `x ∈ ℝ \ {1}` is never part of the removal.
 - `R - 1 - 2` is refused, since the second minus could subtract or leave out 2. After `\` or `except`,
   `1 - 2` is one number.
+- A minus that could remove a condition is refused if the condition begins with a number, even with `∞`
+  or a number that has a sign of its own, as in `R - -1 < x < 2`.
 - Each ± in one number takes the same sign, so `x = ±1 ± 2` is 3 or -3.
 - `x ∈ ℝ`, set off by a comma or a semicolon, only says what kind of number x is. Wherever it stands,
   the answer is read or refused as it would be without it. Alone, or joined on by `or` or `U`, it's

@@ -106,14 +106,24 @@ fn Reader.after_comma(edit self, take before: Phrase) -> Phrase {
   @united(before, first - 1, after)
 }
 
+const unclear_minus: Str =
+  `is this minus part of the number, or a removal? Write U before it, or \ in its place`
+
 // Reads the word or the sign for a removal, and returns what it leaves out.
 fn Reader.removal(edit self) -> NumberSet {
   sign = @at
+  is_minus = @peek() is :minus
   @at += 1
-  if not @is_value_next() { return @piece().set }
+  if not @is_value_next() {
+    // In `(-∞, -5) -3 < x < 0`, a U may have been forgotten.
+    could_be_sign = is_minus and @scan_value().is_whole_value()
+    removed = @piece().set
+    if could_be_sign { fail @misread_at(sign, unclear_minus) }
+    return removed
+  }
 
   points = @values()
-  if @tokens[sign].kind is :minus and @subtraction_since(sign) is some(minus) {
+  if is_minus and @subtraction_since(sign) is some(minus) {
     fail @misread_at(
       minus,
       `does this minus subtract, or leave out another number? Use braces, as in R - {1, 2}`,
@@ -379,6 +389,8 @@ fn Reader.number(edit self) -> Real {
 // How many of the next tokens could belong to one value, and how many parentheses they leave open.
 data Lookahead { size: Size, depth: Size }
 
+fn Lookahead.is_whole_value(self) -> Bool { @size > 0 and @depth == 0 }
+
 fn Reader.scan_value(self, ahead: Size = 0) -> Lookahead {
   var size: Size = 0, depth: Size = 0
   loop {
@@ -397,7 +409,7 @@ fn Reader.scan_value(self, ahead: Size = 0) -> Lookahead {
 // Whether a number comes next, and isn't the start of an interval or a condition.
 fn Reader.is_value_next(self, ahead: Size = 0) -> Bool {
   value = @scan_value(ahead)
-  value.size > 0 and value.depth == 0 and @peek(ahead + value.size) is not :relation(_)
+  value.is_whole_value() and @peek(ahead + value.size) is not :relation(_)
 }
 
 type Bound = finite(Real) | infinite(Sign)
