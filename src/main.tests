@@ -202,6 +202,8 @@ test "x ∈ ℝ beside an answer doesn't change its marking" with scenarios {
     ("x - 1 > 0", `{x | x > 1, x ∈ ℝ}`, "x > 1", 0, correct),
     ("x - 1 > 0", `{x | x ∈ ℝ, x > 1}`, "x > 1", 0, correct),
     ("x^2 > 4", `{x | x < -2 or x > 2, x ∈ ℝ}`, "x < -2 or x > 2", 0, correct),
+    ("x^2 > 4", "x < -2, x ∈ ℝ or x > 2, x ∈ ℝ", "x < -2 or x > 2", 0, correct),
+    ("x^2 > 4", "x < -2, x ∈ ℝ and x > 2, x ∈ ℝ", "x < -2 and x > 2", 1, "Your answer is ∅."),
     ("(x - 1)^2 > 0", "x != 1, x in R", "x != 1", 0, correct),
     ("t^2 <= 2", `{t | t ∈ ℝ, -√2 <= t <= √2}`, "[-√2, √2]", 0, correct),
     ("x^2 + 1 > 0", "x > 1, x in R", "x > 1", 1, "You left out (-∞, 1]. Try x = 0:"),
