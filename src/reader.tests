@@ -426,6 +426,30 @@ test "x ∈ ℝ before or after any run of tokens changes nothing" (picks: List<
   expect reading("x ∈ ℝ, {text}") == reading(text)
 }
 
+// The text with `, x ∈ ℝ` before each of its joining words, and at its end.
+fn declared_throughout(edit rng: random.Rng, text: Str) -> Text {
+  var declared = ""
+  for word in text.split(' ') {
+    if word is "or" | "∨" | "U" | "u" | "∪" | "union" | "and" | "AND" | "∧" {
+      declared.add([", ", ";"][rng.below(2)])
+      declared.add(Part.is_real(u8(rng.below(256))).written_in('x'))
+    }
+
+    declared.add(" {word}")
+  }
+
+  declared + ", x ∈ ℝ"
+}
+
+test "x ∈ ℝ after each part of an answer changes nothing" (seed: u64, picks: List<u8>) {
+  var rng = random.new(seed)
+  run = picks.map(pick => fragments[Int(pick) % fragments.size]).join(" ")
+  for text in [answer_model.draw_answer(edit rng, 2).text, run] {
+    declared = declared_throughout(edit rng, text)
+    expect (declared, reading(declared)) == (declared, reading(text))
+  }
+}
+
 // The model takes an answer as parts with commas between them, and keeps its meaning at each half
 // from -1/2 to 7/2. It shares no code with the reader.
 type End = Int where 0 <= it <= 3
