@@ -53,8 +53,9 @@
   or a number that has a sign of its own, as in `R - -1 < x < 2`.
 - Each ± in one number takes the same sign, so `x = ±1 ± 2` is 3 or -3.
 - `x ∈ ℝ`, set off by a comma or a semicolon, only says what kind of number x is. Wherever it stands,
-  the answer is read or refused as it would be without it. Alone, or joined on by `or` or `U`, it's
-  every real number, even in the middle of `x < -2, x ∈ ℝ or x > 2`.
+  the answer is read or refused as it would be without it. That holds after a comma even if `or`, `U` or
+  `and` comes next. But before `\`, a minus, `except` or `∩`, the ℝ begins a smaller set. With no comma
+  to set it off, `x ∈ ℝ` is every real number.
 - Any other comma in an answer means "or", but means "and" before `x != …`. Before another
   condition that overlaps the rest, as in `x > 0, x < 5` or `x > 1, x ∈ (0, 5)`, it's refused as
   unclear. So it is before a bare set that overlaps the rest, if any earlier part is a condition or

@@ -97,7 +97,8 @@ no other will do, so you get it exactly: `0.125`, `1/3` or `√2 (≈1.414)`.
 
 An absolute value can also be written with bars, as in `|x - 2|`, and a set's colon as a bar.
 A no-break space, as in text that's copied from a book, counts as a space.
-An `x ∈ ℝ` that's set off by a comma only says what kind of number x is, so `x > 1, x ∈ ℝ` is `x > 1`.
+An `x ∈ ℝ` that's set off by a comma only says what kind of number x is, so `x > 1, x ∈ ℝ` is `x > 1`,
+and `x < -2, x ∈ ℝ or x > 2` is `x < -2 or x > 2`. But `x > 1 or x ∈ ℝ` is every number.
 
 A removal applies to all that's before it, so `{0} U R \ (-1, 1)` lacks 0. But after `x ∈`, a `\` or a
 minus is part of that set, so `x < 0 or x ∈ ℝ \ (-5, 5)` has -1. A comma is never part of a number, so

@@ -60,8 +60,10 @@ fn starts_a_list(kind: Kind?) -> Bool {
   kind is none | some(:open_round | :open_square | :open_curly | :bar | :colon)
 }
 
+// A removal or a ∩ doesn't, since it makes ℝ the start of a smaller set.
 fn ends_a_part(kind: Kind) -> Bool {
   kind is :comma | :close_round | :close_square | :close_curly | :bar | :colon | :end
+    or kind is :logical_or | :union | :logical_and
 }
 
 // Unions and removals go from left to right, so a removal applies to all that came before it.
@@ -90,14 +92,8 @@ fn Reader.after_comma(edit self, take before: Phrase) -> Phrase {
     return @rest_of_conjunction(before.intersection(@united_sets()))
   }
 
-  // Joined on by `or` or `U`, `x ∈ ℝ` is the whole line, and puts no condition on x.
-  is_whole_line =
-    @peek(1) is :member and @peek(2) is :everything and @peek(3) is :union | :logical_or
   after = @conjunction()
-  is_condition = @tokens[first..@at].any(token => {
-    token.kind is :relation(_) or (token.kind is :member and not is_whole_line)
-  })
-
+  is_condition = @tokens[first..@at].any(token => token.kind is :relation(_) | :member)
   is_set_after_condition = after.is_bare and not before.is_bare
   if (is_condition or is_set_after_condition) and before.overlaps(after) {
     fail @misread_at(first - 1, "does this comma mean \"and\" or \"or\"? Write the word")

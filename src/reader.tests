@@ -395,6 +395,7 @@ test "any exponent is refused just if it's beyond 1000, wherever it is" (near: Q
 
 test "x ∈ ℝ is passed over wherever a comma sets it off" {
   expect answer("x < -2 or x > 2, x ∈ ℝ") == "(-∞, -2) ∪ (2, ∞)"
+  expect answer(each("x < 0, x ∈ ℝ or x > 1", "x < 0; x in R U (1, inf)")) == "(-∞, 0) ∪ (1, ∞)"
   expect answer(each("x ∈ ℝ, 2", "2, x ∈ ℝ")) == `{2}`
   expect answer(each("x = 1, x ∈ ℝ, 3", `{1, 3; x in R}`)) == `{1} ∪ {3}`
   expect answer(
@@ -409,8 +410,7 @@ test "x ∈ ℝ is passed over wherever a comma sets it off" {
 }
 
 test "x ∈ ℝ is a set when it's alone or joined on" {
-  expect answer(each("x ∈ ℝ", "x > 1 U x ∈ ℝ", "x ∈ ℝ or x > 1", "x < 0, x ∈ ℝ or x > 1"))
-    == "(-∞, ∞)"
+  expect answer(each("x ∈ ℝ", "x > 1 U x ∈ ℝ", "x ∈ ℝ or x > 1")) == "(-∞, ∞)"
   expect answer(each("x ∈ ℝ \\ \{1}", "x > 1 or x ∈ ℝ, x != 1")) == "(-∞, 1) ∪ (1, ∞)"
 }
 
