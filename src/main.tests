@@ -315,6 +315,16 @@ test "a forgotten U before a negative number is asked about, and isn't marked" w
   })
 }
 
+test "a number with two ± is asked about, and isn't marked" with scenarios {
+  (problem, answer) =
+    each(("x^4 - 10x^2 + 1 = 0", "x = ±√2 ± √3"), ("x^4 - 4x^2 + 1 = 0", "x = ±√(2 ± √3)"))
+
+  with_tool(() => {
+    run = signchart([problem, answer])
+    expect run.exit_code == 2 and run.stdout == "" and run.stderr.contains("same sign")
+  })
+}
+
 test "an exponent beyond 1000 either way is refused" with scenarios {
   arguments = each("'x^1001 > 1'", "'x^-1001 > 1'", "'x > 1' 'x > 2^1001'", "'x^100000 > 1'")
   with_tool(() => {
