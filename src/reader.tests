@@ -198,6 +198,7 @@ test "a minus that can't be a condition's sign is a removal" {
 test "lists of numbers" {
   expect answer(each("x != 1, 3", "x ≠ 2 ± 1", "R - \{1, 3}", "all reals except 1 and 3"))
     == "(-∞, 1) ∪ (1, 3) ∪ (3, ∞)"
+  expect answer("x = ±1, ±2") == `{-2} ∪ {-1} ∪ {1} ∪ {2}`
   expect answer(each("2", "x = 2", "\{2, 4/2}", "[2, 2]")) == "\{2}"
   expect answer("x = (1 ± √5)/2, (2, 3)") == "\{(1 - √5)/2} ∪ \{(1 + √5)/2} ∪ (2, 3)"
   expect answer(each("\{}", "no solution", "3 < x < 1")) == "∅"
@@ -688,4 +689,35 @@ test "a condition is left out if no minus could be its sign" (seed: u64) {
   expect_reading(set.without(each("\\", "except"), condition))
   expect_reading(set.without("-", condition.inside("(", ")")))
   if condition.text.starts_with("x") { expect_reading(set.without("-", condition)) }
+}
+
+// A number with a ? for each of its signs that's in doubt. Some choices leave it undefined.
+fn draw_signed(edit rng: random.Rng, depth: Int) -> Text {
+  sign = ["", "?"][rng.below(2)]
+  if depth == 0 { return "{sign}{["1", "2", "√3"][rng.below(3)]}" }
+
+  inner = draw_signed(edit rng, depth - 1)
+  match rng.below(6) {
+    0 => "{inner} ? 1"
+    1 => "{sign}√(1 + ({inner}))"
+    2 => "{sign}1/(1 + ({inner}))"
+    3 => "{sign}abs({inner})"
+    4 => "{sign}1^({inner})"
+    else => "2*{inner}"
+  }
+}
+
+test "one ± gives a number with each sign, and a second is asked about" (seed: u64) {
+  var rng = random.new(seed)
+  depth = rng.below(4)
+  number = draw_signed(edit rng, depth)
+  typed = number.replace("?", each("±", "+-", "+/-"))
+  (open, close) = each(("x = ", ""), ("x ≠ ±5, ", ""), ("\{", ", ±5}"), ("R except ", " and ±5"))
+  read = reading("{open}{typed}{close}")
+  if number.count("?") > 1 {
+    expect (typed, read.contains("same sign")) == (typed, true)
+  } else {
+    (plus, minus) = (number.replace("?", "+"), number.replace("?", "-"))
+    expect (typed, read) == (typed, reading("{open}{plus}, {minus}{close}"))
+  }
 }
