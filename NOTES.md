@@ -51,7 +51,7 @@
   `1 - 2` is one number.
 - A minus that could remove a condition is refused if the condition begins with a number, even with `∞`
   or a number that has a sign of its own, as in `R - -1 < x < 2`.
-- Each ± in one number takes the same sign, so `x = ±1 ± 2` is 3 or -3.
+- A number with more than one ± is refused, even if the signs would make no difference.
 - `x ∈ ℝ`, set off by a comma or a semicolon, only says what kind of number x is. Wherever it stands,
   the answer is read or refused as it would be without it. That holds after a comma even if `or`, `U` or
   `and` comes next. But before `\`, a minus, `except` or `∩`, the ℝ begins a smaller set. With no comma

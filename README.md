@@ -112,6 +112,7 @@ If an answer could mean two things, the command asks what you meant, and doesn't
 | `(-inf, 1) and (2, inf)` | `(-inf, 1) or (2, inf)`, or `(-inf, 1) ∩ (2, inf)` |
 | `x != 1, [0, 3]` | `x != 1 and [0, 3]`, or `x != 1 or [0, 3]` |
 | `(-inf, 5) -3 < x < 9` | `(-inf, 5) U -3 < x < 9`, or `(-inf, 5) \ 3 < x < 9` |
+| `x = ±√2 ± √3` | `x = ±(√2 + √3)`, or `x = √2 ± √3, -√2 ± √3` |
 
 `x < 1 and x > 2` isn't asked about. It's marked as the empty set.
 

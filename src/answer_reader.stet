@@ -379,6 +379,13 @@ fn Reader.values(edit self) -> NumberSet {
 
 fn Reader.number(edit self) -> Real {
   first = @at
+  ahead = @tokens[first..first + @scan_value().size]
+  if ahead.count(token => token.kind is :plus_minus) > 1 {
+    fail @misread(
+      "does each ± in this number take the same sign? List the numbers, with one ± at most in each"
+    )
+  }
+
   @constant(@side().expression, first, "an endpoint")
 }
 
