@@ -689,6 +689,47 @@ test "--decimals can come later, and other dashes are still minus signs" with sc
   })
 }
 
+test "a decimal gets the places that it takes to agree with its line" with scenarios {
+  (arguments, line) = each(
+    ("'x > sqrt(2)' 'x > 1.414'", "x > sqrt(2) becomes 1.4141 > √2 (≈1.4142), which is false."),
+    ("--decimals 'x > 1/3' 'x > 0.333'", "becomes 0.3333 > 1/3 (≈0.33333), which is false."),
+    ("--decimals 'x/3000 >= 0' R", "becomes -1/3000 (≈-0.0003) ≥ 0, which is false."),
+  )
+
+  with_tool(() => {
+    run = run_command(arguments)
+    expect run.exit_code == 1 and run.stdout.ends_with(" {line}\n")
+  })
+}
+
+test "both sides get the same places, in a step too, and the number line keeps three"
+    with scenarios {
+  ending = """
+      solution <─────────○━━━━━━━━━━━━━━━━━━━━━━━>
+      yours    <────────────────────────○━━━━━━━━>
+                      -√2 + √3        0.318
+                       ≈0.318
+
+    Not quite. Your answer is (0.318, ∞).
+
+    You left out (-√2 + √3, 0.318]. Try x = 0.318:
+      x + √2 > √3 becomes (159 + 500√2)/500 (≈1.7322) > √3 (≈1.7321), which is true.
+
+    Step 1: x > 0.318
+      This loses (-√2 + √3, 0.318]. Try x = 0.318:
+        Before: x + √2 > √3 becomes (159 + 500√2)/500 (≈1.7322) > √3 (≈1.7321), which is true.
+        Now: x > 0.318 becomes 0.318 > 0.318, which is false.
+
+    Your answer follows from step 1.
+
+    """
+
+  with_tool(() => {
+    run = signchart(["x + √2 > √3", "x > 0.318", "(0.318, inf)"])
+    expect run.exit_code == 1 and run.stdout.last_bytes(ending.size) == ending
+  })
+}
+
 // The rest of this file reads a whole page back, and compares each thing on it with the model.
 
 fn printed_value(text: Str, x: Real) -> Real? {
