@@ -916,6 +916,45 @@ fn without_decimals(text: Str) -> Text {
   before + without_decimals(rest.cut(')').1 else panic("the decimal ends"))
 }
 
+// The two sides of a "becomes" line.
+fn sides_of(line: Str) -> List<Text> {
+  numbers = printed.between(line, " becomes ", ", which")
+  symbol = ["<", "≤", ">", "≥", "=", "≠"].first_where(symbol => numbers.contains(" {symbol} "))
+  numbers.split_text(" {symbol else panic("it's a comparison")} ").map(side => "{side}")
+}
+
+fn decimal_of(side: Str) -> Text? {
+  if side.contains("≈") { printed.between(side, " (≈", ")") } else { none }
+}
+
+// What a side would be read as, if its decimal had this many places.
+fn read_to(side: Str, places: Size) -> Real {
+  value = printed_number(without_decimals(side))
+  if decimal_of(side) is none { return value }
+
+  unit = printed_number("10^-{places}")
+  Real.whole(value.add(unit.half()).div(unit).floor()).mul(unit)
+}
+
+// The decimals have the fewest places, from three up, that put the sides in their exact order.
+fn expect_true_decimals(line: Str) {
+  [left, right] = sides_of(line) else panic("there are two sides")
+  first = (decimal_of(left) else decimal_of(right)) else return
+  places = first.cut('.').1?.size else 0
+  expect places >= 3
+  for side in [left, right] {
+    decimal = decimal_of(side) else continue
+    expect decimal.cut('.').1?.size == places
+    expect printed_number(decimal).equals(read_to(side, places))
+  }
+
+  order = printed_number(without_decimals(left)).compare(printed_number(without_decimals(right)))
+  for tried in 3..=places {
+    agrees = read_to(left, tried).compare(read_to(right, tried)) == order
+    expect (line, tried, agrees) == (line, tried, tried == places)
+  }
+}
+
 // The line says what one link of a chain comes to at x.
 fn expect_true_trial(line: Str, problem: Problem, link: Size, x: Real) {
   if problem.difference_at(link, x) is none {
@@ -925,6 +964,7 @@ fn expect_true_trial(line: Str, problem: Problem, link: Size, x: Real) {
     expect line.ends_with("which is {problem.link_holds_at(link, x)}.")
     shown = reader.read_inequality(without_decimals(printed.between(line, " becomes ", ", which")))
     expect shown.holds_at(x) == problem.link_holds_at(link, x)
+    expect_true_decimals(line)
     expect shown.comparisons[0].trial(x) is :values(left, right)
       and problem.sides[link].at(x)?.equals(left) == true
       and problem.sides[link + 1].at(x)?.equals(right) == true
@@ -1005,7 +1045,7 @@ fn expect_decimal_value(text: Str) {
   }
 
   decimal = printed.between(text, " (≈", ")")
-  expect text == "{value} (≈{decimal})" and decimal.cut('.').1?.size == 3
+  expect text == "{value} (≈{decimal})"
   expect value.sub(printed_number(decimal)).abs().is_below(printed_number("0.0005"))
 }
 
@@ -1020,11 +1060,8 @@ fn with_decimals(arguments: [Text]) -> CommandResult {
     if line.contains(". Try x = ") {
       expect_decimal_try(usual_lines[at], line)
     } else if line.contains(" becomes ") {
-      numbers = printed.between(line, " becomes ", ", which")
-      symbol = ["<", "≤", ">", "≥", "=", "≠"].first_where(symbol => numbers.contains(" {symbol} "))
-      for side in numbers.split_text(" {symbol else panic("it's a comparison")} ") {
-        expect_decimal_value(side)
-      }
+      for side in sides_of(line) { expect_decimal_value(side) }
+      expect_true_decimals(line)
     } else if not line.contains(" is undefined, because ") {
       expect line == usual_lines[at]
     }
@@ -1056,6 +1093,29 @@ test "--decimals shows each mistake, however narrow it is" (seed: u64) with scen
     run = with_decimals([problem.typed(), attempt, attempt])
     named = expect_true_mistakes(run.stdout, problem, reader.read_answer(attempt, 'x'))
     expect run.exit_code == if named.is_empty() { 0 } else { 1 }
+  })
+}
+
+// The last is 1/3, though it can't be seen to be a fraction.
+const hard_to_round: List<Text> = ["0", "1/3", "-1/7000", "√2", "-√3", "√(3 + √3)√(3 - √3)/√54"]
+
+test "a line's decimals agree with it, however close its sides are" (seed: u64) with scenarios {
+  var rng = random.new(seed)
+  (added, right) =
+    (problem_model.pick(edit rng, hard_to_round), problem_model.pick(edit rng, hard_to_round))
+  symbol = problem_model.pick(edit rng, problem_model.links).symbol
+  end = printed_number("{right} - {added}")
+  rounded = "x {symbol} {end.rounded(rng.below(9))}"
+  arguments: List<Text> = ["x + {added} {symbol} {right}", rounded, each(rounded, "R", "∅")]
+  with_tool(() => {
+    for options in [List<Text>(), ["--decimals"]] {
+      run = signchart(options + arguments)
+      expect run.exit_code <= 1
+      for line in run.stdout.lines().filter(line => line.contains(" becomes ")) {
+        expect_true_decimals(line)
+        expect sides_of(line).all(side => side.contains("≈") or not side.contains("√"))
+      }
+    }
   })
 }
 
