@@ -22,6 +22,7 @@
 10. My steps never change the solution, or whether my answer is called correct.
 11. `--decimals` never changes the solution, whether my answer is called correct, whether a step is said
     to follow, or the exit code.
+12. The decimals in a "becomes" line never disagree with its "true" or "false".
 
 ## Other rules
 - A decimal means exactly what it says, so 0.333 isn't 1/3.
@@ -81,4 +82,6 @@
   rounded number that's outside it isn't used, even if it would show some other mistake. An interval
   then gets the decimal just above or below the usual number, with as few places from two up as it
   takes, and the nearer one if both are in it.
+- If a fraction whose decimal never ends is exactly equal to a side that's written with square roots,
+  it gets a ≈ decimal too, even without `--decimals`. Otherwise no number of places would agree.
 - `--decimals` is also understood after the inequality, but not at a prompt.

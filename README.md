@@ -38,6 +38,10 @@ one problem after another, or give it an inequality and, if you like, your answe
 In a chart, `try` is a number from each gap, `(below)` marks a factor of the denominator, and `undef`
 means undefined. On a number line, ━ and ● are in the set, and ─ and ○ aren't. It isn't to scale.
 
+In a "becomes" line, a value with a square root in it is followed by a rounded decimal. That has the
+fewest places, three or more, at which the two sides compare as their exact values do, as in
+`1.4141 > √2 (≈1.4142), which is false`. If both sides have one, they get the same number of places.
+
 ## Checking your working
 Put your steps between the inequality and your answer, which is always last. At the answer prompt,
 begin a line with `so ` to give a step, as in `so -2x <= -7`, and you'll be asked again. After the
@@ -79,7 +83,8 @@ from zero, and the lines under it put that decimal in:
       1/x < 2 becomes 100/33 (≈3.030) < 2, which is false.
 
 In those lines, a fraction that's exactly a decimal is written as one, such as `6.25`, and any other is
-followed by its decimal to three places. The rest of the page and the exit code stay as they are.
+followed by its rounded decimal, as a square root is. The rest of the page and the exit code stay as
+they are.
 
 The number always has to show your mistake, so it's never rounded out of the interval that's named.
 For `[1/3, 1/2)` you get `0.34`, and for `(0.331, 0.34)` you get `0.333`. If a single number is wrong,

@@ -1,3 +1,5 @@
+import ./problem_model { root_of }
+
 fn over(top: Int, bottom: Int) -> Real { Real.of(top).div(Real.of(bottom)) }
 
 test "a value is written as a decimal, or is followed by one" {
@@ -11,11 +13,21 @@ test "a value is written as a decimal, or is followed by one" {
     (2999, 3000, "2999/3000 (≈1.000)"),
   )
 
-  expect Notation.decimals.value_text(over(top, bottom)) == text
+  expect Notation.decimals.comparison_text(over(top, bottom), :less, Real.of(7)) == "{text} < 7"
 }
 
 test "a number with a square root in it is written in one way" {
   root = over(1, 2).sqrt() else panic("it's positive")
   notation = each(Notation.all)
-  expect notation.value_text(root) == "√2/2 (≈0.707)" and notation.try_text(root) == "√2/2 (≈0.707)"
+  expect notation.comparison_text(root, :less, Real.of(7)) == "√2/2 (≈0.707) < 7"
+  expect notation.try_text(root) == "√2/2 (≈0.707)"
+}
+
+test "a fraction that equals some square roots is rounded with them, if it has to be" {
+  one = root_of(1009 * 1009 * 1013).div(root_of(1013).times(1009))
+  (third, sixteenth) = (over(1, 3).mul(one), over(1, 16).mul(one))
+  expect Notation.fractions.comparison_text(over(1, 3), :at_most, third)
+    == "1/3 (≈0.333) ≤ {third} (≈0.333)"
+  expect Notation.fractions.comparison_text(sixteenth, :less, over(1, 16))
+    == "{sixteenth} (≈0.0625) < 1/16"
 }

@@ -75,7 +75,12 @@ pub fn Real.text_before(self, factors: Str) -> Text {
 
 // The number rounded to three places, or none for a fraction, which needs no help to be read.
 pub fn Real.approximation(self) -> Text? {
-  if self is :rational(_) { none } else { @to_three_places() }
+  if self is :rational(_) { none } else { @to_places(3) }
 }
 
-pub fn Real.to_three_places(self) -> Text { fraction.decimal_text(@times(1000).round(), 3) }
+pub fn Real.to_places(self, places: Size) -> Text { fraction.decimal_text(@digits(places), places) }
+
+// The number rounded to this many places, without its decimal point.
+pub fn Real.digits(self, places: Size) -> Integer {
+  @mul(Real.whole(fraction.power_of_ten(places))).round()
+}

@@ -164,8 +164,7 @@ fn trials(prefix: Str, inequality: Inequality, x: Real, notation: Notation) -> L
     :undefined(denominator) =>
       "{prefix}{comparison} is undefined, because the denominator {denominator} is zero."
     :values(left, right) => {
-      numbers =
-        "{notation.value_text(left)} {comparison.relation.symbol} {notation.value_text(right)}"
+      numbers = notation.comparison_text(left, comparison.relation, right)
       "{prefix}{comparison} becomes {numbers}, which is {comparison.holds_at(x)}."
     }
   })

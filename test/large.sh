@@ -33,3 +33,9 @@ for problem in 'x^2 <= 2:[-√2, √2 - 10^-1000]' '3x >= 1:x >= 1/3 + 10^-1000'
   [ "$code" = 1 ]
   grep -Eq 'Try x = [01]\.[0-9]{1000,}:$' out
 done
+
+# So does the decimal that tells the two sides apart.
+code=0
+"$PROGRAM" '√2 x/10^1000 >= 0' 'R' > out || code=$?
+[ "$code" = 1 ]
+grep -Eq '\(≈-0\.0{999}1\) ≥ 0, which is false' out
