@@ -1,0 +1,22 @@
+#!/bin/sh
+# Questions about interest have numbers with thousands of digits. The built program, $PROGRAM, has ten
+# seconds for each.
+set -eu
+
+# Takes the exit code, and then the program's arguments. An answer that's accepted gives 0.
+expect_quick_exit() {
+  expected_code=$1
+  shift
+  code=0
+  timeout 10 "$PROGRAM" "$@" > out 2> err || code=$?
+  if [ "$code" != "$expected_code" ]; then
+    echo "$1: expected exit code $expected_code, but got $code, where 124 means that time ran out"
+    exit 1
+  fi
+}
+
+expect_quick_exit 0 '1.0001369863014^1000 x > 1000' 'x > 1000/1.0001369863014^1000'
+expect_quick_exit 0 '(1 + x/12)^120 > 1.005^120' 'x < -24.06 or x > 0.06'
+expect_quick_exit 0 '(1 + x)^30 > 1.005^360' 'x < -1 - 1.005^12 or x > 1.005^12 - 1'
+expect_quick_exit 3 '(1 + x/12)^12 > 1.000136986^365'
+grep -q "can't solve this exactly" err
