@@ -16,6 +16,11 @@ test "quartics that have no rational root" {
   expect pieces([1, 0, -1, 2, -1]) == "x^2 - x - 1, x^2 - x + 1"
 }
 
+test "a square root that multiplies the whole polynomial makes no difference" {
+  root = Real.of(2).sqrt() else panic("2 is positive")
+  expect factor(Polynomial.of([6, -2, -4]).scaled(root)) == factor(Polynomial.of([6, -2, -4]))
+}
+
 test "what can't be split is left whole" {
   expect pieces([0, -2, 0, 0, 1]) == "x, x^3 - 2"
   expect pieces([-1, -1, 0, 0, 1]) == "x^4 - x - 1"

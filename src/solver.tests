@@ -140,7 +140,8 @@ test "the solution has just the numbers that make the inequality true" (steps: S
 // it has no rational root, which could have been split off.
 fn expect_fair_refusal(piece: Polynomial) {
   expect piece.degree() > 2
-  expect not sturm.Chain(piece).approximate_roots(Real.of(1)).is_empty()
+  chain = sturm.Chain(piece)
+  expect chain.count_roots(chain.root_bound().neg(), chain.root_bound()) > 0
   if not piece.is_rational() { return }
 
   for bottom in 1..=6 {

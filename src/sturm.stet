@@ -1,4 +1,5 @@
 // Counts and locates a polynomial's real roots without solving it, by Sturm's theorem.
+import ./bracket
 import ./polynomial { Polynomial }
 import ./real { Real }
 
@@ -47,13 +48,14 @@ pub fn Chain.count_roots(self, low: Real, high: Real) -> Int {
   @sign_changes(low) - @sign_changes(high)
 }
 
-// A fraction within `error` of each real root, in order.
+// A fraction within `error` of each real root, in order. The polynomial has to be a multiple of
+// one in whole numbers.
 pub fn Chain.approximate_roots(self, error: Real) -> List<Real> {
-  bound = @root_bound()
+  (whole, bound) = (@links[0].standard(), @root_bound())
   var roots = List<Real>(), pending: List<(Real, Real)> = [(bound.neg(), bound)]
   while pending.pop() is some((low, high)) {
     count = @count_roots(low, high)
-    if count == 1 { roots.push(close_in(@links[0], low, high, error)) }
+    if count == 1 { roots.push(bracket.close_in(whole, low, high, error)) }
     if count > 1 {
       middle = low.add(high).half()
       pending.append([(middle, high), (low, middle)])
@@ -61,15 +63,4 @@ pub fn Chain.approximate_roots(self, error: Real) -> List<Real> {
   }
 
   roots
-}
-
-// Approximates the only root in (low, high], by halving.
-fn close_in(curve: Polynomial, take low: Real, take high: Real, error: Real) -> Real {
-  above_root = curve.sign_at(high)
-  while error.is_below(high.sub(low)) {
-    middle = low.add(high).half()
-    if curve.sign_at(middle) == above_root { high = middle } else { low = middle }
-  }
-
-  high
 }
