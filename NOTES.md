@@ -1,10 +1,11 @@
 # Notes
 
 ## Open questions
-- What should `--decimals` offer when the number, rounded to two places, falls outside the interval or
-  point that it's meant to show? For `3x >= 1` answered by `x > 1/3`, only 1/3 is left out, and 0.33
-  shows no mistake. The ticket always rounds, but rules 5 and 8 outrank it. So in just those cases I
-  get another decimal from the interval, or the single point exactly, even if it's a fraction.
+- Should a forgotten `U` be asked about when the minus could subtract, and not remove? In
+  `x = 1, 2 -3 < x < 0` and `R \ 1 -3 < x < 0` it's read as subtracting, so they're marked.
+- Should `x ∈ ℝ` after a comma be passed over before `\`, a minus, `except` or `∩` too? There it's read as
+  the start of a smaller set, so `x > 0, x ∈ ℝ \ {1}` is asked about for its comma. Before `and` it's
+  passed over, as rule 7 asks.
 
 ## Rules that must always hold
 1. A number that makes one of my denominators zero is never in the solution, even if the factor
@@ -81,7 +82,7 @@
 - With `--decimals`, the number to try is always in the interval or point that's named beside it. A
   rounded number that's outside it isn't used, even if it would show some other mistake. An interval
   then gets the decimal just above or below the usual number, with as few places from two up as it
-  takes, and the nearer one if both are in it.
+  takes, and the nearer one if both are in it. A single point stays exact, even if it's a fraction.
 - If a fraction whose decimal never ends is exactly equal to a side that's written with square roots,
   it gets a ≈ decimal too, even without `--decimals`. Otherwise no number of places would agree.
 - `--decimals` is also understood after the inequality, but not at a prompt.

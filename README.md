@@ -139,9 +139,17 @@ could be written.
 An exponent above 1000 or below -1000 is refused, in an inequality or an answer. Each is judged alone,
 so a power of a power, such as `(x^1000)^1000`, is read and may be very slow.
 
-Problems with hundreds of factors or cases take seconds. One endpoint that adds up more than about
-ten different square roots can take minutes or longer, and so can square roots nested more than
-twenty deep.
+Problems with hundreds of factors or cases take seconds. So do most questions about interest, such as
+`(1 + x/365)^365 > 1.000136986^365`. These can take minutes or longer, even if they end in a refusal:
+- Seven or so different square roots that have to be multiplied out, as in
+  `(x-√2)(x-√3)(x-√5)(x-√7)(x-√11)(x-√13)(x-√17) > 1`.
+- One endpoint that adds up more than about ten different square roots, or square roots nested more
+  than twenty deep.
+- A factor with hundreds of terms that doesn't split, as in `x^1000 + (1 - x)^1000 < 1`, or a thirty-year
+  loan like `(1 - (1 + x)^-360)/x > (1 - 1.005^-360)/0.005`.
+- A power of the variable near 1000 against a number with thousands of digits, as in
+  `(1 + x)^1000 > 1.000136986^1000`.
+- A wrong answer that's only off after a thousand places, if the endpoint adds up several square roots.
 
 ## How it's checked
 The proofs start once your inequality, steps and answer are read, and stop before anything is printed.
@@ -187,13 +195,14 @@ stops without showing the solution or the steps that it was working on.
 **Only tested:**
 - Reading what you type. Generated answers are compared with models of commas and `x ∈ ℝ`, and of
   `and`, `or`, `U`, `∩`, `\` and `except` with each endpoint written in several ways. They also check
-  that an unclear `and`, comma or removal is refused, as is an exponent beyond the limits, and that a
-  no-break space does what a space does. Generated problems and steps with `and`, `or` and `, x != …`
-  are compared with a model too.
+  that an unclear `and`, comma, removal, minus or ± is refused, as is an exponent beyond the limits, and
+  that a no-break space does what a space does. Generated problems and steps with `and`, `or` and
+  `, x != …` are compared with a model too.
 - That a problem is only refused for a factor that's beyond the limits above. Generated problems are
   compared with models, and some are built from their roots, so that it's known which must be solved
   and which refused.
-- Counting roots by Sturm's theorem, on polynomials whose roots are known.
+- Counting roots by Sturm's theorem, on polynomials whose roots are known. Closing in on one is compared
+  with plain halving, and questions about interest are timed on the built program.
 - The intervals that you're told you included, left out, lost or added, and that none is missing. The
   proofs cover only the number to try in each.
 - The working above a chart's overall sign: how each absolute value is opened, the line in factors, and
@@ -202,6 +211,8 @@ stops without showing the solution or the steps that it was working on.
   charts, the number line and the marking are read back from the page, and compared with a model
   and with the printed solution. So are the steps' paragraphs, including the intervals that they name,
   and the page above them is compared with the one that you'd get with no steps.
+- That the decimals in a "becomes" line agree with it, at the fewest places. They're read back from
+  generated pages, including ones whose two sides are equal or nearly so.
 - How `--decimals` rounds a number, and that it stays in the interval that's named. Generated pages are
   compared with a model, and line by line with the page and the exit code that you'd get without it.
 
