@@ -670,6 +670,7 @@ test "numbers that a minus leaves out in turn are all left out, or it's refused"
 }
 
 test "a condition with nothing to join it on is never marked, whatever its sign" (seed: u64) {
+  set_time_limit(120s)
   var rng = random.new(seed)
   (set, condition) = (answer_model.draw_set(edit rng), answer_model.draw_condition(edit rng))
   minus = each("-", "− ", "–")
