@@ -101,6 +101,8 @@ no other will do, so you get it exactly: `0.125`, `1/3` or `√2 (≈1.414)`.
 | Endpoints | `1.5`, `3/2`, `sqrt(8)/2`, `(1 + √5)/2`, `1/(√2 - 1)`, `2^(1/2)` |
 
 An absolute value can also be written with bars, as in `|x - 2|`, and a set's colon as a bar.
+`√2x` and `sqrt 2x` are (√2)x.
+`0.(3)` and `2(1/2)` are products, so write `1/3` and `5/2` for those fractions.
 A no-break space, as in text that's copied from a book, counts as a space.
 An `x ∈ ℝ` that's set off by a comma only says what kind of number x is, so `x > 1, x ∈ ℝ` is `x > 1`,
 and `x < -2, x ∈ ℝ or x > 2` is `x < -2 or x > 2`. But `x > 1 or x ∈ ℝ` is every number.
@@ -119,7 +121,8 @@ If an answer could mean two things, the command asks what you meant, and doesn't
 | `(-inf, 5) -3 < x < 9` | `(-inf, 5) U -3 < x < 9`, or `(-inf, 5) \ 3 < x < 9` |
 | `x = ±√2 ± √3` | `x = ±(√2 + √3)`, or `x = √2 ± √3, -√2 ± √3` |
 
-`x < 1 and x > 2` isn't asked about. It's marked as the empty set.
+`x < 1 and x > 2` isn't asked about. It's marked as the empty set, and so is `x < -1, x != 5 and x > 3`,
+whose comma means "and". `all reals except x != 2` is a double negative, so it's marked as {2}.
 
 Of the ways to leave a number out of one side, only an `x != …` that's joined on by `and` is asked
 about. So `x < 2 or x > 3 ∩ x != 0`, `x > 3, x != 0 or x < 2` and `x < 2 or x > 3 and x ∈ ℝ \ {0}` are
@@ -134,7 +137,8 @@ it and refuses the problem, unless that factor is never zero in its case or at e
 Where the coefficients are rational, it finds every rational or quadratic root, and splits what's
 left if that's a quartic like `x^4 - 2`. It doesn't split a longer remainder, or a multiplied-out
 cubic or higher with square roots in its coefficients, so it refuses a few problems whose endpoints
-could be written.
+could be written. `(x - √2)^3 < 1` and `x/(x - √2) >= 3/(x^2 - 2)` are refused in that way, for a cubic
+that the command multiplied out itself.
 
 An exponent above 1000 or below -1000 is refused, in an inequality or an answer. Each is judged alone,
 so a power of a power, such as `(x^1000)^1000`, is read and may be very slow.

@@ -17,6 +17,12 @@ test "arithmetic is read as in school" {
   expect value("√8/2 + 2^(3/2) + sqrt(2)x") == "0"
 }
 
+test "a root takes just the next number, and parentheses after a number multiply it" {
+  expect value(each("√2x", "sqrt 2x")) == "-3√2"
+  expect value("0.(3)") == "0"
+  expect value("2(1/2)") == "1"
+}
+
 test "bars are paired up" {
   expect value("||x| - 5|") == "2"
   expect value("|x||x - 1||x - 2|") == "60"
@@ -209,6 +215,8 @@ test "a removal applies to all that's before it, and a comma is never part of a 
   expect answer("x = 1,5") == `{1} ∪ {5}`
 }
 
+test "a removal of x != is a double negative" { expect answer("all reals except x != 2") == `{2}` }
+
 test "endpoints in other forms" {
   expect answer("(sqrt(8)/2, 1/(√2 - 1)] U [√(3 + 2√2), 3^(1/2) + 1)") == "(√2, 1 + √3)"
 }
@@ -337,6 +345,7 @@ test "any other and, and every ∩, has its usual meaning" {
       "x < 1 and x > 2",
       "(x < 0 or x = 1) and x > 2",
       "x < 1, x != 0 and x > 2",
+      "x < -1, x != 5 and x > 3",
       "(-inf, 1) ∩ (2, inf)",
       "x = 1 ∩ x = 2",
       `{1}, x != 1`,

@@ -20,6 +20,11 @@ test "polynomials" {
   expect solved("x^3 > 2") fails CannotFactor { .. }
 }
 
+test "a cubic with square roots in it is refused, even if the solver multiplied it out" {
+  expect solved(each("(x - √2)^3 < 1", "x/(x - √2) >= 3/(x^2 - 2)")) fails CannotFactor { piece }
+    and piece.degree() == 3
+}
+
 test "a zero denominator is left out, even if it cancels" {
   expect solved("(x^2 - 1)/(x - 1) >= 0") == "[-1, 1) ∪ (1, ∞)"
   expect solved("1/(1/x) >= 0") == "(0, ∞)"
