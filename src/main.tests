@@ -57,6 +57,91 @@ test "cases, chains and square roots are shown" with scenarios {
   })
 }
 
+test "each case has its own chart" with scenarios {
+  expected = """
+    Solve |2x - 1| < 3/(x + 1)
+
+    Case 1: x < 1/2
+    |2x - 1| = -(2x - 1)
+    With everything on the left, in factors: -(2x^2 + x + 2)/(x + 1) < 0
+
+      x                    -1
+                    ────────┬────────
+      try            -2           0
+      -1              -     -     -
+      2x^2 + x + 2    +     +     +
+      x + 1 (below)   -     0     +
+      overall         +   undef   -
+      < 0?           no    no    yes
+
+    Case 2: x ≥ 1/2
+    |2x - 1| = 2x - 1
+    With everything on the left, in factors: (2x^2 + x - 4)/(x + 1) < 0
+
+      x              1/2       (-1 + √33)/4
+                    ──┬─────────────┬────────────
+      try                  1                  2
+      2x^2 + x - 4    -    -        0         +
+      x + 1 (below)   +    +        +         +
+      overall         -    -        0         +
+      < 0?           yes  yes       no       no
+
+    x can't be -1, which makes the denominator (x + 1) zero.
+
+    Solution: (-1, (-1 + √33)/4)
+
+       <──────○━━━━━━━━━━━━━━○────────────>
+              -1        (-1 + √33)/4
+                           ≈1.186
+
+    """
+
+  with_tool(() => {
+    expect signchart(["|2x - 1| < 3/(x + 1)"]) == CommandResult { stdout: expected }
+  })
+}
+
+test "a case where a denominator is always zero has no chart" with scenarios {
+  expected = """
+    Solve 1/(|x| - x) > 0
+
+    Case 1: x < 0
+    |x| = -x
+    With everything on the left, in factors: -1/(2x) > 0
+
+      x
+                ─────
+      try        -1
+      -1/2        -
+      x (below)   -
+      overall     +
+      > 0?       yes
+
+    Case 2: x ≥ 0
+    |x| = x
+    A denominator is zero all through, so nothing here is a solution.
+
+    x can't be in [0, ∞), where a denominator is zero.
+
+    Solution: (-∞, 0)
+
+      solution <━━━━━━○──────>
+      yours    <━━━━━━○━━━━━━>
+                      0
+
+    Not quite. Your answer is (-∞, 0) ∪ (0, ∞).
+
+    You included (0, ∞). Try x = 1:
+      1/(|x| - x) > 0 is undefined, because the denominator (|x| - x) is zero.
+
+    """
+
+  with_tool(() => {
+    expect signchart(["1/(|x| - x) > 0", "x != 0"])
+      == CommandResult { exit_code: 1, stdout: expected }
+  })
+}
+
 test "a joined problem is shown in parts" with scenarios {
   expected = """
     Part 1 of 2: solve 1/x > 1
@@ -183,6 +268,68 @@ test "an answer is marked" with scenarios {
   })
 }
 
+test "a right answer is drawn under the solution" with scenarios {
+  expected = """
+    Solve x^2 - x - 1 ≠ 0
+
+    With everything on the left, in factors: x^2 - x - 1 ≠ 0
+
+      x                 (1 - √5)/2       (1 + √5)/2
+                  ──────────┬────────────────┬───────────
+      try          -1                0                2
+      x^2 - x - 1   +       0        -       0        +
+      overall       +       0        -       0        +
+      ≠ 0?         yes      no      yes      no      yes
+
+    Solution: (-∞, (1 - √5)/2) ∪ ((1 - √5)/2, (1 + √5)/2) ∪ ((1 + √5)/2, ∞)
+
+      solution <━━━━━━━━━━○━━━━━━━━━━━━━━━━━○━━━━━━━━━━━>
+      yours    <━━━━━━━━━━○━━━━━━━━━━━━━━━━━○━━━━━━━━━━━>
+                      (1 - √5)/2        (1 + √5)/2
+                       ≈-0.618            ≈1.618
+
+    Correct: your answer is the same set.
+
+    """
+
+  with_tool(() => {
+    expect signchart(["x^2 - x - 1 != 0", `x ∈ ℝ \ {(1 ± √5)/2}`])
+      == CommandResult { stdout: expected }
+  })
+}
+
+test "√2x isn't taken for the root of 2x" with scenarios {
+  expected = """
+    Solve √2x > 4
+
+    With everything on the left, in factors: √2·(x - 2√2) > 0
+
+      x             2√2
+              ───────┬───────
+      try       0         3
+      x - 2√2   -    0    +
+      overall   -    0    +
+      > 0?     no   no   yes
+
+    Solution: (2√2, ∞)
+
+      solution <────────○━━━━━━━━━━━━━━━━━━>
+      yours    <────────────────────○━━━━━━>
+                       2√2          8
+                      ≈2.828
+
+    Not quite. Your answer is (8, ∞).
+
+    You left out (2√2, 8]. Try x = 3:
+      √2x > 4 becomes 3√2 (≈4.243) > 4, which is true.
+
+    """
+
+  with_tool(() => {
+    expect signchart(["√2x > 4", "x > 8"]) == CommandResult { exit_code: 1, stdout: expected }
+  })
+}
+
 test "with no arguments it asks, and a typo can be corrected" with scenarios {
   with_tool(() => {
     session = run_command("", input: "x <\nx^3 > 2\n|x| < 1\n(-1, 1\n(-1, 1)\nx > 0\n\n\nx < 7\n")
@@ -193,6 +340,43 @@ test "with no arguments it asks, and a typo can be corrected" with scenarios {
     expect session.stdout.count("Solution: ") == 2 and session.stdout.count("Correct") == 1
 
     expect run_command("", input: "x > 0").stdout.contains("Solution: (0, ∞)")
+  })
+}
+
+test "a refused problem or answer is asked for again, and the page is the usual one"
+    with scenarios {
+  input = "1/2x < 1\nx^3 > 2\n1/(2x) < 1\n(1/2, \n]-oo; 0[ U ]0.5; oo[\n\n"
+  (problem, answer) = ("Inequality (Enter to stop): ", "Your answer (Enter to see the solution): ")
+  page = """
+    Solve 1/(2x) < 1
+
+    With everything on the left, in factors: -(2x - 1)/(2x) < 0
+
+      x                 0         1/2
+                ────────┬──────────┬───────
+      try        -1          1/3        1
+      -1/2        -     -     -    -    -
+      2x - 1      -     -     -    0    +
+      x (below)   -     0     +    +    +
+      overall     -   undef   +    0    -
+      < 0?       yes   no    no   no   yes
+
+    x can't be 0, which makes the denominator (2x) zero.
+
+    Solution: (-∞, 0) ∪ (1/2, ∞)
+
+      solution <━━━━━━○─────────○━━━━━━━>
+      yours    <━━━━━━○─────────○━━━━━━━>
+                      0        1/2
+
+    Correct: your answer is the same set.
+
+    """
+
+  with_tool(() => {
+    session = run_command("", input)
+    expect session.exit_code == 0 and session.stderr.contains("denominator")
+    expect session.stdout == "{problem.repeat(3)}{answer.repeat(2)}\n{page}\n{problem}"
   })
 }
 
@@ -231,13 +415,14 @@ test "a comma before x ∈ isn't taken for or where it could be and" with scenar
   (problem, answer) = each(
     ("x(3 - x)/(x - 1)^2 >= 0", `{x | x != 1, x ∈ [0, 3]}`),
     ("x^2 + 1 > 0", `x > 0, x ∈ ℝ \ {1}`),
+    ("x(x - 1)^2 > 0", `x > 0, x ∈ ℝ \ {1}`),
     ("x^2 + 1 > 0", "x > 1, (x ∈ ℝ)"),
     ("x > 1", "x > 1, x ∈ (-∞, ∞)"),
   )
 
   with_tool(() => {
     run = signchart([problem, answer])
-    expect run.exit_code == 2 and run.stderr.contains("comma")
+    expect run.exit_code == 2 and run.stdout == "" and run.stderr.contains("comma")
   })
 }
 
@@ -246,7 +431,7 @@ test "what may or may not be left out is asked about, and isn't marked" with sce
   answer = each("all reals except x = 1 or x = 2", `R \ {1} U {2}`, `R - {1}, {2}`)
   with_tool(() => {
     run = signchart([problem, answer])
-    expect run.exit_code == 2 and run.stderr.contains("left out too?")
+    expect run.exit_code == 2 and run.stdout == "" and run.stderr.contains("left out too?")
   })
 }
 
@@ -629,6 +814,42 @@ test "--decimals gives a single point exactly, if rounding would miss it" with s
 
     Your answer follows from step 2.
     """)
+}
+
+test "--decimals stays inside an interval that the rounded number misses" with scenarios {
+  expected = """
+    Solve (3x - 1)(x - 2/3) ≤ 0
+
+    With everything on the left, in factors: (3x - 1)(3x - 2)/3 ≤ 0
+
+      x             1/3       2/3
+              ───────┬─────────┬───────
+      try       0        1/2        1
+      3x - 1    -    0    +    +    +
+      3x - 2    -    -    -    0    +
+      overall   +    0    -    0    +
+      ≤ 0?     no   yes  yes  yes  no
+
+    Solution: [1/3, 2/3]
+
+      solution <───────●━━━━━━━━━━━━━━━━━━━━━●───────>
+      yours    <──────────────────●━━━━━━━━━━○───────>
+                      1/3        1/2        2/3
+
+    Not quite. Your answer is [1/2, 2/3).
+
+    You left out [1/3, 1/2). Try x = 0.34:
+      (3x - 1)(x - 2/3) ≤ 0 becomes -49/7500 (≈-0.007) ≤ 0, which is true.
+
+    You left out \{2/3}. Try x = 2/3:
+      (3x - 1)(x - 2/3) ≤ 0 becomes 0 ≤ 0, which is true.
+
+    """
+
+  with_tool(() => {
+    expect signchart(["--decimals", "(3x - 1)(x - 2/3) <= 0", "[1/2, 2/3)"])
+      == CommandResult { exit_code: 1, stdout: expected }
+  })
 }
 
 test "--decimals writes a value with a square root in it as usual" with scenarios {
