@@ -2,7 +2,7 @@
 part of reader
 
 import ./number_set { NumberSet }
-import ./phrase { LeftOut, Phrase }
+import ./phrase { Phrase }
 import ./relation { Relation }
 import ./sign { Sign }
 
@@ -75,7 +75,7 @@ fn Reader.union(edit self) -> Phrase {
       after = @conjunction()
       phrase = @united(phrase, joiner, after)
     } else if @peek() is :except | :without | :minus {
-      phrase = phrase.without(@removal())
+      phrase = phrase.without(@removal(), could_go_on: true)
       @end_removal()
     } else if @eat(:comma) {
       phrase = @after_comma(phrase)
@@ -93,9 +93,8 @@ fn Reader.after_comma(edit self, take before: Phrase) -> Phrase {
   }
 
   after = @conjunction()
-  is_condition = @tokens[first..@at].any(token => token.kind is :relation(_) | :member)
-  is_set_after_condition = after.is_bare and not before.is_bare
-  if (is_condition or is_set_after_condition) and before.overlaps(after) {
+  could_be_and = after.conditions is not :absent or before.conditions is :outright
+  if could_be_and and before.overlaps(after) {
     fail @misread_at(first - 1, "does this comma mean \"and\" or \"or\"? Write the word")
   }
 
@@ -106,14 +105,14 @@ const unclear_minus: Str =
   `is this minus part of the number, or a removal? Write U before it, or \ in its place`
 
 // Reads the word or the sign for a removal, and returns what it leaves out.
-fn Reader.removal(edit self) -> NumberSet {
+fn Reader.removal(edit self) -> Phrase {
   sign = @at
   is_minus = @peek() is :minus
   @at += 1
   if not @is_value_next() {
     // In `(-∞, -5) -3 < x < 0`, a U may have been forgotten.
     could_be_sign = is_minus and @scan_value().is_whole_value()
-    removed = @piece().set
+    removed = @piece()
     if could_be_sign { fail @misread_at(sign, unclear_minus) }
     return removed
   }
@@ -126,7 +125,7 @@ fn Reader.removal(edit self) -> NumberSet {
     )
   }
 
-  points
+  Phrase.of_set(points)
 }
 
 // The first minus after this token that follows a number, and isn't inside parentheses.
@@ -149,16 +148,13 @@ const unclear_removal: Str =
   `is what follows left out too? Use brackets, as in R \ {1, 2} or (R \ [0, 5]) U {2}`
 
 // `R except x > 0 and x < 5` has two readings.
-fn Reader.end_removal(edit self) {
+fn Reader.end_removal(self) {
   if @peek() is :logical_and | :intersection { fail @misread(unclear_removal) }
-  @removal_ends.push(@at)
 }
 
 // So has `R \ {1} U {2}`. But in `(0, 5) \ {1} U {7}` there's no 7 to leave out, so it's added.
 fn Reader.united(self, take before: Phrase, joiner: Size, after: Phrase) -> Phrase {
-  if @removal_ends.has(joiner) and before.overlaps(after) {
-    fail @misread_at(joiner, unclear_removal)
-  }
+  if before.ends_in_removal and before.overlaps(after) { fail @misread_at(joiner, unclear_removal) }
 
   // In `x < 2 or x > 3 and x ≠ 0`, the 0 may be meant to be left out of both sides.
   if (before.exclusion_from(after) else after.exclusion_from(before)) is some(token) {
@@ -174,8 +170,7 @@ fn Reader.rest_of_conjunction(edit self, take first: Phrase) -> Phrase {
   var phrase = first
   while @eat(:logical_and) {
     word = @at - 1
-    phrase = phrase.intersection(@united_sets())
-    for edit left in phrase.left_out { left.is_joined_on = true }
+    phrase = phrase.joined_by_and(@united_sets())
 
     // `x = 1 and x = 2` may be a list, but `x < 1 and x > 2` is a mistake to be shown.
     if phrase.form is :listing and phrase.set.is_empty() {
@@ -205,11 +200,11 @@ fn Reader.piece(edit self) -> Phrase {
   @require_variable()
   @at += 1
   first = @at
-  set = @whole_set().set
+  set = @whole_set()
 
   // `x ∈ ℝ` only says what kind of number x is.
   is_just_real = @at == first + 1 and @tokens[first].kind is :everything
-  Phrase { set, form: if is_just_real { :other } else { :listing } }
+  set.as_membership(if is_just_real { :other } else { :listing })
 }
 
 // What comes after `x ∈`, which is all the sets that are joined by signs and not by words.
@@ -221,10 +216,12 @@ fn Reader.whole_set(edit self) -> Phrase {
       after = @union_of_sets()
       phrase = @united(phrase, joiner, after)
     } else if @peek() is :without | :minus and (@is_set_next(1) or @is_value_next(1)) {
-      phrase = phrase.without(@removal())
+      removed = @removal()
 
       // A condition, as in `x ∈ ℝ \ {1} and x > 0`, can't be more of the set.
-      if @is_set_next(1) { @end_removal() }
+      could_go_on = @is_set_next(1)
+      if could_go_on { @end_removal() }
+      phrase = phrase.without(removed, could_go_on)
     } else {
       return phrase
     }
@@ -261,15 +258,15 @@ fn Reader.is_set_next(self, ahead: Size = 0) -> Bool {
 fn Reader.plain_piece(edit self) -> Phrase {
   max_depth 400  // This keeps the stack from overflowing.
 
-  if @eat(:everything) { return Phrase.bare(NumberSet.everything()) }
-  if @eat(:nothing) { return Phrase.bare(NumberSet.of_points([])) }
-  if @eat(:open_curly) { return Phrase.bare(@rest_of_braces()) }
-  if @peek() is :open_square | :close_square { return Phrase.bare(@interval()) }
+  if @eat(:everything) { return Phrase.of_set(NumberSet.everything()) }
+  if @eat(:nothing) { return Phrase.of_set(NumberSet.of_points([])) }
+  if @eat(:open_curly) { return @rest_of_braces() }
+  if @peek() is :open_square | :close_square { return Phrase.of_set(@interval()) }
 
   // A parenthesis may start (1 + √5)/2 < x, or (1, 2), or (x < 1 or x > 2).
   value = @scan_value()
   if @peek() is not :open_round or value.depth == 0 { return @condition() }
-  if value.depth == 1 and @peek(value.size) is :comma { return Phrase.bare(@interval()) }
+  if value.depth == 1 and @peek(value.size) is :comma { return Phrase.of_set(@interval()) }
 
   @at += 1
   phrase = @union()
@@ -277,8 +274,8 @@ fn Reader.plain_piece(edit self) -> Phrase {
   phrase.in_parentheses()
 }
 
-fn Reader.rest_of_braces(edit self) -> NumberSet {
-  if @eat(:close_curly) { return NumberSet.of_points([]) }
+fn Reader.rest_of_braces(edit self) -> Phrase {
+  if @eat(:close_curly) { return Phrase.of_set(NumberSet.of_points([])) }
 
   if @peek() is :letter(_) and @peek(1) is :bar | :colon {
     @require_variable()
@@ -286,10 +283,10 @@ fn Reader.rest_of_braces(edit self) -> NumberSet {
   }
 
   // The first part of {x ∈ ℝ | x > 0} is a set too.
-  var set = if @is_value_next() { @values() } else { @union().set }
-  if @eat(:bar) or @eat(:colon) { set = set.intersection(@union().set) }
+  var phrase = if @is_value_next() { Phrase.of_set(@values()) } else { @union() }
+  if @eat(:bar) or @eat(:colon) { phrase = phrase.intersection(@union()) }
   @require_next(:close_curly, "a closing }")
-  set
+  phrase.in_braces()
 }
 
 // An open end may also be written with a bracket that faces out, as in ]1, 2[.
@@ -313,37 +310,32 @@ fn Reader.interval(edit self) -> NumberSet {
   low.ray(from).intersection(high.ray(to))
 }
 
+// The variable has to stand alone, so that the inequality isn't an answer to itself.
 fn Reader.condition(edit self) -> Phrase {
   first = @at
-  set = @allowed_numbers()
-  signs = @tokens[first..@at].map(token => token.kind).filter(kind => kind is :relation(_))
-  if signs.has(:relation(:equal)) { return Phrase { set, form: :listing } }
-  if signs.any(sign => sign is not :relation(:unequal)) { return Phrase { set, form: :other } }
-
-  left_out = set.line.points.map(number => LeftOut { number, token: first })
-  Phrase { set, form: :exclusion, left_out }
-}
-
-// The variable has to stand alone, so that the inequality isn't an answer to itself.
-fn Reader.allowed_numbers(edit self) -> NumberSet {
-  var set = NumberSet.everything()
-  has_left_side = @peek() is not :letter(_)
-  if has_left_side {
+  var set = NumberSet.everything(), relations = List<Relation>()
+  if @peek() is not :letter(_) {
     if @scan_value().size == 0 { fail @misread("I expected an interval, such as (1, 2]") }
 
     left = @bound()
     relation = @relation()
     set = NumberSet(left.points(), x => relation.allows(left.compare(x)))
+    relations.push(relation)
   }
 
   @require_variable()
-  if has_left_side and @peek() is not :relation(_) { return set }
+  if relations.is_empty() or @peek() is :relation(_) {
+    relation = @relation()
+    set = set.intersection(match relation {
+      :equal => @values()
+      :unequal => NumberSet.everything().without(@values())
+      else => @bound().ray(relation)
+    })
 
-  set.intersection(match @relation() {
-    :equal => @values()
-    :unequal => NumberSet.everything().without(@values())
-    relation => @bound().ray(relation)
-  })
+    relations.push(relation)
+  }
+
+  Phrase.of_condition(set, relations, first)
 }
 
 fn Reader.relation(edit self) -> Relation {

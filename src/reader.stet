@@ -18,8 +18,6 @@ type Reader {
   comparisons: List<Comparison> = [],  // Those of an inequality that have been read so far.
   bars: Bars = Bars {},
   plus_minus: Kind = :plus_minus,  // What ± is being read as.
-  // The tokens that might join more on to what an answer leaves out.
-  removal_ends: List<Size> = [],
 }
 
 // A step is read with its problem's variable, and can't have another.

@@ -189,6 +189,13 @@ test "any of the sets after a removal could be more to leave out" {
   expect reading(each("", "x ∈ ") + `(0, 5) \ {1} U {7} U {2}`).contains("left out too?")
 }
 
+test "a removal ends at a bracket, or at a condition after x ∈" {
+  expect answer(
+    each(`((0, 5) \ {1}) U {2}`, `{x ∈ (0, 5) \ {1}} U {2}`, `x ∈ (0, 5) \ {1} or x = 2`)
+  ) == "(0, 1) ∪ (1, 5)"
+  expect reading(`x > 1 and x ∈ (0, 5) \ {1} or (2, 9)`).contains("left out too?")
+}
+
 test "a minus that could subtract or leave out is asked about" {
   expect answer("R - 1 - 2") fails Misread { at: 6, .. }
   expect answer(each("R - (1 - 2)", `R - {1 - 2}`, "R - -1", "R - 2*-1/2", "R except 1 - 2"))
@@ -369,6 +376,12 @@ test "a comma before an overlapping set is asked about after any condition" {
       `{x | x != 1, [0, 3]}`,
     )
   ) == `does this comma mean "and" or "or"? Write the word`
+}
+
+test "a condition in braces or in a removal counts after a comma, and not before one" {
+  set = each(`{x | 1 < x <= 3}`, `((1, 5) \ x > 3)`)
+  expect reading("(0, 2), {set}").contains("comma")
+  expect answer("{set}, (0, 2)") == "(0, 3]"
 }
 
 test "any other comma before a set means or" {
