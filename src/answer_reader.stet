@@ -3,6 +3,7 @@ part of reader
 
 import ./number_set { NumberSet }
 import ./phrase { Phrase }
+import ./questions
 import ./relation { Relation }
 import ./sign { Sign }
 
@@ -70,98 +71,46 @@ fn ends_a_part(kind: Kind) -> Bool {
 fn Reader.union(edit self) -> Phrase {
   var phrase = @conjunction()
   loop {
-    joiner = @at
+    joiner = @tokens[@at]
     if @eat(:union) or @eat(:logical_or) {
-      after = @conjunction()
-      phrase = @united(phrase, joiner, after)
+      phrase = either(phrase, joiner, @conjunction())
     } else if @peek() is :except | :without | :minus {
       phrase = phrase.without(@removal(), could_go_on: true)
-      @end_removal()
+      questions.check_and_after_removal(phrase, @tokens[@at])
+    } else if @is_exclusion_next() {
+      // A comma means "and" in `x > 0, x ≠ 2`, and "or" in `x < 1, x > 3`.
+      @at += 1
+      phrase = @rest_of_conjunction(phrase.intersection(@united_sets()))
     } else if @eat(:comma) {
-      phrase = @after_comma(phrase)
+      after = @conjunction()
+      questions.check_comma(phrase, joiner, after)
+      phrase = either(phrase, joiner, after)
     } else {
       return phrase
     }
   }
 }
 
-// A comma means "and" in `x > 0, x ≠ 2`, and "or" in `x < 1, x > 3`.
-fn Reader.after_comma(edit self, take before: Phrase) -> Phrase {
-  first = @at
-  if @peek() is :letter(_) and @peek(1) is :relation(:unequal) {
-    return @rest_of_conjunction(before.intersection(@united_sets()))
-  }
-
-  after = @conjunction()
-  could_be_and = after.conditions is not :absent or before.conditions is :outright
-  if could_be_and and before.overlaps(after) {
-    fail @misread_at(first - 1, "does this comma mean \"and\" or \"or\"? Write the word")
-  }
-
-  @united(before, first - 1, after)
+fn either(take before: Phrase, joiner: Token, after: Phrase) -> Phrase {
+  questions.check_or_after_removal(before, joiner, after)
+  questions.check_exclusions(before, after)
+  before.union(after)
 }
-
-const unclear_minus: Str =
-  `is this minus part of the number, or a removal? Write U before it, or \ in its place`
 
 // Reads the word or the sign for a removal, and returns what it leaves out.
 fn Reader.removal(edit self) -> Phrase {
   sign = @at
-  is_minus = @peek() is :minus
   @at += 1
-  if not @is_value_next() {
-    // In `(-∞, -5) -3 < x < 0`, a U may have been forgotten.
-    could_be_sign = is_minus and @scan_value().is_whole_value()
-    removed = @piece()
-    if could_be_sign { fail @misread_at(sign, unclear_minus) }
-    return removed
+  if @is_value_next() {
+    numbers = @values()
+    questions.check_removed_numbers(@tokens[sign], @tokens[sign + 1..@at])
+    return Phrase.of_set(numbers)
   }
 
-  points = @values()
-  if is_minus and @subtraction_since(sign) is some(minus) {
-    fail @misread_at(
-      minus,
-      `does this minus subtract, or leave out another number? Use braces, as in R - {1, 2}`,
-    )
-  }
-
-  Phrase.of_set(points)
-}
-
-// The first minus after this token that follows a number, and isn't inside parentheses.
-fn Reader.subtraction_since(self, token: Size) -> Size? {
-  var depth = 0
-  for at in token + 1..@at {
-    follows_number = @tokens[at - 1].kind is :number(_) | :superscript(_) | :close_round | :bar
-    match @tokens[at].kind {
-      :open_round => depth += 1
-      :close_round => depth -= 1
-      :minus if depth == 0 and follows_number => return at
-      else => {}
-    }
-  }
-
-  none
-}
-
-const unclear_removal: Str =
-  `is what follows left out too? Use brackets, as in R \ {1, 2} or (R \ [0, 5]) U {2}`
-
-// `R except x > 0 and x < 5` has two readings.
-fn Reader.end_removal(self) {
-  if @peek() is :logical_and | :intersection { fail @misread(unclear_removal) }
-}
-
-// So has `R \ {1} U {2}`. But in `(0, 5) \ {1} U {7}` there's no 7 to leave out, so it's added.
-fn Reader.united(self, take before: Phrase, joiner: Size, after: Phrase) -> Phrase {
-  if before.ends_in_removal and before.overlaps(after) { fail @misread_at(joiner, unclear_removal) }
-
-  // In `x < 2 or x > 3 and x ≠ 0`, the 0 may be meant to be left out of both sides.
-  if (before.exclusion_from(after) else after.exclusion_from(before)) is some(token) {
-    fail @misread_at(token, "does this apply to the whole answer? Add parentheses")
-  }
-
-  before.union(after)
+  starts_with_bound = @scan_value().is_whole_value()
+  removed = @piece()
+  if starts_with_bound { questions.check_sign_before_bound(@tokens[sign]) }
+  removed
 }
 
 fn Reader.conjunction(edit self) -> Phrase { @rest_of_conjunction(@united_sets()) }
@@ -171,11 +120,7 @@ fn Reader.rest_of_conjunction(edit self, take first: Phrase) -> Phrase {
   while @eat(:logical_and) {
     word = @at - 1
     phrase = phrase.joined_by_and(@united_sets())
-
-    // `x = 1 and x = 2` may be a list, but `x < 1 and x > 2` is a mistake to be shown.
-    if phrase.form is :listing and phrase.set.is_empty() {
-      fail @misread_at(word, `these have no number in common. Write "or" to list them all`)
-    }
+    questions.check_and(@tokens[word], phrase)
   }
 
   phrase
@@ -211,17 +156,15 @@ fn Reader.piece(edit self) -> Phrase {
 fn Reader.whole_set(edit self) -> Phrase {
   var phrase = @union_of_sets()
   loop {
-    joiner = @at
+    joiner = @tokens[@at]
     if @eat_before_set(:union) {
-      after = @union_of_sets()
-      phrase = @united(phrase, joiner, after)
+      phrase = either(phrase, joiner, @union_of_sets())
     } else if @peek() is :without | :minus and (@is_set_next(1) or @is_value_next(1)) {
       removed = @removal()
 
       // A condition, as in `x ∈ ℝ \ {1} and x > 0`, can't be more of the set.
-      could_go_on = @is_set_next(1)
-      if could_go_on { @end_removal() }
-      phrase = phrase.without(removed, could_go_on)
+      phrase = phrase.without(removed, could_go_on: @is_set_next(1))
+      questions.check_and_after_removal(phrase, @tokens[@at])
     } else {
       return phrase
     }
@@ -335,7 +278,7 @@ fn Reader.condition(edit self) -> Phrase {
     relations.push(relation)
   }
 
-  Phrase.of_condition(set, relations, first)
+  Phrase.of_condition(set, relations, @tokens[first].start)
 }
 
 fn Reader.relation(edit self) -> Relation {
@@ -371,13 +314,7 @@ fn Reader.values(edit self) -> NumberSet {
 
 fn Reader.number(edit self) -> Real {
   first = @at
-  ahead = @tokens[first..first + @scan_value().size]
-  if ahead.count(token => token.kind is :plus_minus) > 1 {
-    fail @misread(
-      "does each ± in this number take the same sign? List the numbers, with one ± at most in each"
-    )
-  }
-
+  questions.check_plus_minus(@tokens[first..first + @scan_value().size])
   @constant(@side().expression, first, "an endpoint")
 }
 

@@ -1,5 +1,5 @@
 // A stretch of an answer: the set that it stands for, and enough about how it was written to tell
-// whether the words beside it are clear.
+// whether the words beside it are clear. questions.stet asks if they aren't.
 import ./number_set { NumberSet }
 import ./real { Real }
 import ./relation { Relation }
@@ -39,8 +39,9 @@ fn Conditions.enclosed(self) -> Conditions {
   if self is :absent { :absent } else { :inside_sets }
 }
 
-// A number that the `x ≠ …` at this token leaves out, and whether an `and` has joined that on.
-pub data LeftOut { number: Real, token: Size, is_joined_on: Bool = false }
+// A number that the `x ≠ …` at this byte offset leaves out, and whether an `and` has joined that
+// on.
+pub data LeftOut { number: Real, at: Size, is_joined_on: Bool = false }
 
 pub data Phrase {
   set: NumberSet,
@@ -55,10 +56,10 @@ pub fn Phrase.of_set(take set: NumberSet) -> Phrase {
   Phrase { set, form: :listing, conditions: :absent }
 }
 
-// The condition that begins at this token, with its one or two relations.
-pub fn Phrase.of_condition(take set: NumberSet, relations: [Relation], token: Size) -> Phrase {
+// The condition that begins at this byte offset, with its one or two relations.
+pub fn Phrase.of_condition(take set: NumberSet, relations: [Relation], at: Size) -> Phrase {
   if relations.all(relation => relation is :unequal) {
-    left_out = set.line.points.map(number => LeftOut { number, token })
+    left_out = set.line.points.map(number => LeftOut { number, at })
     return Phrase { set, form: :exclusion, conditions: :outright, left_out }
   }
 
@@ -120,7 +121,7 @@ pub fn Phrase.in_parentheses(take self) -> Phrase {
 
 pub fn Phrase.overlaps(self, other: Phrase) -> Bool { not @set.intersection(other.set).is_empty() }
 
-// The token of an `x ≠ …` that's joined on by `and`, and leaves out a number of the other phrase.
+// The offset of an `x ≠ …` that's joined on by `and`, and leaves out a number of the other phrase.
 pub fn Phrase.exclusion_from(self, other: Phrase) -> Size? {
-  @left_out.first_where(left => left.is_joined_on and other.set.has(left.number))?.token
+  @left_out.first_where(left => left.is_joined_on and other.set.has(left.number))?.at
 }
