@@ -1,4 +1,21 @@
 // Reads the learner's answer, which may mix intervals, lists of numbers and conditions like x > 2.
+// Each rule of its grammar is a method below. A * repeats, and a ? makes a part optional.
+//
+//   answer       = number | alternatives
+//   alternatives = conjunction (("or" | "∪" | ",") conjunction | ("except" | "\" | "-") removal)*
+//   conjunction  = union ("and" union)*
+//   union        = intersection ("∪" intersection)*
+//   intersection = piece ("∩" piece)*
+//   piece        = membership | primary
+//   membership   = x "∈" union ("∪" union | ("\" | "-") removal)*
+//   removal      = values | piece
+//   primary      = "ℝ" | "∅" | braces | interval | condition | "(" alternatives ")"
+//   braces       = "{" "}" | "{" (x ":")? (values | alternatives) (":" alternatives)? "}"
+//   interval     = ("(" | "[" | "]") bound "," bound (")" | "]" | "[")
+//   condition    = bound relation x (relation right_side)? | x relation right_side
+//   right_side   = values, after = or ≠, and otherwise bound
+//
+// Some answers fit the grammar and could still mean two things. questions.stet asks about those.
 part of reader
 
 import ./number_set { NumberSet }
@@ -12,7 +29,7 @@ pub fn read_answer(text: Str, variable: Char) -> NumberSet {
     tokens.split(text).map(token => Token { ..token, kind: in_answer(token.kind, variable) })
   var reader = Reader { text, tokens: without_declarations(symbols, variable), variable }
   is_one_value = reader.is_value_next() and reader.peek(reader.scan_value().size) is :end
-  set = if is_one_value { reader.values() } else { reader.union().set }
+  set = if is_one_value { reader.values() } else { reader.alternatives().set }
   reader.require_next(:end, "U or the end of the answer")
   set
 }
@@ -67,24 +84,24 @@ fn ends_a_part(kind: Kind) -> Bool {
     or kind is :logical_or | :union | :logical_and
 }
 
-// Unions and removals go from left to right, so a removal applies to all that came before it.
-fn Reader.union(edit self) -> Phrase {
+// These go from left to right, so a removal applies to all that came before it.
+fn Reader.alternatives(edit self) -> Phrase {
   var phrase = @conjunction()
   loop {
     joiner = @tokens[@at]
     if @eat(:union) or @eat(:logical_or) {
       phrase = either(phrase, joiner, @conjunction())
-    } else if @peek() is :except | :without | :minus {
-      phrase = phrase.without(@removal(), could_go_on: true)
-      questions.check_and_after_removal(phrase, @tokens[@at])
     } else if @is_exclusion_next() {
       // A comma means "and" in `x > 0, x ≠ 2`, and "or" in `x < 1, x > 3`.
       @at += 1
-      phrase = @rest_of_conjunction(phrase.intersection(@united_sets()))
+      phrase = @rest_of_conjunction(phrase.intersection(@union(:answer)))
     } else if @eat(:comma) {
       after = @conjunction()
       questions.check_comma(phrase, joiner, after)
       phrase = either(phrase, joiner, after)
+    } else if @eat(:except) or @eat(:without) or @eat(:minus) {
+      phrase = phrase.without(@removal(joiner), could_go_on: true)
+      questions.check_and_after_removal(phrase, @tokens[@at])
     } else {
       return phrase
     }
@@ -97,113 +114,97 @@ fn either(take before: Phrase, joiner: Token, after: Phrase) -> Phrase {
   before.union(after)
 }
 
-// Reads the word or the sign for a removal, and returns what it leaves out.
-fn Reader.removal(edit self) -> Phrase {
-  sign = @at
-  @at += 1
-  if @is_value_next() {
-    numbers = @values()
-    questions.check_removed_numbers(@tokens[sign], @tokens[sign + 1..@at])
-    return Phrase.of_set(numbers)
-  }
-
-  starts_with_bound = @scan_value().is_whole_value()
-  removed = @piece()
-  if starts_with_bound { questions.check_sign_before_bound(@tokens[sign]) }
-  removed
-}
-
-fn Reader.conjunction(edit self) -> Phrase { @rest_of_conjunction(@united_sets()) }
+fn Reader.conjunction(edit self) -> Phrase { @rest_of_conjunction(@union(:answer)) }
 
 fn Reader.rest_of_conjunction(edit self, take first: Phrase) -> Phrase {
   var phrase = first
   while @eat(:logical_and) {
-    word = @at - 1
-    phrase = phrase.joined_by_and(@united_sets())
-    questions.check_and(@tokens[word], phrase)
+    word = @tokens[@at - 1]
+    phrase = phrase.joined_by_and(@union(:answer))
+    questions.check_and(word, phrase)
   }
 
   phrase
 }
 
-// In `A ∪ B and x ≠ 1`, the `and` applies to the whole of A ∪ B. After a condition, ∪ is just "or".
-fn Reader.united_sets(edit self) -> Phrase {
-  starts_with_set = @is_set_next()
-  var phrase = @intersection()
-  while starts_with_set and @eat_before_set(:union) { phrase = phrase.union(@intersection()) }
+// What a union or an intersection is part of.
+type Scope =
+  | answer
+  | membership  // It's after `x ∈`, so it ends at a sign that no set follows.
+
+// Only sets are joined here, so the `and` in `A ∪ B and x ≠ 1` applies to all of A ∪ B. A ∪ beside
+// a condition is just "or", and is left for `alternatives`.
+fn Reader.union(edit self, scope: Scope) -> Phrase {
+  is_set = scope is :membership or @is_set_next()
+  var phrase = @intersection(scope)
+  while is_set and @eat_before_set(:union) { phrase = phrase.union(@intersection(scope)) }
   phrase
 }
 
-fn Reader.intersection(edit self) -> Phrase {
-  var phrase = @piece()
-  while @eat(:intersection) { phrase = phrase.intersection(@piece()) }
+fn Reader.intersection(edit self, scope: Scope) -> Phrase {
+  var phrase = @piece(scope)
+  while @peek() is :intersection and (scope is :answer or @is_set_next(1)) {
+    @at += 1
+    phrase = phrase.intersection(@piece(scope))
+  }
+
   phrase
 }
 
-fn Reader.piece(edit self) -> Phrase {
-  if not (@peek() is :letter(_) and @peek(1) is :member) { return @plain_piece() }
+// One `x ∈` can't come straight after another.
+fn Reader.piece(edit self, scope: Scope) -> Phrase {
+  is_membership = scope is :answer and @peek() is :letter(_) and @peek(1) is :member
+  if is_membership { @membership() } else { @primary() }
+}
+
+// `x ∈` takes in all the sets that are joined by signs, and not by words.
+fn Reader.membership(edit self) -> Phrase {
   @require_variable()
   @at += 1
   first = @at
-  set = @whole_set()
-
-  // `x ∈ ℝ` only says what kind of number x is.
-  is_just_real = @at == first + 1 and @tokens[first].kind is :everything
-  set.as_membership(if is_just_real { :other } else { :listing })
-}
-
-// What comes after `x ∈`, which is all the sets that are joined by signs and not by words.
-fn Reader.whole_set(edit self) -> Phrase {
-  var phrase = @union_of_sets()
+  var phrase = @union(:membership)
   loop {
     joiner = @tokens[@at]
     if @eat_before_set(:union) {
-      phrase = either(phrase, joiner, @union_of_sets())
-    } else if @peek() is :without | :minus and (@is_set_next(1) or @is_value_next(1)) {
-      removed = @removal()
+      phrase = either(phrase, joiner, @union(:membership))
+    } else if joiner.kind is :without | :minus and (@is_set_next(1) or @is_value_next(1)) {
+      @at += 1
+      removed = @removal(joiner)
 
       // A condition, as in `x ∈ ℝ \ {1} and x > 0`, can't be more of the set.
       phrase = phrase.without(removed, could_go_on: @is_set_next(1))
       questions.check_and_after_removal(phrase, @tokens[@at])
     } else {
-      return phrase
+      break
     }
   }
+
+  // `x ∈ ℝ` only says what kind of number x is.
+  is_just_real = @at == first + 1 and @tokens[first].kind is :everything
+  phrase.as_membership(if is_just_real { :other } else { :listing })
 }
 
-fn Reader.union_of_sets(edit self) -> Phrase {
-  var phrase = @overlap_of_sets()
-  while @eat_before_set(:union) { phrase = phrase.union(@overlap_of_sets()) }
-  phrase
-}
-
-fn Reader.overlap_of_sets(edit self) -> Phrase {
-  var phrase = @plain_piece()
-  while @eat_before_set(:intersection) { phrase = phrase.intersection(@plain_piece()) }
-  phrase
-}
-
-// Takes a ∪ or a ∩ if a set comes after it.
-fn Reader.eat_before_set(edit self, kind: Kind) -> Bool {
-  @peek() == kind and @is_set_next(1) and @eat(kind)
-}
-
-// Whether a set comes next, and not a condition or a number.
-fn Reader.is_set_next(self, ahead: Size = 0) -> Bool {
-  value = @scan_value(ahead)
-  match @peek(ahead + value.size) {
-    :open_square | :close_square | :open_curly | :everything | :nothing => true
-    :comma => value.depth > 0
-    else => false
+// What's left out by the word or the sign that was just read.
+fn Reader.removal(edit self, sign: Token) -> Phrase {
+  first = @at
+  if @is_value_next() {
+    numbers = @values()
+    questions.check_removed_numbers(sign, @tokens[first..@at])
+    return Phrase.of_set(numbers)
   }
+
+  starts_with_bound = @scan_value().is_whole_value()
+  removed = @piece(:answer)
+  if starts_with_bound { questions.check_sign_before_bound(sign) }
+  removed
 }
 
-fn Reader.plain_piece(edit self) -> Phrase {
+fn Reader.primary(edit self) -> Phrase {
   max_depth 400  // This keeps the stack from overflowing.
 
   if @eat(:everything) { return Phrase.of_set(NumberSet.everything()) }
   if @eat(:nothing) { return Phrase.of_set(NumberSet.of_points([])) }
-  if @eat(:open_curly) { return @rest_of_braces() }
+  if @peek() is :open_curly { return @braces() }
   if @peek() is :open_square | :close_square { return Phrase.of_set(@interval()) }
 
   // A parenthesis may start (1 + √5)/2 < x, or (1, 2), or (x < 1 or x > 2).
@@ -212,12 +213,14 @@ fn Reader.plain_piece(edit self) -> Phrase {
   if value.depth == 1 and @peek(value.size) is :comma { return Phrase.of_set(@interval()) }
 
   @at += 1
-  phrase = @union()
+  phrase = @alternatives()
   @require_next(:close_round, "a closing )")
   phrase.in_parentheses()
 }
 
-fn Reader.rest_of_braces(edit self) -> Phrase {
+// A bar can stand for the colon.
+fn Reader.braces(edit self) -> Phrase {
+  @at += 1
   if @eat(:close_curly) { return Phrase.of_set(NumberSet.of_points([])) }
 
   if @peek() is :letter(_) and @peek(1) is :bar | :colon {
@@ -226,8 +229,8 @@ fn Reader.rest_of_braces(edit self) -> Phrase {
   }
 
   // The first part of {x ∈ ℝ | x > 0} is a set too.
-  var phrase = if @is_value_next() { Phrase.of_set(@values()) } else { @union() }
-  if @eat(:bar) or @eat(:colon) { phrase = phrase.intersection(@union()) }
+  var phrase = if @is_value_next() { Phrase.of_set(@values()) } else { @alternatives() }
+  if @eat(:bar) or @eat(:colon) { phrase = phrase.intersection(@alternatives()) }
   @require_next(:close_curly, "a closing }")
   phrase.in_braces()
 }
@@ -269,16 +272,20 @@ fn Reader.condition(edit self) -> Phrase {
   @require_variable()
   if relations.is_empty() or @peek() is :relation(_) {
     relation = @relation()
-    set = set.intersection(match relation {
-      :equal => @values()
-      :unequal => NumberSet.everything().without(@values())
-      else => @bound().ray(relation)
-    })
-
+    set = set.intersection(@right_side(relation))
     relations.push(relation)
   }
 
   Phrase.of_condition(set, relations, @tokens[first].start)
+}
+
+// The numbers that stand in this relation to what comes next.
+fn Reader.right_side(edit self, relation: Relation) -> NumberSet {
+  match relation {
+    :equal => @values()
+    :unequal => NumberSet.everything().without(@values())
+    else => @bound().ray(relation)
+  }
 }
 
 fn Reader.relation(edit self) -> Relation {
@@ -290,6 +297,21 @@ fn Reader.relation(edit self) -> Relation {
 fn Reader.require_variable(edit self) {
   variable = @variable else panic("an answer is read with its inequality's variable")
   @require_next(:letter(variable), "{variable} by itself")
+}
+
+// Takes this sign if a set comes after it.
+fn Reader.eat_before_set(edit self, kind: Kind) -> Bool {
+  @peek() == kind and @is_set_next(1) and @eat(kind)
+}
+
+// Whether a set comes next, and not a condition or a number.
+fn Reader.is_set_next(self, ahead: Size = 0) -> Bool {
+  value = @scan_value(ahead)
+  match @peek(ahead + value.size) {
+    :open_square | :close_square | :open_curly | :everything | :nothing => true
+    :comma => value.depth > 0
+    else => false
+  }
 }
 
 // One or more numbers, as in `1, 2 and 3` or `(1 ± √5)/2`.
