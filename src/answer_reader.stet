@@ -15,73 +15,22 @@
 //   condition    = bound relation x (relation right_side)? | x relation right_side
 //   right_side   = values, after = or ≠, and otherwise bound
 //
-// Some answers fit the grammar and could still mean two things. questions.stet asks about those.
+// The rules for values, a bound and a number are in answer_numbers.stet. Some answers fit the
+// grammar and could still mean two things, and questions.stet asks about those.
 part of reader
 
+import ./answer_tokens
 import ./number_set { NumberSet }
 import ./phrase { Phrase }
 import ./questions
 import ./relation { Relation }
-import ./sign { Sign }
 
 pub fn read_answer(text: Str, variable: Char) -> NumberSet {
-  symbols =
-    tokens.split(text).map(token => Token { ..token, kind: in_answer(token.kind, variable) })
-  var reader = Reader { text, tokens: without_declarations(symbols, variable), variable }
+  var reader = Reader { text, tokens: answer_tokens.split(text, variable), variable }
   is_one_value = reader.is_value_next() and reader.peek(reader.scan_value().size) is :end
   set = if is_one_value { reader.values() } else { reader.alternatives().set }
   reader.require_next(:end, "U or the end of the answer")
   set
-}
-
-fn in_answer(kind: Kind, variable: Char) -> Kind {
-  match kind {
-    :letter(letter) if letter == variable => kind
-    :letter('U' | 'u') => :union
-    :letter('R') => :everything
-    else => kind
-  }
-}
-
-// Set off by a comma, `x ∈ ℝ` only declares what kind of number x is. It's dropped with its comma
-// before anything is read, so that the rest means just what it would have meant alone.
-fn without_declarations(symbols: [Token], variable: Char) -> List<Token> {
-  declaration: List<Kind> = [:letter(variable), :member, :everything]
-  kinds = symbols.map(token => token.kind)
-  var kept = List<Token>(), at: Size = 0
-  while at < symbols.size {
-    if kinds[at..].first_items(3) == declaration {
-      before = kept.last()?.kind
-      after = kinds[at + 3]
-      if before is some(:comma) and ends_a_part(after) {
-        _ = kept.pop()
-        at += 3
-        continue
-      }
-
-      // A stray comma mustn't turn {x ∈ ℝ,} into the empty set.
-      if starts_a_list(before) and after is :comma and kinds[at + 4] is not :close_curly {
-        at += 4
-        continue
-      }
-    }
-
-    kept.push(symbols[at])
-    at += 1
-  }
-
-  kept
-}
-
-// None stands for the start of the answer.
-fn starts_a_list(kind: Kind?) -> Bool {
-  kind is none | some(:open_round | :open_square | :open_curly | :bar | :colon)
-}
-
-// A removal or a ∩ doesn't, since it makes ℝ the start of a smaller set.
-fn ends_a_part(kind: Kind) -> Bool {
-  kind is :comma | :close_round | :close_square | :close_curly | :bar | :colon | :end
-    or kind is :logical_or | :union | :logical_and
 }
 
 // These go from left to right, so a removal applies to all that came before it.
@@ -312,84 +261,4 @@ fn Reader.is_set_next(self, ahead: Size = 0) -> Bool {
     :comma => value.depth > 0
     else => false
   }
-}
-
-// One or more numbers, as in `1, 2 and 3` or `(1 ± √5)/2`.
-fn Reader.values(edit self) -> NumberSet {
-  var points = List<Real>()
-  loop {
-    first = @at
-    for sign in [Kind.plus, Kind.minus] {
-      @at = first
-      @plus_minus = sign
-      points.push(@number())
-    }
-
-    @plus_minus = :plus_minus
-    is_joined = @peek() is :comma | :union | :intersection | :logical_or | :logical_and
-    if not (is_joined and @is_value_next(1)) { break }
-    @at += 1
-  }
-
-  NumberSet.of_points(points)
-}
-
-fn Reader.number(edit self) -> Real {
-  first = @at
-  questions.check_plus_minus(@tokens[first..first + @scan_value().size])
-  @constant(@side().expression, first, "an endpoint")
-}
-
-// How many of the next tokens could belong to one value, and how many parentheses they leave open.
-data Lookahead { size: Size, depth: Size }
-
-fn Lookahead.is_whole_value(self) -> Bool { @size > 0 and @depth == 0 }
-
-fn Reader.scan_value(self, ahead: Size = 0) -> Lookahead {
-  var size: Size = 0, depth: Size = 0
-  loop {
-    match @peek(ahead + size) {
-      :open_round => depth += 1
-      :close_round if depth > 0 => depth -= 1
-      :number(_) | :infinity | :superscript(_) | :root | :abs | :bar => {}
-      :plus | :minus | :plus_minus | :times | :divide | :caret => {}
-      else => return Lookahead { size, depth }
-    }
-
-    size += 1
-  }
-}
-
-// Whether a number comes next, and isn't the start of an interval or a condition.
-fn Reader.is_value_next(self, ahead: Size = 0) -> Bool {
-  value = @scan_value(ahead)
-  value.is_whole_value() and @peek(ahead + value.size) is not :relation(_)
-}
-
-type Bound = finite(Real) | infinite(Sign)
-
-fn Reader.bound(edit self) -> Bound {
-  if @eat(:infinity) { return :infinite(:positive) }
-  if @peek() is not :plus | :minus or @peek(1) is not :infinity { return :finite(@number()) }
-
-  sign: Sign = if @peek() is :minus { :negative } else { :positive }
-  @at += 2
-  :infinite(sign)
-}
-
-fn Bound.points(self) -> List<Real> {
-  if self is :finite(point) { [point] } else { [] }
-}
-
-// The sign of this bound minus x.
-fn Bound.compare(self, x: Real) -> Sign {
-  match self {
-    :finite(point) => point.compare(x)
-    :infinite(sign) => sign
-  }
-}
-
-// The numbers that stand in this relation to the bound.
-fn Bound.ray(self, relation: Relation) -> NumberSet {
-  NumberSet(@points(), x => relation.allows(@compare(x).times(:negative)))
 }

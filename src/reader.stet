@@ -1,8 +1,9 @@
 // Reads expressions and inequalities.
-part answer_reader
+part answer_reader, answer_numbers
 
 import ./inequality { Comparison, Expression, Inequality, Logic, Side }
 import ./real { Real }
+import ./sign { Sign }
 import ./tokens { Kind, Misread, Token }
 
 const max_exponent = 1000  // The owner set this limit, for either sign.
@@ -17,7 +18,7 @@ type Reader {
   variable: Char?,                     // In an inequality, this is the first letter that was read.
   comparisons: List<Comparison> = [],  // Those of an inequality that have been read so far.
   bars: Bars = Bars {},
-  plus_minus: Kind = :plus_minus,  // What ± is being read as.
+  plus_minus: Sign? = none,  // What a ± stands for, where one is allowed.
 }
 
 // A step is read with its problem's variable, and can't have another.
@@ -33,9 +34,16 @@ pub fn read_inequality(text: Str, variable: Char? = none) -> Inequality {
   }
 }
 
-fn Reader.peek(self, ahead: Size = 0) -> Kind {
-  kind = @tokens.get(@at + ahead)?.kind else :end
-  if kind is :plus_minus { @plus_minus } else { kind }
+fn Reader.peek(self, ahead: Size = 0) -> Kind { @tokens.get(@at + ahead)?.kind else :end }
+
+// The sign that a +, a - or a ± stands for, and none for any other token.
+fn Reader.peek_sign(self, ahead: Size = 0) -> Sign? {
+  match @peek(ahead) {
+    :plus => :positive
+    :minus => :negative
+    :plus_minus => @plus_minus
+    else => none
+  }
 }
 
 fn Reader.eat(edit self, kind: Kind) -> Bool {
@@ -144,7 +152,7 @@ fn Reader.side(edit self) -> Side {
 
 fn Reader.sum(edit self) -> Expression {
   var terms: List<Expression> = [@product()]
-  while @peek() is :plus | :minus { terms.push(@product()) }
+  while @peek_sign() is not none { terms.push(@product()) }
   if terms is [only] { only } else { :sum(terms) }
 }
 
@@ -187,22 +195,22 @@ fn Reader.opens_inner_variable(self) -> Bool {
     and @tokens[@at - 1].kind is :number(_)
     and @peek(1) is :letter(_)
     and @peek(2) is :bar
-    and @peek(3) is :plus | :minus | :bar
+    and (@peek_sign(3) is not none or @peek(3) is :bar)
 }
 
 // Whether an earlier closing bar might have been meant to open, and the next bar to close it, as in
 // |2|x + 1| - 3|.
 fn Reader.could_pair_differently(self) -> Bool {
   @bars.closed.last() != @at - 1 and @bars.closed.any(bar => {
-    @peek(1) is :plus | :minus
+    @peek_sign(1) is not none
       or @tokens[bar + 1].kind is :letter(_) | :open_round | :root | :abs | :bar
   })
 }
 
 fn Reader.signed_factor(edit self) -> Expression {
   var is_negative = false
-  while @peek() is :plus | :minus {
-    if @peek() is :minus { is_negative = not is_negative }
+  while @peek_sign() is some(sign) {
+    if sign is :negative { is_negative = not is_negative }
     @at += 1
   }
 

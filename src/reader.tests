@@ -222,6 +222,13 @@ test "a removal applies to all that's before it, and a comma is never part of a 
   expect answer("x = 1,5") == `{1} ∪ {5}`
 }
 
+test "a ± is a sign wherever + and - are, but only in a list of numbers" {
+  expect answer("x = 1/(2 ± √3)") == `{2 - √3} ∪ {2 + √3}`
+  expect reading("x = (x ± 1)") == "an endpoint can't contain the variable"
+  expect reading("x = |2|(1)| ± 3|").contains("paired in two ways")
+  expect reading(each("x < ±1", "x = ±1 or x < ±2")) == "I expected a number or an expression"
+}
+
 test "a removal of x != is a double negative" { expect answer("all reals except x != 2") == `{2}` }
 
 test "endpoints in other forms" {
