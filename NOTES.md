@@ -74,6 +74,7 @@
   what it adds is split where those of the line before are.
 - With `--decimals`, an interval that the rounded number misses gets the decimal just above or below the
   usual number, with as few places from two up as it takes, and the nearer one if both are in it.
+- A ≈ decimal that's exactly halfway goes up, so square roots that come to -0.0625 get ≈-0.062.
 - If a fraction whose decimal never ends is exactly equal to a side that's written with square roots,
   it gets a ≈ decimal too, even without `--decimals`. Otherwise no number of places would agree.
 

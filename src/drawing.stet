@@ -1,6 +1,7 @@
 // Draws sign charts and number lines.
 import ./cells
 import ./grid { Cell, Row }
+import ./notation
 import ./number_line { NumberLine }
 import ./number_set { NumberSet }
 import ./relation { Relation }
@@ -57,7 +58,7 @@ pub fn number_line(sets: [(Text, NumberSet)]) -> List<Text> {
     List.filled_by(samples.size, cell => if cells.is_point(cell) { "{samples[cell]}" } else { "" })
   if not line.points.is_empty() { rows.push(Row.of_texts("", labels)) }
 
-  decimals = samples.map(x => x.approximation().map(text => "≈{text}") else "")
+  decimals = samples.map(x => notation.approximation(x).map(decimal => "≈{decimal}") else "")
   if decimals.any(text => not text.is_empty()) { rows.push(Row.of_texts("", decimals)) }
 
   grid.draw(rows)

@@ -8,6 +8,7 @@ import ./number_line { NumberLine }
 import ./printed { Row }
 import ./problem_model { Formula, Problem, Statement }
 import ./real { Real }
+import ./rounding
 import ./sign { Sign }
 
 fn with_tool(scene: fn()) { scenarios.run(main, autostart: false, scene) }
@@ -1326,7 +1327,7 @@ test "a line's decimals agree with it, however close its sides are" (seed: u64) 
     (problem_model.pick(edit rng, hard_to_round), problem_model.pick(edit rng, hard_to_round))
   symbol = problem_model.pick(edit rng, problem_model.links).symbol
   end = printed_number("{right} - {added}")
-  rounded = "x {symbol} {end.rounded(rng.below(9))}"
+  rounded = "x {symbol} {rounding.half_away_from_zero(end, rng.below(9)).value()}"
   arguments: List<Text> = ["x + {added} {symbol} {right}", rounded, each(rounded, "R", "∅")]
   with_tool(() => {
     for options in [List<Text>(), ["--decimals"]] {

@@ -1,13 +1,14 @@
-// Tests the learner's answer by putting numbers into her own inequality.
+// Tests the learner's answer by putting numbers into her own inequality, and picks the number that
+// shows each mistake.
 part proofs/marking
 
 import ./cells { Run }
-import ./fraction
 import ./inequality { Inequality }
 import ./notation { Notation }
 import ./number_line { NumberLine }
 import ./number_set { NumberSet }
 import ./real { Real }
+import ./rounding
 import ./solver { Solution }
 import ./value { Value }
 
@@ -76,12 +77,12 @@ fn decimal_near(x: Real, run: Run, shows: fn(Real) -> Bool) -> Real {
 
   var places: Size = 2
   loop {
-    nearest = x.rounded(places)
+    rounded = rounding.half_away_from_zero(x, places)
+    nearest = rounded.value()
     if shows(nearest) { return nearest }
     if run.is_one_point() { return x }
 
-    step = Real.of(x.compare(nearest).value).div(Real.whole(fraction.power_of_ten(places)))
-    other_side = nearest.add(step)
+    other_side = rounded.next(x.compare(nearest)).value()
     if shows(other_side) { return other_side }
     places += 1
   }

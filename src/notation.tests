@@ -2,6 +2,11 @@ import ./problem_model { root_of }
 
 fn over(top: Int, bottom: Int) -> Real { Real.of(top).div(Real.of(bottom)) }
 
+test "only a number with a square root in it has an approximation" {
+  expect approximation(root_of(5).neg()).map(decimal => "{decimal}") == "-2.236"
+  expect approximation(root_of(9)) is none
+}
+
 test "a value is written as a decimal, or is followed by one" {
   (top, bottom, text) = each(
     (0, 1, "0"),
@@ -30,4 +35,11 @@ test "a fraction that equals some square roots is rounded with them, if it has t
     == "1/3 (≈0.333) ≤ {third} (≈0.333)"
   expect Notation.fractions.comparison_text(sixteenth, :less, over(1, 16))
     == "{sixteenth} (≈0.0625) < 1/16"
+}
+
+test "a tie after a ≈ goes up" {
+  one = root_of(1009 * 1009 * 1013).div(root_of(1013).times(1009))
+  tie = over(-1, 16).mul(one)
+  expect Notation.fractions.try_text(tie) == "{tie} (≈-0.062)"
+  expect Notation.fractions.comparison_text(tie, :less, Real.of(7)) == "{tie} (≈-0.062) < 7"
 }

@@ -279,12 +279,6 @@ pub fn Real.floor(self) -> Integer {
 // The nearest whole number. A tie goes up.
 pub fn Real.round(self) -> Integer { @add(Real.of(1).half()).floor() }
 
-// The nearest decimal with this many places. A tie goes away from zero.
-pub fn Real.rounded(self, places: Size) -> Real {
-  scale = Real.whole(fraction.power_of_ten(places))
-  Real.whole(@abs().mul(scale).round()).div(scale).times(@sign().value)
-}
-
 // Returns none for a negative number.
 pub fn Real.sqrt(self) -> Real? {
   claim (result is none) == (@value().sign() < 0)

@@ -76,18 +76,4 @@ test "numbers are written as in a textbook" {
   expect "{root_of(12)}, {root_of(6).neg()}, {Real.of(1).div(root_of(2))}" == "2√3, -√6, √2/2"
   expect "{Real.of(1).sub(root_of(5)).half()}" == "(1 - √5)/2"
   expect "{root(root_of(3).add(Real.of(3))).times(-2)}" == "-2√(3 + √3)"
-  expect root_of(5).neg().approximation() == "-2.236"
-  expect root_of(9).approximation() is none
-}
-
-test "rounding a fraction agrees with whole-number arithmetic" (top: i16, bottom: u8) {
-  if bottom == 0 { return }
-  hundredths = (200 * Int(top).abs() + bottom) / (2 * Int(bottom)) * Int(top).sign()
-  expect Real.of(top).div(Real.of(bottom)).rounded(2).times(100) == Real.of(hundredths)
-}
-
-test "a tie is rounded away from zero, and a square root to the nearest" {
-  eighth = Real.of(1).div(Real.of(8))
-  expect "{eighth.rounded(2)} {eighth.neg().rounded(2)} {eighth.rounded(3)}" == "0.13 -0.13 1/8"
-  expect "{root_of(7).rounded(2)} {root_of(2).neg().rounded(4)}" == "2.65 -1.4142"
 }

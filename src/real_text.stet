@@ -72,15 +72,3 @@ pub fn Real.text_before(self, factors: Str) -> Text {
     else => "{self}·{factors}"  // √2x could be taken for the root of 2x.
   }
 }
-
-// The number rounded to three places, or none for a fraction, which needs no help to be read.
-pub fn Real.approximation(self) -> Text? {
-  if self is :rational(_) { none } else { @to_places(3) }
-}
-
-pub fn Real.to_places(self, places: Size) -> Text { fraction.decimal_text(@digits(places), places) }
-
-// The number rounded to this many places, without its decimal point.
-pub fn Real.digits(self, places: Size) -> Integer {
-  @mul(Real.whole(fraction.power_of_ten(places))).round()
-}
