@@ -209,7 +209,7 @@ stops without showing the solution or the steps that it was working on.
   with plain halving, and questions about interest are timed on the built program.
 - The intervals that you're told you included, left out, lost or added, and that none is missing. The
   proofs cover only the number to try in each.
-- The working above a chart's overall sign: how each absolute value is opened, the line in factors, and
+- All that comes before a chart's overall sign: how each absolute value is opened, the line in factors, and
   each factor's row.
 - All that's printed, including the rounded decimals, and the exit code. For generated problems the
   charts, the number line and the marking are read back from the page, and compared with a model

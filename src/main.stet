@@ -92,7 +92,8 @@ fn read_answer(typed: Str, problem: Inequality) -> NumberSet {
   read("the answer", typed, text => reader.read_answer(text, problem.variable))
 }
 
-fn show(
+// Prints the solution, and the marking of any answer. The outcome says if that answer is wrong.
+fn mark_and_show(
   problem: Inequality,
   solution: solver.Solution,
   answer: NumberSet?,
@@ -108,7 +109,7 @@ fn show(
       }
   }
 
-  var paragraphs = report.working(problem, solution), outcome = Outcome.done
+  var paragraphs = report.charts_and_solution(problem, solution), outcome = Outcome.done
   if answer is some(set) {
     mistakes = marking.mistakes(problem, solution, set, notation)
     paragraphs.push(drawing.number_line([("solution", solution.set), ("yours", set)]))
@@ -135,7 +136,7 @@ fn respond(
       == (attempt.answer is some(set) and not marking.is_right(set, problem))
   }
 
-  marked = show(problem, solution, attempt.answer, notation)
+  marked = mark_and_show(problem, solution, attempt.answer, notation)
   if attempt.steps.is_empty() { return marked }
 
   review = steps.review(problem, solution, attempt.steps, notation)

@@ -1,4 +1,4 @@
-// Words the working and the solution.
+// Words the page: the charts, the solution, and what's said of the learner's answer and steps.
 import ./cases { Opening }
 import ./cells
 import ./drawing
@@ -7,7 +7,7 @@ import ./marking { Mistake }
 import ./notation { Notation }
 import ./number_set { NumberSet }
 import ./real { Real }
-import ./solver { Solution, Working }
+import ./solver { Solution, Part }
 import ./steps { Check, Review, Step }
 
 // Paragraphs, each a list of lines.
@@ -17,14 +17,14 @@ pub fn page(paragraphs: Paragraphs) -> Text {
   paragraphs.filter(lines => not lines.is_empty()).map(lines => lines.join("\n")).join("\n\n")
 }
 
-pub fn working(problem: Inequality, solution: Solution) -> Paragraphs {
+pub fn charts_and_solution(problem: Inequality, solution: Solution) -> Paragraphs {
   var paragraphs = Paragraphs()
-  for at, part in solution.workings {
-    if solution.workings.size == 1 {
+  for at, part in solution.parts {
+    if solution.parts.size == 1 {
       paragraphs.push(["Solve {part.comparison}"])
       paragraphs.append(charts(part, problem.variable))
     } else {
-      paragraphs.push(["Part {at + 1} of {solution.workings.size}: solve {part.comparison}"])
+      paragraphs.push(["Part {at + 1} of {solution.parts.size}: solve {part.comparison}"])
       paragraphs.append(charts(part, problem.variable))
       paragraphs.push(["This part holds on {part.set}."])
     }
@@ -35,7 +35,7 @@ pub fn working(problem: Inequality, solution: Solution) -> Paragraphs {
   paragraphs
 }
 
-fn charts(part: Working, variable: Char) -> Paragraphs {
+fn charts(part: Part, variable: Char) -> Paragraphs {
   var paragraphs = Paragraphs()
   for at, chart in part.charts {
     var heading = List<Text>()
@@ -115,8 +115,12 @@ pub fn checked_steps(
   var paragraphs = Paragraphs()
   for at, step in given {
     findings: List<Text> = match review.checks[at] {
-      some(check) =>
-        check_lines(steps.line(problem, given, check.before), step.inequality, check, notation)
+      some(check) => check_lines(
+        steps.nth_inequality(problem, given, check.before),
+        step.inequality,
+        check,
+        notation,
+      )
       none => ["  I can't check this exactly."]
     }
 
@@ -151,7 +155,7 @@ fn check_lines(
   lines
 }
 
-// Whether the answer follows from the working.
+// Whether the answer follows from the learner's steps.
 pub fn conclusion(review: Review, answer: NumberSet) -> Text {
   source = if review.last == 0 { "the problem" } else { "step {review.last}" }
   if review.leads_to(answer) { return "Your answer follows from {source}." }

@@ -20,10 +20,10 @@ pub data Column { x: Real, is_point: Bool, sign: Sign?, is_solution: Bool }
 pub data Chart { case: Case, line: NumberLine, columns: List<Column> }
 
 // The charts for one comparison, from left to right, and the numbers that satisfy it.
-pub data Working { comparison: Comparison, charts: List<Chart>, set: NumberSet }
+pub data Part { comparison: Comparison, charts: List<Chart>, set: NumberSet }
 
 // `domain` has the numbers that make no denominator zero.
-pub data Solution { workings: List<Working>, set: NumberSet, domain: NumberSet }
+pub data Solution { parts: List<Part>, set: NumberSet, domain: NumberSet }
 
 // Of all the real numbers, the set has those that make the inequality true, and no others.
 pub spec fn Solution.solves(self, problem: Inequality) -> Bool {
@@ -32,7 +32,7 @@ pub spec fn Solution.solves(self, problem: Inequality) -> Bool {
   }
 }
 
-pub spec fn Working.is_right_for(self, comparison: Comparison) -> Bool {
+pub spec fn Part.is_right_for(self, comparison: Comparison) -> Bool {
   @comparison == comparison
     and (every chart in @charts { chart.is_right_for(comparison) })
     and every x: Value { @set.contains(x) == comparison.is_true_at(x) }
@@ -60,8 +60,8 @@ pub fn solve(problem: Inequality) -> Solution {
 
   // Each comparison has its own charts, which are right for it.
   claim if succeeds and sturm_is_right() {
-    result.workings.size == problem.comparisons.size
-      and every at, working in result.workings { working.is_right_for(problem.comparisons[at]) }
+    result.parts.size == problem.comparisons.size
+      and every at, part in result.parts { part.is_right_for(problem.comparisons[at]) }
   }
 
   // A number that makes a denominator zero is never in the solution, even if the factor cancels.
@@ -71,52 +71,54 @@ pub fn solve(problem: Inequality) -> Solution {
     }
   }
 
-  workings = problem.comparisons.map(comparison => work_out(comparison))
+  parts = problem.comparisons.map(comparison => solve_part(comparison))
   var domain = NumberSet.everything()
-  for done, working in workings {
+  for done, part in parts {
     invariant if sturm_is_right() { is_domain_of_first(domain, problem, done) }
 
-    domain = domain.intersection(set_where(working.charts, column => column.sign is not none))
+    domain = domain.intersection(set_where(part.charts, column => column.sign is not none))
   }
 
-  set = joined(problem.logic, workings).intersection(domain)
-  Solution { workings, set, domain }
+  set = joined(problem.logic, parts).intersection(domain)
+  Solution { parts, set, domain }
 }
 
 // Puts the comparisons' sets together, as the inequality's `and`s and `or`s say.
-fn joined(logic: Logic, workings: [Working]) -> NumberSet {
+fn joined(logic: Logic, parts: [Part]) -> NumberSet {
   claim every comparisons: List<Comparison>, x: Value {
-    if are_right_at(workings, comparisons, x) {
+    if are_right_at(parts, comparisons, x) {
       result.contains(x) == logic.is_true_at(comparisons, x)
     }
   }
 
   match logic {
-    :comparison(at) => workings[at].set
-    :all_of(parts) => {
+    :comparison(at) => parts[at].set
+    :all_of(operands) => {
       var set = NumberSet.everything()
-      for done, part in parts {
+      for done, operand in operands {
         invariant every comparisons: List<Comparison>, x: Value {
-          if are_right_at(workings, comparisons, x) {
-            set.contains(x) == every earlier in parts[..done] { earlier.is_true_at(comparisons, x) }
+          if are_right_at(parts, comparisons, x) {
+            set.contains(x)
+              == every earlier in operands[..done] { earlier.is_true_at(comparisons, x) }
           }
         }
 
-        set = set.intersection(joined(part, workings))
+        set = set.intersection(joined(operand, parts))
       }
 
       set
     }
-    :any_of(parts) => {
+    :any_of(operands) => {
       var set = NumberSet.of_points([])
-      for done, part in parts {
+      for done, operand in operands {
         invariant every comparisons: List<Comparison>, x: Value {
-          if are_right_at(workings, comparisons, x) {
-            set.contains(x) == any earlier in parts[..done] { earlier.is_true_at(comparisons, x) }
+          if are_right_at(parts, comparisons, x) {
+            set.contains(x)
+              == any earlier in operands[..done] { earlier.is_true_at(comparisons, x) }
           }
         }
 
-        set = set.union(joined(part, workings))
+        set = set.union(joined(operand, parts))
       }
 
       set
@@ -124,14 +126,14 @@ fn joined(logic: Logic, workings: [Working]) -> NumberSet {
   }
 }
 
-fn work_out(comparison: Comparison) -> Working {
+fn solve_part(comparison: Comparison) -> Part {
   claim if succeeds and sturm_is_right() { result.is_right_for(comparison) }
 
   difference = comparison.difference()
   proof same_meaning(comparison, difference)
   charts = cases.split(difference, Span {}).map(case => chart(comparison, case.factored()))
 
-  Working { comparison, charts, set: set_where(charts, column => column.is_solution) }
+  Part { comparison, charts, set: set_where(charts, column => column.is_solution) }
 }
 
 fn chart(comparison: Comparison, case: Case) -> Chart {

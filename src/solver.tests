@@ -161,7 +161,7 @@ fn expect_fair_refusal(piece: Polynomial) {
 fn numbers_to_try(solution: Solution) -> List<Real> {
   hair = Real.of(1).div(Real.of(1_000_000_000))
   var numbers: List<Real> = [Real.of(-1_000_000), Real.of(1_000_000)]
-  for column in solution.workings.flat_map(part => part.charts.flat_map(chart => chart.columns)) {
+  for column in solution.parts.flat_map(part => part.charts.flat_map(chart => chart.columns)) {
     numbers.push(column.x)
     if column.is_point { numbers.append([column.x.sub(hair), column.x.add(hair)]) }
   }

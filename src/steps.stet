@@ -31,7 +31,7 @@ pub data Review {
 }
 
 // Line 0 is the problem, and the steps are numbered from 1.
-pub fn line(problem: Inequality, steps: [Step], number: Size) -> read Inequality {
+pub fn nth_inequality(problem: Inequality, steps: [Step], number: Size) -> read Inequality {
   if number == 0 { problem } else { steps[number - 1].inequality }
 }
 
@@ -71,7 +71,11 @@ spec fn are_right(checks: [Check?], problem: Inequality, steps: [Step]) -> Bool 
   checks.size <= steps.size and every at, found in checks {
     if found is some(check) {
       is_last_solved(check.before, checks, at)
-        and check.is_right_for(problem, line(problem, steps, check.before), steps[at].inequality)
+        and check.is_right_for(
+          problem,
+          nth_inequality(problem, steps, check.before),
+          steps[at].inequality,
+        )
     }
   }
 }
@@ -94,7 +98,7 @@ pub fn review(
   claim if is_sound {
     every x: Value {
       result.gives.contains(x)
-        == (problem.is_defined_at(x) and line(problem, steps, result.last).is_true_at(x))
+        == (problem.is_defined_at(x) and nth_inequality(problem, steps, result.last).is_true_at(x))
     }
   }
 
@@ -112,7 +116,7 @@ pub fn review(
       (check is not none) == (solver.solve(steps[done].inequality) returns _)
     }
 
-    invariant before.inequality == line(problem, steps, last)
+    invariant before.inequality == nth_inequality(problem, steps, last)
     invariant if is_sound { before.is_right() and are_right(checks, problem, steps) }
     invariant if is_sound {
       agree(problem, problem, before.inequality)

@@ -8,9 +8,9 @@ spec fn is_domain_of_first(domain: NumberSet, problem: Inequality, count: Int) -
   }
 }
 
-spec fn are_right_at(workings: [Working], comparisons: [Comparison], x: Value) -> Bool {
-  workings.size == comparisons.size
-    and every at, working in workings { working.set.contains(x) == comparisons[at].is_true_at(x) }
+spec fn are_right_at(parts: [Part], comparisons: [Comparison], x: Value) -> Bool {
+  parts.size == comparisons.size
+    and every at, part in parts { part.set.contains(x) == comparisons[at].is_true_at(x) }
 }
 
 spec fn agrees_with(case: Case, comparison: Comparison) -> Bool {
