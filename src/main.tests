@@ -6,7 +6,7 @@ import ./answer_model
 import ./cells { Run }
 import ./number_line { NumberLine }
 import ./printed { Row }
-import ./problem_model { Formula, Problem, Statement }
+import ./problem_model { Formula, Chain, Statement }
 import ./real { Real }
 import ./rounding
 import ./sign { Sign }
@@ -529,7 +529,7 @@ test "pasted no-break spaces are read" with scenarios {
 
 test "a no-break space does just what a space does, wherever it is" (seed: u64) with scenarios {
   var rng = random.new(seed)
-  problem = " {problem_model.draw_problem(edit rng).typed()} "
+  problem = " {problem_model.draw_chain(edit rng).typed()} "
   drawn = answer_model.draw_answer(edit rng, 1).text
   answer = problem_model.pick(edit rng, [drawn, "all real numbers", "no solution", "x > 1 1", " "])
   (pasted_problem, pasted_answer) = (problem.replace(" ", "\u{a0}"), answer.replace(" ", "\u{a0}"))
@@ -962,7 +962,7 @@ fn printed_number(text: Str) -> Real { printed_value(text, Real.of(0)) else pani
 
 // Checks the chart that these paragraphs start with, its heading and the notes below it. Returns
 // its numbers, with whether each is said to be a solution.
-fn expect_true_chart(problem: Problem, link: Size, rest: [List<Text>]) -> List<(Real, Bool)> {
+fn expect_true_chart(chain: Chain, link: Size, rest: [List<Text>]) -> List<(Real, Bool)> {
   (heading, rows) = (rest[0], printed.chart(rest[1..]))
   (points, tries) = (rows[0].entries(), rows[2].entries())
   expect rows[1].chars.count(char => char == '┬') == points.size
@@ -973,7 +973,7 @@ fn expect_true_chart(problem: Problem, link: Size, rest: [List<Text>]) -> List<(
   expect rows[3..].all(row => row.entries().size == columns.size)
 
   relation = tokens.split(rows[rows.size - 1].label.trim_suffix("?"))[0].kind
-  expect relation == tokens.split(problem.links[link].symbol)[0].kind
+  expect relation == tokens.split(chain.links[link].symbol)[0].kind
   factored = printed.between(
     heading[heading.size - 1],
     "in factors: ",
@@ -996,11 +996,11 @@ fn expect_true_chart(problem: Problem, link: Size, rest: [List<Text>]) -> List<(
 
     expect is_zero_below == (printed_value(factored, x) is none)
 
-    holds = problem.link_holds_at(link, x)
+    holds = chain.link_holds_at(link, x)
     expect cells[cells.size - 1].text == if holds { "yes" } else { "no" }
     verdicts.push((x, holds))
 
-    difference = problem.difference_at(link, x) else {
+    difference = chain.difference_at(link, x) else {
       expect cells[cells.size - 2].text == "undef"
       if printed_value(factored, x) is not none { canceled.push(column.text) }
       continue
@@ -1032,14 +1032,14 @@ fn expect_true_heading(line: Str, x: Real) {
 
 test "a factor above and one below can share a root" with scenarios {
   above = Formula.sum(:power(:variable, 2), :constant(-2, 1))
-  problem = Problem {
+  chain = Chain {
     sides: [:quotient(above, :sum(:variable, :constant(1, 2))), :constant(0, 1)],
     links: [problem_model.links[0]],
   }
 
   with_tool(() => {
-    paragraphs = printed.paragraphs(signchart([problem.typed()]).stdout)
-    expect expect_true_chart(problem, 0, paragraphs[1..]).size == 5
+    paragraphs = printed.paragraphs(signchart([chain.typed()]).stdout)
+    expect expect_true_chart(chain, 0, paragraphs[1..]).size == 5
     expect printed.chart(paragraphs[2..])[3..5].map(row => row.label)
       == ["x^2 - 2", "x + √2 (below)"]
   })
@@ -1047,10 +1047,10 @@ test "a factor above and one below can share a root" with scenarios {
 
 test "the charts say what the model and the solution do" (seed: u64) with scenarios {
   var rng = random.new(seed)
-  problem = problem_model.draw_problem(edit rng)
+  chain = problem_model.draw_chain(edit rng)
   with_tool(() => {
-    run = signchart([problem.typed()])
-    expect run.exit_code == 0 or (run.exit_code == 3 and problem.degree() > 2 and run.stdout == "")
+    run = signchart([chain.typed()])
+    expect run.exit_code == 0 or (run.exit_code == 3 and chain.degree() > 2 and run.stdout == "")
     if run.exit_code == 3 { return }
 
     solution = reader.read_answer(printed.between(run.stdout, "Solution: ", "\n"), 'x')
@@ -1058,10 +1058,10 @@ test "the charts say what the model and the solution do" (seed: u64) with scenar
     var link: Size = 0, verdicts = List<(Real, Bool)>(), tried = List<Real>()
     for at, lines in paragraphs {
       if lines[lines.size - 1].starts_with("With everything") {
-        verdicts.append(expect_true_chart(problem, link, paragraphs[at..]))
+        verdicts.append(expect_true_chart(chain, link, paragraphs[at..]))
       } else if lines[0].starts_with("This part holds") or lines[0].starts_with("Solution: ") {
-        if link == problem.links.size { continue }
-        part = if problem.links.size == 1 {
+        if link == chain.links.size { continue }
+        part = if chain.links.size == 1 {
           copy solution
         } else {
           reader.read_answer(printed.between(lines[0] + "\n", " on ", ".\n"), 'x')
@@ -1074,7 +1074,7 @@ test "the charts say what the model and the solution do" (seed: u64) with scenar
       }
     }
 
-    expect link == problem.links.size
+    expect link == chain.links.size
     expect tried.size > 0 or run.stdout.contains("A denominator is zero all through")
 
     var excluded = NumberSet.of_points([])
@@ -1088,8 +1088,7 @@ test "the charts say what the model and the solution do" (seed: u64) with scenar
     }
 
     for x in tried + solution.line.samples() + excluded.line.samples() {
-      expect (solution.has(x), excluded.has(x))
-        == (problem.holds_at(x), not problem.is_defined_at(x))
+      expect (solution.has(x), excluded.has(x)) == (chain.holds_at(x), not chain.is_defined_at(x))
     }
   })
 }
@@ -1178,23 +1177,23 @@ fn expect_true_decimals(line: Str) {
 }
 
 // The line says what one link of a chain comes to at x.
-fn expect_true_trial(line: Str, problem: Problem, link: Size, x: Real) {
-  if problem.difference_at(link, x) is none {
+fn expect_true_trial(line: Str, chain: Chain, link: Size, x: Real) {
+  if chain.difference_at(link, x) is none {
     denominator = printed.between(line, "because the denominator ", " is zero.")
     expect printed_value(denominator, x) is some(value) and value.is_zero()
   } else {
-    expect line.ends_with("which is {problem.link_holds_at(link, x)}.")
+    expect line.ends_with("which is {chain.link_holds_at(link, x)}.")
     shown = reader.read_inequality(without_decimals(printed.between(line, " becomes ", ", which")))
-    expect shown.holds_at(x) == problem.link_holds_at(link, x)
+    expect shown.holds_at(x) == chain.link_holds_at(link, x)
     expect_true_decimals(line)
     expect shown.comparisons[0].trial(x) is :values(left, right)
-      and problem.sides[link].at(x)?.equals(left) == true
-      and problem.sides[link + 1].at(x)?.equals(right) == true
+      and chain.sides[link].at(x)?.equals(left) == true
+      and chain.sides[link + 1].at(x)?.equals(right) == true
   }
 }
 
 // Checks each number that's offered to show a mistake, and returns all the places that are named.
-fn expect_true_mistakes(page: Str, problem: Problem, answer: NumberSet) -> NumberSet {
+fn expect_true_mistakes(page: Str, chain: Chain, answer: NumberSet) -> NumberSet {
   var named = NumberSet.of_points([])
   for lines in printed.paragraphs(page).filter(lines => lines[0].starts_with("You ")) {
     is_left_out = lines[0].starts_with("You left out ")
@@ -1203,11 +1202,11 @@ fn expect_true_mistakes(page: Str, problem: Problem, answer: NumberSet) -> Numbe
       'x',
     )
     x = printed_number(without_decimals(printed.between(lines[0], "Try x = ", ":")))
-    expect place.has(x) and answer.has(x) != is_left_out and problem.holds_at(x) == is_left_out
+    expect place.has(x) and answer.has(x) != is_left_out and chain.holds_at(x) == is_left_out
     named = named.union(place)
 
-    expect lines.size == 1 + problem.links.size
-    for link, line in lines[1..] { expect_true_trial(line, problem, link, x) }
+    expect lines.size == 1 + chain.links.size
+    for link, line in lines[1..] { expect_true_trial(line, chain, link, x) }
   }
 
   named
@@ -1304,7 +1303,7 @@ test "--decimals shows each mistake, however narrow it is" (seed: u64) with scen
     :constant(bottom, 1),
   )
   side = Formula.difference(:variable, end)
-  problem = Problem {
+  chain = Chain {
     sides: [problem_model.pick(edit rng, [side, :power(side, -1)]), :constant(0, 1)],
     links: [problem_model.pick(edit rng, problem_model.links)],
   }
@@ -1312,8 +1311,8 @@ test "--decimals shows each mistake, however narrow it is" (seed: u64) with scen
   slip = "{rng.below(7) - 3}/{problem_model.pick(edit rng, [30, 100, 700, 1000, 30_000])}"
   attempt = "x {problem_model.pick(edit rng, problem_model.links).symbol} {end.typed()} + ({slip})"
   with_tool(() => {
-    run = with_decimals([problem.typed(), attempt, attempt])
-    named = expect_true_mistakes(run.stdout, problem, reader.read_answer(attempt, 'x'))
+    run = with_decimals([chain.typed(), attempt, attempt])
+    named = expect_true_mistakes(run.stdout, chain, reader.read_answer(attempt, 'x'))
     expect run.exit_code == if named.is_empty() { 0 } else { 1 }
   })
 }
@@ -1344,19 +1343,19 @@ test "a line's decimals agree with it, however close its sides are" (seed: u64) 
 test "the number line and the marking say what the model and the solution do" (seed: u64)
     with scenarios {
   var rng = random.new(seed)
-  problem = problem_model.draw_problem(edit rng)
-  solution = solver.solve(reader.read_inequality(problem.typed())) catch CannotFactor(_) { return }
+  chain = problem_model.draw_chain(edit rng)
+  solution = solver.solve(reader.read_inequality(chain.typed())) catch CannotFactor(_) { return }
   attempt = draw_attempt(edit rng, solution)
   answer = reader.read_answer(attempt, 'x')
   notation = each(Notation.all)
   with_tool(() => {
-    run = signchart_in(notation, [problem.typed(), attempt])
+    run = signchart_in(notation, [chain.typed(), attempt])
     expect_true_number_line(run.stdout, printed.between(run.stdout, "Solution: ", "\n"), "{answer}")
 
-    named = expect_true_mistakes(run.stdout, problem, answer)
+    named = expect_true_mistakes(run.stdout, chain, answer)
     numbers =
       NumberLine(solution.set.line.points + answer.line.points + named.line.points).samples()
-    expect numbers.all(x => named.has(x) == (answer.has(x) != problem.holds_at(x)))
+    expect numbers.all(x => named.has(x) == (answer.has(x) != chain.holds_at(x)))
     expect run.exit_code == if named.is_empty() { 0 } else { 1 }
     expect run.stdout.contains(
       if named.is_empty() { "Correct: " } else { "Not quite. Your answer is {answer}.\n" }

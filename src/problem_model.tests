@@ -25,24 +25,24 @@ pub const links: List<Link> = [
   Link { symbol: "!=", signs: "-+" },
 ]
 
-// There's a link between each two sides.
-pub data Problem { sides: List<Formula>, links: List<Link> }
+// Comparisons in a row, as in 1 < x <= 2, or just one. There's a link between each two sides.
+pub data Chain { sides: List<Formula>, links: List<Link> }
 
 pub fn pick<T: Copy>(edit rng: Rng, choices: [T]) -> T { choices[rng.below(choices.size)] }
 
 pub fn root_of(number: Int) -> Real { Real.of(number).sqrt() else panic("it isn't negative") }
 
-pub fn draw_problem(edit rng: Rng) -> Problem {
+pub fn draw_chain(edit rng: Rng) -> Chain {
   radicands: List<Int> = if rng.below(2) == 0 { [1] } else { [1, 1, 1, 2, 3, 8] }
   count = pick(edit rng, [1, 1, 2])
-  var problem = Problem { sides: [], links: [] }
-  for _ in 0..count { problem.links.push(pick(edit rng, links)) }
+  var chain = Chain { sides: [], links: [] }
+  for _ in 0..count { chain.links.push(pick(edit rng, links)) }
   for _ in 0..=count {
     operations = rng.below(3)
-    problem.sides.push(draw_formula(edit rng, operations, radicands))
+    chain.sides.push(draw_formula(edit rng, operations, radicands))
   }
 
-  problem
+  chain
 }
 
 fn draw_formula(edit rng: Rng, operations: Int, radicands: [Int]) -> Formula {
@@ -105,22 +105,22 @@ pub fn Formula.at(self, x: Real) -> Real? {
   }
 }
 
-pub fn Problem.typed(self) -> Text {
+pub fn Chain.typed(self) -> Text {
   var text = @sides[0].typed()
   for at, link in @links { text.add(" {link.symbol} {@sides[at + 1].typed()}") }
   text
 }
 
 // The left side minus the right, for one link.
-pub fn Problem.difference_at(self, link: Size, x: Real) -> Real? {
+pub fn Chain.difference_at(self, link: Size, x: Real) -> Real? {
   Formula.difference(@sides[link], @sides[link + 1]).at(x)
 }
 
-pub fn Problem.link_holds_at(self, link: Size, x: Real) -> Bool {
+pub fn Chain.link_holds_at(self, link: Size, x: Real) -> Bool {
   @difference_at(link, x) is some(gap) and @links[link].signs.contains(gap.sign().symbol)
 }
 
-pub fn Problem.holds_at(self, x: Real) -> Bool {
+pub fn Chain.holds_at(self, x: Real) -> Bool {
   for link in 0..@links.size {
     if not @link_holds_at(link, x) { return false }
   }
@@ -128,10 +128,10 @@ pub fn Problem.holds_at(self, x: Real) -> Bool {
   true
 }
 
-pub fn Problem.is_defined_at(self, x: Real) -> Bool { @sides.all(side => side.at(x) is not none) }
+pub fn Chain.is_defined_at(self, x: Real) -> Bool { @sides.all(side => side.at(x) is not none) }
 
-// The highest degree that any part of the problem can have, above or below its fraction bar.
-pub fn Problem.degree(self) -> Int {
+// The highest degree that any part of the chain can have, above or below its fraction bar.
+pub fn Chain.degree(self) -> Int {
   var highest = 0
   for link in 0..@links.size {
     highest = max(highest, Formula.difference(@sides[link], @sides[link + 1]).degrees().highest)
@@ -169,7 +169,7 @@ fn Formula.degrees(self) -> Degrees {
 }
 
 // Chains that are joined by words.
-pub type Clause = chain(Problem) | joined(word: Text, List<Clause>)
+pub type Clause = chain(Chain) | joined(word: Text, List<Clause>)
 
 // A whole problem or step, which ends with `, x != n` for each n that's left out.
 pub data Statement { clause: Clause, left_out: List<Int> = [] }
@@ -181,7 +181,7 @@ pub fn draw_statement(edit rng: Rng, depth: Int) -> Statement {
 }
 
 fn draw_clause(edit rng: Rng, depth: Int) -> Clause {
-  if depth == 0 or rng.below(3) == 0 { return :chain(draw_problem(edit rng)) }
+  if depth == 0 or rng.below(3) == 0 { return :chain(draw_chain(edit rng)) }
 
   var parts = List<Clause>()
   for _ in 0..pick(edit rng, [1, 2, 2, 3]) { parts.push(draw_clause(edit rng, depth - 1)) }
@@ -197,7 +197,7 @@ fn Clause.typed(self) -> Text {
   }
 }
 
-fn Clause.chains(self) -> List<Problem> {
+fn Clause.chains(self) -> List<Chain> {
   match self {
     :chain(chain) => [chain]
     :joined(_, parts) => parts.flat_map(part => part.chains())
@@ -217,11 +217,9 @@ pub fn Statement.typed(self) -> Text {
 }
 
 // Every chain in the order that it's typed, with one for each number that's left out.
-pub fn Statement.chains(self) -> List<Problem> {
-  @clause.chains() + @left_out.map(number => Problem {
-    sides: [:variable, :constant(number, 1)],
-    links: [links[5]],
-  })
+pub fn Statement.chains(self) -> List<Chain> {
+  @clause.chains()
+    + @left_out.map(number => Chain { sides: [:variable, :constant(number, 1)], links: [links[5]] })
 }
 
 pub fn Statement.is_defined_at(self, x: Real) -> Bool {

@@ -1,7 +1,7 @@
 import big
 import random { Rng }
 import ./polynomial { Polynomial }
-import ./problem_model { Formula, Problem, links, pick, root_of }
+import ./problem_model { Formula, Chain, links, pick, root_of }
 import ./reader
 import ./span { CannotFactor }
 import ./sturm
@@ -175,16 +175,16 @@ fn numbers_to_try(solution: Solution) -> List<Real> {
 
 test "chains, equations and square roots are solved as the model says" (seed: u64) {
   var rng = random.new(seed)
-  problem = problem_model.draw_problem(edit rng)
-  typed = reader.read_inequality(problem.typed())
+  chain = problem_model.draw_chain(edit rng)
+  typed = reader.read_inequality(chain.typed())
   solution = solve(typed) catch CannotFactor(refusal) {
-    expect refusal.piece.degree() <= problem.degree()
+    expect refusal.piece.degree() <= chain.degree()
     expect_fair_refusal(refusal.piece)
     return
   }
 
   for x in numbers_to_try(solution) {
-    expected = (problem.is_defined_at(x), problem.holds_at(x))
+    expected = (chain.is_defined_at(x), chain.holds_at(x))
     expect (solution.domain.has(x), solution.set.has(x)) == expected
     expect (typed.zero_denominator_at(x) is none, typed.holds_at(x)) == expected
   }
@@ -261,9 +261,9 @@ fn draw_product(edit rng: Rng, factors: [Planted]) -> Formula {
   formula
 }
 
-// The problem's truth can only change at the roots, so this compares the whole of each set.
-fn expect_solved_exactly(problem: Problem, take roots: List<Real>) {
-  solution = solve(reader.read_inequality(problem.typed()))
+// The chain's truth can only change at the roots, so this compares the whole of each set.
+fn expect_solved_exactly(chain: Chain, take roots: List<Real>) {
+  solution = solve(reader.read_inequality(chain.typed()))
   for end in solution.set.line.points + solution.domain.line.points {
     expect roots.any(root => root.equals(end))
   }
@@ -273,7 +273,7 @@ fn expect_solved_exactly(problem: Problem, take roots: List<Real>) {
   for at in 1..roots.size {
     for x in [roots[at], roots[at].add(roots[at - 1]).half()] {
       expect (solution.domain.has(x), solution.set.has(x))
-        == (problem.is_defined_at(x), problem.holds_at(x))
+        == (chain.is_defined_at(x), chain.holds_at(x))
     }
   }
 }
@@ -291,8 +291,8 @@ test "no planted root is missed or refused, even if it's repeated or cancels" (s
 
   // Whatever is added to both sides has to be taken away again.
   right = written_out([rng.below(2), rng.below(2)])
-  problem = Problem { sides: [:sum(left, right), right], links: [pick(edit rng, links)] }
-  expect_solved_exactly(problem, (above + below).flat_map(factor => factor.roots))
+  chain = Chain { sides: [:sum(left, right), right], links: [pick(edit rng, links)] }
+  expect_solved_exactly(chain, (above + below).flat_map(factor => factor.roots))
 }
 
 test "a quadratic with square roots in it gives up both its roots" (seed: u64) {
@@ -305,8 +305,8 @@ test "a quadratic with square roots in it gives up both its roots" (seed: u64) {
   // x^2 + pq against (p + q)x
   left = Formula.sum(:power(:variable, 2), :product(roots[0], roots[1]))
   right = Formula.product(:sum(roots[0], roots[1]), :variable)
-  problem = Problem { sides: [left, right], links: [pick(edit rng, links)] }
-  expect_solved_exactly(problem, roots.filter_map(root => root.at(Real.of(0))))
+  chain = Chain { sides: [left, right], links: [pick(edit rng, links)] }
+  expect_solved_exactly(chain, roots.filter_map(root => root.at(Real.of(0))))
 }
 
 test "a cube root is refused wherever it hides, and the factor that has it is named" (seed: u64) {
@@ -320,7 +320,7 @@ test "a cube root is refused wherever it hides, and the factor that has it is na
     else => :power(hidden, 2)
   }
 
-  problem = Problem { sides: [left, :constant(0, 1)], links: [pick(edit rng, links)] }
-  expect solve(reader.read_inequality(problem.typed())) fails CannotFactor { piece }
+  chain = Chain { sides: [left, :constant(0, 1)], links: [pick(edit rng, links)] }
+  expect solve(reader.read_inequality(chain.typed())) fails CannotFactor { piece }
     and piece.divide(Polynomial.of(cubic.coefficients)).remainder.is_zero()
 }
