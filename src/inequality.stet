@@ -204,10 +204,19 @@ pub fn Comparison.trial(self, x: Real) -> Trial {
   }
 }
 
+// Whether it's true at x, or none if it's undefined there.
+fn Comparison.truth_at(self, x: Real) -> Bool? {
+  claim (result is not none) == @difference_at(x.value()).is_defined()
+  claim (result == true) == @is_true_at(x.value())
+
+  :values(left, right) = @trial(x) else return none
+  @relation.allows(left.compare(right))
+}
+
 pub fn Comparison.holds_at(self, x: Real) -> Bool {
   claim result == @is_true_at(x.value())
 
-  @trial(x) is :values(left, right) and @relation.allows(left.compare(right))
+  @truth_at(x) == true
 }
 
 pub fn Inequality.holds_at(self, x: Real) -> Bool {
@@ -221,8 +230,9 @@ pub fn Inequality.holds_at(self, x: Real) -> Bool {
         and @comparisons[at].difference_at(x.value()).is_defined()
     }
 
-    :values(left, right) = comparison.trial(x) else return false
-    truths.push(comparison.relation.allows(left.compare(right)))
+    // One that's undefined rules x out, even if the other side of an `or` holds.
+    truth = comparison.truth_at(x) else return false
+    truths.push(truth)
   }
 
   @logic.holds(truths)

@@ -113,7 +113,7 @@ pub fn Span.zeros(self, piece: Polynomial) -> List<Real> {
   []
 }
 
-// Whether the piece has no root in the span.
+// Whether the piece has no root in the span or at its high end, though that end isn't in the span.
 fn Span.is_clear_of(self, piece: Polynomial) -> Bool {
   chain = Chain(piece)
   low = @low else chain.root_bound().neg()

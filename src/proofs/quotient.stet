@@ -137,11 +137,6 @@ spec fn Quotient.is_scaled(self, other: Quotient, common: Value) -> Bool {
   @top.is_same(other.top.times(common)) and @bottom.is_same(other.bottom.times(common))
 }
 
-pub proof fn cancel(a: Quotient, b: Quotient, common: Value) {
-  require a.top.is_same(b.top.times(common)), a.bottom.is_same(b.bottom.times(common))
-  claim a.cancels_to(b)
-}
-
 pub proof fn same_parts(a: Quotient, b: Quotient) {
   require a.top.is_same(b.top), a.bottom.is_same(b.bottom)
   claim a.cancels_to(b), a.comes_to(b)
