@@ -1,7 +1,7 @@
 // A model of what an answer means, which draws one as text and as the cells of the line that it
 // covers. It shares no code with the reader or the sets.
 import random { Rng }
-import ./problem_model { pick }
+import ./helpers { pick }
 
 // The first spelling of each endpoint is the one that's printed. They're in rising order.
 const endpoints: List<List<Text>> = [
@@ -48,27 +48,25 @@ fn draw_end(edit rng: Rng) -> End {
   end_at(edit rng, place)
 }
 
-fn one_of(edit rng: Rng, spellings: [Str]) -> Text { spellings[rng.below(spellings.size)] }
-
 // The ends may be one number in two spellings, or infinite.
 pub fn draw_interval(edit rng: Rng) -> Answer {
   first = rng.below(endpoints.size + 1) - 1
   last = max(first, 0) + rng.below(endpoints.size + 1 - max(first, 0))
   low = if first < 0 {
-    End { text: one_of(edit rng, ["-inf", "-∞", "−oo"]), cell: -1 }
+    End { text: pick(edit rng, ["-inf", "-∞", "−oo"]), cell: -1 }
   } else {
     end_at(edit rng, first)
   }
 
   high = if last == endpoints.size {
-    End { text: one_of(edit rng, ["inf", "+∞", "Infinity"]), cell: cell_count }
+    End { text: pick(edit rng, ["inf", "+∞", "Infinity"]), cell: cell_count }
   } else {
     end_at(edit rng, last)
   }
 
-  open = one_of(edit rng, ["[", "[", "(", "]"])
-  close = one_of(edit rng, ["]", "]", ")", "["])
-  answer_of("{open}{low.text}{one_of(edit rng, [", ", ";"])}{high.text}{close}", cell => {
+  open = pick(edit rng, ["[", "[", "(", "]"])
+  close = pick(edit rng, ["]", "]", ")", "["])
+  answer_of("{open}{low.text}{pick(edit rng, [", ", ";"])}{high.text}{close}", cell => {
     low.cell < cell < high.cell
       or (cell == low.cell and open == "[" and (cell < high.cell or close == "]"))
       or (cell == high.cell and close == "]" and (cell > low.cell or open == "["))
@@ -126,7 +124,7 @@ pub fn draw_list(edit rng: Rng, separators: [Str]) -> Answer {
   var ends = List<End>()
   for _ in 0..=rng.below(3) { ends.push(draw_end(edit rng)) }
   answer_of(
-    ends.map(end => end.text).join(one_of(edit rng, separators)),
+    ends.map(end => end.text).join(pick(edit rng, separators)),
     cell => ends.any(end => end.cell == cell),
   )
 }
@@ -200,7 +198,7 @@ fn draw_union_of_intervals(edit rng: Rng) -> Answer {
       part = draw_interval(edit rng).both("∩", draw_interval(edit rng))
       set.either("∪", part)
     } else {
-      set.either(one_of(edit rng, ["U", "∪"]), draw_interval(edit rng))
+      set.either(pick(edit rng, ["U", "∪"]), draw_interval(edit rng))
     }
   }
 
@@ -227,7 +225,7 @@ pub fn draw_set(edit rng: Rng) -> Answer {
       draw_interval(edit rng)
     }
 
-    set = set.without(one_of(edit rng, ["\\", "-", "\u{2216}"]), removed)
+    set = set.without(pick(edit rng, ["\\", "-", "\u{2216}"]), removed)
     if rng.below(2) == 0 {
       more = draw_union_of_intervals(edit rng)
       if set.overlaps(more) { set = set.inside("(", ")") }
@@ -241,7 +239,7 @@ pub fn draw_set(edit rng: Rng) -> Answer {
 fn draw_membership(edit rng: Rng) -> Answer {
   set = draw_set(edit rng)
   Answer {
-    ..set.inside(one_of(edit rng, ["x in ", "x ∈ "]), ""),
+    ..set.inside(pick(edit rng, ["x in ", "x ∈ "]), ""),
     ends_in_membership: true,
     ends_in_removal: set.ends_in_removal,
   }
@@ -253,13 +251,13 @@ fn draw_piece(edit rng: Rng, depth: Int) -> Answer {
     3..=5 => Answer { ..draw_condition(edit rng), starts_with_set: false }
     6 => draw_list(edit rng, [", ", "; "]).inside("\{", "}")
     7 => draw_membership(edit rng)
-    8 => answer_of(one_of(edit rng, ["R", "ℝ", "all reals"]), _ => true)
-    9 => answer_of(one_of(edit rng, ["\{}", "∅", "no solution"]), _ => false)
+    8 => answer_of(pick(edit rng, ["R", "ℝ", "all reals"]), _ => true)
+    9 => answer_of(pick(edit rng, ["\{}", "∅", "no solution"]), _ => false)
     10 => draw_answer(edit rng, depth - 1).inside("(", ")")
     11 => draw_answer(edit rng, depth - 1)
-      .inside(one_of(edit rng, ["\{x | ", "\{x: ", "\{x ∈ ℝ | "]), "}")
+      .inside(pick(edit rng, ["\{x | ", "\{x: ", "\{x ∈ ℝ | "]), "}")
     else => draw_interval(edit rng)
-      .both(one_of(edit rng, ["|", ":"]), draw_answer(edit rng, depth - 1))
+      .both(pick(edit rng, ["|", ":"]), draw_answer(edit rng, depth - 1))
       .inside("\{x ∈ ", "}")
   }
 }
@@ -289,7 +287,7 @@ fn draw_united_sets(edit rng: Rng, depth: Int) -> Answer {
 fn draw_conjunction(edit rng: Rng, depth: Int) -> Answer {
   var answer = draw_united_sets(edit rng, depth)
   while rng.below(4) == 0 {
-    word = one_of(edit rng, ["and", "∧", "AND"])
+    word = pick(edit rng, ["and", "∧", "AND"])
     next = draw_united_sets(edit rng, depth)
     if answer.ends_in_removal and next.starts_with_set { answer = answer.inside("(", ")") }
     answer = answer.both(word, next)
@@ -310,7 +308,7 @@ pub fn draw_answer(edit rng: Rng, depth: Int) -> Answer {
 
       needs_word = answer.ends_in_membership or (answer.ends_in_sets and next.starts_with_set)
       word = if needs_word or rng.below(3) == 0 {
-        one_of(edit rng, ["or", "∨"])
+        pick(edit rng, ["or", "∨"])
       } else {
         pick(edit rng, union_signs)
       }

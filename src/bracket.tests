@@ -1,5 +1,5 @@
 import random
-import ./problem_model { pick }
+import ./helpers { over, pick, power_minus }
 
 // The slow model, which halves once at each step.
 fn by_halving(curve: Polynomial, take low: Real, take high: Real, error: Real) -> Real {
@@ -10,13 +10,6 @@ fn by_halving(curve: Polynomial, take low: Real, take high: Real, error: Real) -
   }
 
   high
-}
-
-fn over(top: Int, bottom: Int) -> Real { Real.of(top).div(Real.of(bottom)) }
-
-// The polynomial x^power - target.
-fn power_minus(power: Size, target: Real) -> Polynomial {
-  Polynomial([target.neg()] + List.filled(power - 1, Real.of(0)) + [Real.of(1)])
 }
 
 test "leaping ends just where halving does" (seed: u64) {

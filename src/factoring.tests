@@ -1,5 +1,7 @@
+import ./helpers { polynomial_of, root_of }
+
 fn pieces(coefficients: [Int]) -> Text {
-  factor(Polynomial.of(coefficients)).map(piece => piece.written_in('x')).join(", ")
+  factor(polynomial_of(coefficients)).map(piece => piece.written_in('x')).join(", ")
 }
 
 test "school polynomials" {
@@ -17,8 +19,8 @@ test "quartics that have no rational root" {
 }
 
 test "a square root that multiplies the whole polynomial makes no difference" {
-  root = Real.of(2).sqrt() else panic("2 is positive")
-  expect factor(Polynomial.of([6, -2, -4]).scaled(root)) == factor(Polynomial.of([6, -2, -4]))
+  root = root_of(2)
+  expect factor(polynomial_of([6, -2, -4]).scaled(root)) == factor(polynomial_of([6, -2, -4]))
 }
 
 test "what can't be split is left whole" {
@@ -27,8 +29,8 @@ test "what can't be split is left whole" {
 }
 
 test "the quadratic formula" {
-  expect "{roots(Polynomial.of([-1, -1, 1]))}" == "[(1 - √5)/2, (1 + √5)/2]"
-  expect roots(Polynomial.of([1, 0, 1])).is_empty()
+  expect "{roots(polynomial_of([-1, -1, 1]))}" == "[(1 - √5)/2, (1 + √5)/2]"
+  expect roots(polynomial_of([1, 0, 1])).is_empty()
 }
 
 data Quadratic { a: i16, b: i16, c: i16 }
@@ -36,7 +38,7 @@ type Quadratics = List<Quadratic> where it.size <= 3
 
 // A piece above degree 2, such as x^4 + 2, does no harm if it has no real roots.
 fn expect_every_root_found(whole: Polynomial) {
-  var product = Polynomial.of([1])
+  var product = polynomial_of([1])
   for piece in factor(whole) {
     product = product.mul(piece)
     if piece.degree() > 2 {
@@ -50,16 +52,16 @@ fn expect_every_root_found(whole: Polynomial) {
 }
 
 test "a product of quadratics gives up all its real roots" (quadratics: Quadratics) {
-  var whole = Polynomial.of([1])
+  var whole = polynomial_of([1])
   for Quadratic { a, b, c } in quadratics {
-    if a != 0 or b != 0 { whole = whole.mul(Polynomial.of([c, b, a])) }
+    if a != 0 or b != 0 { whole = whole.mul(polynomial_of([c, b, a])) }
   }
 
   expect_every_root_found(whole)
 }
 
 test "so does a quadratic of a quadratic" (outer: (i8, i8), slope: i8) {
-  inner = Polynomial.of([0, slope, 1])
-  expect_every_root_found(inner.mul(inner.add(Polynomial.of([outer.0])))
-    .add(Polynomial.of([outer.1])))
+  inner = polynomial_of([0, slope, 1])
+  expect_every_root_found(inner.mul(inner.add(polynomial_of([outer.0])))
+    .add(polynomial_of([outer.1])))
 }

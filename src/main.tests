@@ -4,9 +4,10 @@ import shlex
 import server/scenarios { CommandResult, run_command }
 import ./answer_model
 import ./cells { Run }
+import ./helpers { pick }
 import ./number_line { NumberLine }
 import ./printed { Row }
-import ./problem_model { Formula, Chain, Statement }
+import ./problem_model { Chain, Formula, Statement }
 import ./real { Real }
 import ./rounding
 import ./sign { Sign }
@@ -531,7 +532,7 @@ test "a no-break space does just what a space does, wherever it is" (seed: u64) 
   var rng = random.new(seed)
   problem = " {problem_model.draw_chain(edit rng).typed()} "
   drawn = answer_model.draw_answer(edit rng, 1).text
-  answer = problem_model.pick(edit rng, [drawn, "all real numbers", "no solution", "x > 1 1", " "])
+  answer = pick(edit rng, [drawn, "all real numbers", "no solution", "x > 1 1", " "])
   (pasted_problem, pasted_answer) = (problem.replace(" ", "\u{a0}"), answer.replace(" ", "\u{a0}"))
   with_tool(() => {
     expect signchart([pasted_problem, pasted_answer]) == signchart([problem, answer])
@@ -1298,18 +1299,15 @@ fn signchart_in(notation: Notation, arguments: [Text]) -> CommandResult {
 test "--decimals shows each mistake, however narrow it is" (seed: u64) with scenarios {
   var rng = random.new(seed)
   (top, bottom) = (rng.below(41) - 20, 1 + rng.below(16))
-  end = Formula.quotient(
-    :constant(top, problem_model.pick(edit rng, [1, 1, 2])),
-    :constant(bottom, 1),
-  )
+  end = Formula.quotient(:constant(top, pick(edit rng, [1, 1, 2])), :constant(bottom, 1))
   side = Formula.difference(:variable, end)
   chain = Chain {
-    sides: [problem_model.pick(edit rng, [side, :power(side, -1)]), :constant(0, 1)],
-    links: [problem_model.pick(edit rng, problem_model.links)],
+    sides: [pick(edit rng, [side, :power(side, -1)]), :constant(0, 1)],
+    links: [pick(edit rng, problem_model.links)],
   }
 
-  slip = "{rng.below(7) - 3}/{problem_model.pick(edit rng, [30, 100, 700, 1000, 30_000])}"
-  attempt = "x {problem_model.pick(edit rng, problem_model.links).symbol} {end.typed()} + ({slip})"
+  slip = "{rng.below(7) - 3}/{pick(edit rng, [30, 100, 700, 1000, 30_000])}"
+  attempt = "x {pick(edit rng, problem_model.links).symbol} {end.typed()} + ({slip})"
   with_tool(() => {
     run = with_decimals([chain.typed(), attempt, attempt])
     named = expect_true_mistakes(run.stdout, chain, reader.read_answer(attempt, 'x'))
@@ -1322,9 +1320,8 @@ const hard_to_round: List<Text> = ["0", "1/3", "-1/7000", "√2", "-√3", "√(
 
 test "a line's decimals agree with it, however close its sides are" (seed: u64) with scenarios {
   var rng = random.new(seed)
-  (added, right) =
-    (problem_model.pick(edit rng, hard_to_round), problem_model.pick(edit rng, hard_to_round))
-  symbol = problem_model.pick(edit rng, problem_model.links).symbol
+  (added, right) = (pick(edit rng, hard_to_round), pick(edit rng, hard_to_round))
+  symbol = pick(edit rng, problem_model.links).symbol
   end = printed_number("{right} - {added}")
   rounded = "x {symbol} {rounding.half_away_from_zero(end, rng.below(9)).value()}"
   arguments: List<Text> = ["x + {added} {symbol} {right}", rounded, each(rounded, "R", "∅")]
@@ -1371,7 +1368,7 @@ fn draw_step(edit rng: Rng, before: Statement) -> Statement {
     1 => Statement { ..before, left_out: other.left_out }
     2 => Statement {
       ..before,
-      clause: :joined(problem_model.pick(edit rng, ["and", "or"]), [before.clause, other.clause]),
+      clause: :joined(pick(edit rng, ["and", "or"]), [before.clause, other.clause]),
     }
     else => other
   }
@@ -1461,8 +1458,7 @@ test "what's said of each step and of the answer is what the model says" (seed: 
 
   solutions = lines.map(line => solution_of(line))
   solved = solutions.filter_map(found => found)
-  attempt =
-    draw_attempt(edit rng, problem_model.pick(edit rng, [solution, solved[solved.size - 1]]))
+  attempt = draw_attempt(edit rng, pick(edit rng, [solution, solved[solved.size - 1]]))
   answer = reader.read_answer(attempt, 'x')
   points = solved.flat_map(found => found.set.line.points + found.domain.line.points)
   numbers = NumberLine(points + answer.line.points).samples()

@@ -1,6 +1,4 @@
-import ./problem_model { root_of }
-
-fn over(top: Int, bottom: Int) -> Real { Real.of(top).div(Real.of(bottom)) }
+import ./helpers { over, root_of, square_root }
 
 test "only a number with a square root in it has an approximation" {
   expect approximation(root_of(5).neg()).map(decimal => "{decimal}") == "-2.236"
@@ -22,7 +20,7 @@ test "a value is written as a decimal, or is followed by one" {
 }
 
 test "a number with a square root in it is written in one way" {
-  root = over(1, 2).sqrt() else panic("it's positive")
+  root = square_root(over(1, 2))
   notation = each(Notation.all)
   expect notation.comparison_text(root, :less, Real.of(7)) == "√2/2 (≈0.707) < 7"
   expect notation.try_text(root) == "√2/2 (≈0.707)"

@@ -49,10 +49,6 @@ pub fn Polynomial.new(take coefficients: List<Real>) -> Polynomial {
   Polynomial { coefficients }
 }
 
-pub fn Polynomial.of(coefficients: [Int]) -> Polynomial {
-  Polynomial(coefficients.map(number => Real.of(number)))
-}
-
 // The polynomial x.
 pub fn Polynomial.variable() -> Polynomial {
   claim every x: Value { result.at(x).is_same(x) } by { is_variable(result, x) }

@@ -1,9 +1,11 @@
+import ./helpers { polynomial_of, root_of }
+
 type Small = Int where -9 <= it <= 9
 type Coefficients = List<Small> where it.size <= 8
 
 test "a division can be multiplied back" (top: Coefficients, bottom: Coefficients, x: Small) {
   (dividend, divisor) =
-    (Polynomial.of(top.map(n => Int(n))), Polynomial.of(bottom.map(n => Int(n))))
+    (polynomial_of(top.map(n => Int(n))), polynomial_of(bottom.map(n => Int(n))))
   if divisor.is_zero() { return }
 
   Division { quotient, remainder } = dividend.divide(divisor)
@@ -14,10 +16,10 @@ test "a division can be multiplied back" (top: Coefficients, bottom: Coefficient
 }
 
 test "a polynomial is written with its highest power first" {
-  expect Polynomial.of([4, 0, -1, 2]).written_in('t') == "2t^3 - t^2 + 4"
-  expect Polynomial.of([4, -6]).standard().written_in('x') == "3x - 2"
+  expect polynomial_of([4, 0, -1, 2]).written_in('t') == "2t^3 - t^2 + 4"
+  expect polynomial_of([4, -6]).standard().written_in('x') == "3x - 2"
 
-  root = Real.of(2).sqrt() else panic("2 is positive")
+  root = root_of(2)
   expect Polynomial([Real.of(1).sub(root), root, root.half()]).written_in('x')
     == "(√2/2)x^2 + √2·x + (1 - √2)"
 }

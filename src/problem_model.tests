@@ -1,6 +1,7 @@
 // A model of what an inequality means, which writes one out and evaluates it at any number. It uses
 // Real's arithmetic, but none of the reader, substitution, the solver or the sets.
 import random { Rng }
+import ./helpers { pick, root_of }
 import ./real { Real }
 
 pub type Formula =
@@ -27,10 +28,6 @@ pub const links: List<Link> = [
 
 // Comparisons in a row, as in 1 < x <= 2, or just one. There's a link between each two sides.
 pub data Chain { sides: List<Formula>, links: List<Link> }
-
-pub fn pick<T: Copy>(edit rng: Rng, choices: [T]) -> T { choices[rng.below(choices.size)] }
-
-pub fn root_of(number: Int) -> Real { Real.of(number).sqrt() else panic("it isn't negative") }
 
 pub fn draw_chain(edit rng: Rng) -> Chain {
   radicands: List<Int> = if rng.below(2) == 0 { [1] } else { [1, 1, 1, 2, 3, 8] }

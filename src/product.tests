@@ -1,4 +1,6 @@
-fn product(coefficients: [Int]) -> Product { Product.of(Polynomial.of(coefficients)) }
+import ./helpers { polynomial_of }
+
+fn product(coefficients: [Int]) -> Product { Product.of(polynomial_of(coefficients)) }
 
 fn text(product: Product) -> Text { product.factored().written_in('x') }
 

@@ -1,5 +1,6 @@
 import random
 import ./answer_model
+import ./helpers { pick }
 
 // The expression's value at x = -3.
 fn value(text: Str) -> Text {
@@ -461,7 +462,7 @@ fn declared_throughout(edit rng: random.Rng, text: Str) -> Text {
   var declared = ""
   for word in text.split(' ') {
     if word is "or" | "∨" | "U" | "u" | "∪" | "union" | "and" | "AND" | "∧" {
-      declared.add([", ", ";"][rng.below(2)])
+      declared.add(pick(edit rng, [", ", ";"]))
       declared.add(Part.is_real(u8(rng.below(256))).written_in('x'))
     }
 
@@ -602,7 +603,7 @@ test "an x != among ors is read just if it makes no difference what it applies t
       answer_model.draw_range(edit rng)
     }
 
-    word = ["or", "U"][rng.below(2)]
+    word = pick(edit rng, ["or", "U"])
     is_first = rng.below(2) == 0
     bare = if is_first { other.either(word, bare) } else { bare.either(word, other) }
     narrow = if is_first { other.either(word, narrow) } else { narrow.either(word, other) }
@@ -623,7 +624,7 @@ test "no item of a list is lost to an and" (seed: u64) {
     item = answer_model.draw_item(edit rng)
     if list.overlaps(item) { continue }
 
-    word = [",", "or", "and"][rng.below(3)]
+    word = pick(edit rng, [",", "or", "and"])
     if word == "and" { has_and = true }
     list = list.either(word, item)
   }
@@ -723,8 +724,8 @@ test "a condition is left out if no minus could be its sign" (seed: u64) {
 
 // A number with a ? for each of its signs that's in doubt. Some choices leave it undefined.
 fn draw_signed(edit rng: random.Rng, depth: Int) -> Text {
-  sign = ["", "?"][rng.below(2)]
-  if depth == 0 { return "{sign}{["1", "2", "√3"][rng.below(3)]}" }
+  sign = pick(edit rng, ["", "?"])
+  if depth == 0 { return "{sign}{pick(edit rng, ["1", "2", "√3"])}" }
 
   inner = draw_signed(edit rng, depth - 1)
   match rng.below(6) {

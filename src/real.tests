@@ -1,12 +1,10 @@
-fn root(number: Real) -> Real { number.sqrt() else panic("the test's radicand is negative") }
-
-fn root_of(number: Int) -> Real { root(Real.of(number)) }
+import ./helpers { root_of, square_root }
 
 test "one value has many forms" {
   expect root_of(8).half() == root_of(2)
   expect root_of(2).mul(root_of(3)) == root_of(6)
-  expect root(root_of(8).add(Real.of(3))) == root_of(2).add(Real.of(1))
-  expect root(root_of(24).add(Real.of(5))).equals(root_of(2).add(root_of(3)))
+  expect square_root(root_of(8).add(Real.of(3))) == root_of(2).add(Real.of(1))
+  expect square_root(root_of(24).add(Real.of(5))).equals(root_of(2).add(root_of(3)))
 }
 
 test "a square that's too large to be taken out of its root is still seen" {
@@ -41,7 +39,7 @@ data Sample { a: Small, b: Small, c: Radicand, is_nested: Bool }
 
 fn Sample.exact(self) -> Real {
   inner = Real.of(@a).add(root_of(@c).times(@b))
-  if @is_nested { root(inner.abs()) } else { inner }
+  if @is_nested { square_root(inner.abs()) } else { inner }
 }
 
 fn Sample.float(self) -> F64 {
@@ -64,7 +62,7 @@ test "order agrees with floating point" (x: Sample, y: Sample) {
 
 test "reciprocals and square roots can be undone" (x: Sample, y: Sample) {
   sum = x.exact().add(y.exact())
-  expect root(sum.squared()).equals(sum.abs())
+  expect square_root(sum.squared()).equals(sum.abs())
   if sum.reciprocal() is some(inverse) {
     expect inverse.mul(sum).equals(Real.of(1))
   } else {
@@ -75,5 +73,5 @@ test "reciprocals and square roots can be undone" (x: Sample, y: Sample) {
 test "numbers are written as in a textbook" {
   expect "{root_of(12)}, {root_of(6).neg()}, {Real.of(1).div(root_of(2))}" == "2√3, -√6, √2/2"
   expect "{Real.of(1).sub(root_of(5)).half()}" == "(1 - √5)/2"
-  expect "{root(root_of(3).add(Real.of(3))).times(-2)}" == "-2√(3 + √3)"
+  expect "{square_root(root_of(3).add(Real.of(3))).times(-2)}" == "-2√(3 + √3)"
 }

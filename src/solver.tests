@@ -1,7 +1,8 @@
 import big
 import random { Rng }
+import ./helpers { over, pick, polynomial_of, root_of }
 import ./polynomial { Polynomial }
-import ./problem_model { Formula, Chain, links, pick, root_of }
+import ./problem_model { Chain, Formula, links }
 import ./reader
 import ./span { CannotFactor }
 import ./sturm
@@ -133,7 +134,7 @@ test "the solution has just the numbers that make the inequality true" (steps: S
   }
 
   for at, value in model.values {
-    x = Real.of(at - 30).div(Real.of(6))
+    x = over(at - 30, 6)
     is_defined = not value.bottom.is_zero()
     sign = ["-", "0", "+"][value.top.mul(value.bottom).sign() + 1]
     expect solution.domain.has(x) == is_defined
@@ -150,16 +151,14 @@ fn expect_fair_refusal(piece: Polynomial) {
   if not piece.is_rational() { return }
 
   for bottom in 1..=6 {
-    for top in -12..=12 {
-      expect not piece.value_at(Real.of(top).div(Real.of(bottom))).is_zero()
-    }
+    for top in -12..=12 { expect not piece.value_at(over(top, bottom)).is_zero() }
   }
 }
 
 // Every number in the solver's charts, the numbers just beside each of its points, and some that
 // don't depend on the solver, where the model's lines and squares can be zero.
 fn numbers_to_try(solution: Solution) -> List<Real> {
-  hair = Real.of(1).div(Real.of(1_000_000_000))
+  hair = over(1, 1_000_000_000)
   var numbers: List<Real> = [Real.of(-1_000_000), Real.of(1_000_000)]
   for column in solution.parts.flat_map(part => part.charts.flat_map(chart => chart.columns)) {
     numbers.push(column.x)
@@ -214,7 +213,7 @@ data Planted { coefficients: List<Int>, roots: List<Real> }
 fn draw_factor(edit rng: Rng) -> Planted {
   (a, b) = (rng.below(7) - 3, rng.below(3) + 1)
   if rng.below(2) == 0 {
-    return Planted { coefficients: [-a, b], roots: [Real.of(a).div(Real.of(b))] }
+    return Planted { coefficients: [-a, b], roots: [over(a, b)] }
   }
 
   // (bx - a)^2 - c is zero at (a ± √c)/b.
@@ -322,5 +321,5 @@ test "a cube root is refused wherever it hides, and the factor that has it is na
 
   chain = Chain { sides: [left, :constant(0, 1)], links: [pick(edit rng, links)] }
   expect solve(reader.read_inequality(chain.typed())) fails CannotFactor { piece }
-    and piece.divide(Polynomial.of(cubic.coefficients)).remainder.is_zero()
+    and piece.divide(polynomial_of(cubic.coefficients)).remainder.is_zero()
 }

@@ -1,6 +1,6 @@
 // These try `sturm_is_right`, which the solver's proof supposes, on polynomials with known roots.
 import random { Rng }
-import ./problem_model { pick, root_of }
+import ./helpers { pick, polynomial_of, power_minus, root_of }
 
 fn draw_number(edit rng: Rng, radicands: [Int]) -> Real {
   Real.of(rng.below(7) - 3).mul(root_of(pick(edit rng, radicands))).half()
@@ -29,11 +29,11 @@ test "a span is clear just when no root is in it or at its end" (seed: u64) {
 
   // This factor has no real root, though it may come within a millionth of zero.
   (middle, scale) = (rng.below(5) - 2, pick(edit rng, [-1_000_000, -1, 1, 1_000_000]))
-  var piece = Polynomial.of([scale * middle * middle + scale.sign(), -2 * scale * middle, scale])
+  var piece = polynomial_of([scale * middle * middle + scale.sign(), -2 * scale * middle, scale])
   var has_root = false
   for _ in 0..rng.below(3) {
     (power, target) = (pick(edit rng, [1, 1, 3, 5]), draw_number(edit rng, radicands))
-    factor = Polynomial([target.neg()] + List.filled(power - 1, Real.of(0)) + [Real.of(1)])
+    factor = power_minus(power, target)
     for _ in 0..=rng.below(2) { piece = piece.mul(factor) }
     if span.reaches(power, target) { has_root = true }
   }
@@ -44,7 +44,7 @@ test "a span is clear just when no root is in it or at its end" (seed: u64) {
 test "a root is seen however far out it is" {
   sign = each(-1, 1)
   piece =
-    Polynomial.of([sign * each(1, 1023, 1024, 1025, 1 << 60), 1]).mul(Polynomial.of([1, 0, 1]))
+    polynomial_of([sign * each(1, 1023, 1024, 1025, 1 << 60), 1]).mul(polynomial_of([1, 0, 1]))
   expect Span { low: Real.of(0) }.is_clear_of(piece) == (sign == 1)
   expect Span { high: Real.of(0) }.is_clear_of(piece) == (sign == -1)
 }
