@@ -2,7 +2,7 @@ import big
 import random { Rng }
 import ./helpers { over, pick, polynomial_of, root_of }
 import ./polynomial { Polynomial }
-import ./problem_model { Chain, Formula, links }
+import ./problem_model { Chain, Formula, Statement, links }
 import ./reader
 import ./span { CannotFactor }
 import ./sturm
@@ -172,28 +172,10 @@ fn numbers_to_try(solution: Solution) -> List<Real> {
   numbers
 }
 
-test "chains, equations and square roots are solved as the model says" (seed: u64) {
-  var rng = random.new(seed)
-  chain = problem_model.draw_chain(edit rng)
-  typed = reader.read_inequality(chain.typed())
-  solution = solve(typed) catch CannotFactor(refusal) {
-    expect refusal.piece.degree() <= chain.degree()
-    expect_fair_refusal(refusal.piece)
-    return
-  }
-
-  for x in numbers_to_try(solution) {
-    expected = (chain.is_defined_at(x), chain.holds_at(x))
-    expect (solution.domain.has(x), solution.set.has(x)) == expected
-    expect (typed.zero_denominator_at(x) is none, typed.holds_at(x)) == expected
-  }
-}
-
-test "joined inequalities are solved as the model says" (seed: u64) {
-  var rng = random.new(seed)
-  problem = problem_model.draw_statement(edit rng, 2)
+fn expect_solved_as_modeled(problem: Statement) {
   typed = reader.read_inequality(problem.typed())
   solution = solve(typed) catch CannotFactor(refusal) {
+    expect problem.chains().any(chain => refusal.piece.degree() <= chain.degree())
     expect_fair_refusal(refusal.piece)
     return
   }
@@ -203,6 +185,16 @@ test "joined inequalities are solved as the model says" (seed: u64) {
     expect (solution.domain.has(x), solution.set.has(x)) == expected
     expect (typed.zero_denominator_at(x) is none, typed.holds_at(x)) == expected
   }
+}
+
+test "chains, equations and square roots are solved as the model says" (seed: u64) {
+  var rng = random.new(seed)
+  expect_solved_as_modeled(Statement { clause: :chain(problem_model.draw_chain(edit rng)) })
+}
+
+test "joined inequalities are solved as the model says" (seed: u64) {
+  var rng = random.new(seed)
+  expect_solved_as_modeled(problem_model.draw_statement(edit rng, 2))
 }
 
 // The tests above can't know a root that the solver missed. These start from the roots.
