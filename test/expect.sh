@@ -1,0 +1,17 @@
+# The checks that the scripts beside this file share. They read it in, and it isn't run by itself.
+
+# Runs a command, saves what it prints in the files out and err, and checks its exit code.
+expect_exit() {
+  expected_code=$1
+  shift
+  code=0
+  "$@" > out 2> err || code=$?
+  if [ "$code" != "$expected_code" ]; then
+    printf '%.300s: expected exit code %s, but got %s: %.300s\n' "$*" "$expected_code" "$code" "$(cat err)"
+    exit 1
+  fi
+}
+
+expect_text() {
+  grep -qF -- "$2" "$1" || { echo "expected '$2' in $1, but got: $(cat "$1")"; exit 1; }
+}
