@@ -1,6 +1,8 @@
 import random
 import ./answer_model
+import ./comma_model { Parts }
 import ./helpers { pick }
+import ./readings { answer, expect_reading, reading, token_run }
 
 // The expression's value at x = -3.
 fn value(text: Str) -> Text {
@@ -126,8 +128,6 @@ test "each exponent is judged alone, and as it was written" {
   expect read_inequality("1^(1 - 2^-70) < x") fails Misread { at: 2, .. }
 }
 
-fn answer(text: Str) -> Text { "{read_answer(text, 'x')}" }
-
 test "intervals, however they're split up or ordered" {
   expect answer(
     each(
@@ -236,11 +236,6 @@ test "endpoints in other forms" {
   expect answer("(sqrt(8)/2, 1/(√2 - 1)] U [√(3 + 2√2), 3^(1/2) + 1)") == "(√2, 1 + √3)"
 }
 
-test "the variable can be a letter that also names a symbol" {
-  expect "{read_answer("u < 1 U u > 2", 'u')}" == "(-∞, 1) ∪ (2, ∞)"
-  expect "{read_answer("R < 1", 'R')}" == "(-∞, 1)"
-}
-
 test "an answer that's unclear is refused" {
   expect answer(each("", "(3, 1)", "(inf, 1)", "y < 1")) fails Misread { at: 0, .. }
   expect answer("x > 0, x < 5") fails Misread { at: 5, .. }
@@ -251,36 +246,8 @@ test "an answer that's unclear is refused" {
   expect answer("\{".repeat(5000)) fails TooDeep {}
 }
 
-const fragments: List<Text> = [
-  "x",
-  "1",
-  "2",
-  "-",
-  "/",
-  "√",
-  "|",
-  "(",
-  ")",
-  "[",
-  "]",
-  "\{",
-  "}",
-  ",",
-  "<",
-  "=",
-  "!=",
-  "±",
-  "inf",
-  "U",
-  "and",
-  "R",
-  "\\",
-  "in",
-  "^",
-]
-
 test "any run of tokens is read or refused, and what's printed reads back" (picks: List<u8>) {
-  words = picks.map(pick => fragments[Int(pick) % fragments.size])
+  words = token_run(picks)
 
   // A long run is seldom an answer, so try its short stretches too.
   stretches = [1, 3].flat_map(size => words.chunks(size).map(run => run.join(" ")))
@@ -288,13 +255,6 @@ test "any run of tokens is read or refused, and what's printed reads back" (pick
     _ = read_inequality(text).variable catch _ { 'x' }
     printed = answer(text) catch _ { continue }
     expect answer(printed) == printed
-  }
-}
-
-// The set that an answer is read as, or why it's refused.
-fn reading(text: Str, variable: Char = 'x') -> Text {
-  "{read_answer(text, variable)}" catch trouble {
-    if trouble is Misread(misread) { misread.message } else { "too deep" }
   }
 }
 
@@ -424,136 +384,6 @@ test "any exponent is refused just if it's beyond 1000, wherever it is" (near: Q
   }
 }
 
-test "x ∈ ℝ is passed over wherever a comma sets it off" {
-  expect answer("x < -2 or x > 2, x ∈ ℝ") == "(-∞, -2) ∪ (2, ∞)"
-  expect answer(each("x < 0, x ∈ ℝ or x > 1", "x < 0; x in R U (1, inf)")) == "(-∞, 0) ∪ (1, ∞)"
-  expect answer(each("x ∈ ℝ, 2", "2, x ∈ ℝ")) == `{2}`
-  expect answer(each("x = 1, x ∈ ℝ, 3", `{1, 3; x in R}`)) == `{1} ∪ {3}`
-  expect answer(
-    each(
-      "[1, 2, x ∈ ℝ]",
-      "[x ∈ ℝ, 1, 2]",
-      `{x, x ∈ ℝ | 1 <= x <= 2}`,
-      `{x ∈ [0, 2], x ∈ ℝ : x >= 1}`,
-      `{x | x >= 1, x ∈ ℝ} ∩ {x | x ∈ ℝ, x <= 2}`,
-    )
-  ) == "[1, 2]"
-}
-
-test "x ∈ ℝ is a set when it's alone or joined on" {
-  expect answer(each("x ∈ ℝ", "x > 1 U x ∈ ℝ", "x ∈ ℝ or x > 1")) == "(-∞, ∞)"
-  expect answer(each("x ∈ ℝ \\ \{1}", "x > 1 or x ∈ ℝ, x != 1")) == "(-∞, 1) ∪ (1, ∞)"
-}
-
-test "x ∈ ℝ hides no mistake" {
-  expect answer("x ∈ ℝ, x > 0, x < 5") fails Misread { at: 16, .. }
-  expect answer("x > 1, y ∈ ℝ") fails Misread { at: 7, .. }
-  expect answer(each("x ∈ ℝ,", ", x ∈ ℝ", `{x ∈ ℝ,}`)) fails Misread { .. }
-}
-
-test "x ∈ ℝ before or after any run of tokens changes nothing" (picks: List<u8>) {
-  text = picks.map(pick => fragments[Int(pick) % fragments.size]).join(" ")
-  expect reading("{text}, x ∈ ℝ") == reading(text)
-  expect reading("x ∈ ℝ, {text}") == reading(text)
-}
-
-// The text with `, x ∈ ℝ` before each of its joining words, and at its end.
-fn declared_throughout(edit rng: random.Rng, text: Str) -> Text {
-  var declared = ""
-  for word in text.split(' ') {
-    if word is "or" | "∨" | "U" | "u" | "∪" | "union" | "and" | "AND" | "∧" {
-      declared.add(pick(edit rng, [", ", ";"]))
-      declared.add(Part.is_real(u8(rng.below(256))).written_in('x'))
-    }
-
-    declared.add(" {word}")
-  }
-
-  declared + ", x ∈ ℝ"
-}
-
-test "x ∈ ℝ after each part of an answer changes nothing" (seed: u64, picks: List<u8>) {
-  var rng = random.new(seed)
-  run = picks.map(pick => fragments[Int(pick) % fragments.size]).join(" ")
-  for text in [answer_model.draw_answer(edit rng, 2).text, run] {
-    declared = declared_throughout(edit rng, text)
-    expect (declared, reading(declared)) == (declared, reading(text))
-  }
-}
-
-// The model takes an answer as parts with commas between them, and keeps its meaning at each half
-// from -1/2 to 7/2. It shares no code with the reader.
-type End = Int where 0 <= it <= 3
-
-type Part =
-  | is_real(spelling: u8)
-  | below(End, spelling: u8)
-  | at_least(End, spelling: u8)
-  | unequal(End)
-  | unit_from(End, spelling: u8)
-
-type Parts = List<Part> where 1 <= it.size <= 6
-
-const names_of_reals: List<Text> = ["ℝ", "reals", "all", "All Real Numbers", "all numbers", "R"]
-
-fn Part.written_in(self, letter: Char) -> Text {
-  match self {
-    :is_real(spelling) => {
-      // R can't name the reals when it's the variable.
-      names = names_of_reals.filter(name => name != "{letter}")
-      "{letter} {["∈", "in"][spelling % 2]} {names[Int(spelling / 2) % names.size]}"
-    }
-    :below(end, spelling) => match spelling % 3 {
-      0 => "{letter} < {end}"
-      1 => "{letter} ∈ (-∞, {end})"
-      else => "({letter} in (-∞, {end}))"
-    }
-    :at_least(end, spelling) => match spelling % 3 {
-      0 => "{end} <= {letter}"
-      1 => "{letter} in [{end}, ∞)"
-      else => "{letter} ∈ \{{end}} ∪ ({end}, ∞)"
-    }
-    :unequal(end) => "{letter} != {end}"
-    :unit_from(end, spelling) => match spelling % 3 {
-      0 => "({end}, {end + 1}]"
-      1 => "(]{end}; {end + 1}])"
-      else => "\{{end + 1}} ∪ ({end}, {end + 1})"
-    }
-  }
-}
-
-fn Part.halves(self) -> List<Bool> {
-  List.filled_by(9, at => match self {
-    :is_real(_) => true
-    :below(end, _) => at - 1 < 2 * end
-    :at_least(end, _) => at - 1 >= 2 * end
-    :unequal(end) => at - 1 != 2 * end
-    :unit_from(end, _) => 2 * end < at - 1 <= 2 * end + 2
-  })
-}
-
-// Returns none if a comma is unclear. One that joins on a part which overlaps the rest is clear
-// only before `x != …`, or in a list that has had nothing but bare sets.
-fn meaning(parts: [Part]) -> List<Bool>? {
-  rest = parts.filter(part => part is not :is_real(_))
-  first = rest.first() else return List.filled(9, true)
-  var halves = first.halves(), are_bare_sets = first is :unit_from(_, _)
-  for part in rest[1..] {
-    if part is not :unit_from(_, _) { are_bare_sets = false }
-    for at, is_in_part in part.halves() {
-      is_clear = are_bare_sets or part is :unequal(_)
-      if halves[at] and is_in_part and not is_clear { return none }
-      halves[at] = if part is :unequal(_) {
-        halves[at] and is_in_part
-      } else {
-        halves[at] or is_in_part
-      }
-    }
-  }
-
-  halves
-}
-
 test "parts between commas mean what the model says" (parts: Parts, letter_pick: u8, comma: Bool) {
   letter = ['x', 't', 'u', 'U', 'R'][letter_pick % 5]
   listed = parts.map(part => part.written_in(letter)).join(if comma { ", " } else { ";" })
@@ -564,19 +394,12 @@ test "parts between commas mean what the model says" (parts: Parts, letter_pick:
     "\{{letter} | {listed}}",
     "\{{letter} ∈ ℝ : {listed}} or ∅",
   ] {
-    if meaning(parts) is some(halves) {
+    if comma_model.meaning(parts) is some(halves) {
       set = read_answer(text, letter)
       expect List.filled_by(9, at => set.has(Real.of(at - 1).half())) == halves
     } else {
       expect reading(text, letter).contains("comma")
     }
-  }
-}
-
-fn expect_reading(drawn: answer_model.Answer) {
-  read = reading(drawn.text)
-  if not drawn.questions.has(read) {
-    expect (drawn.text, [read]) == (drawn.text, drawn.readings())
   }
 }
 
