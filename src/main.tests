@@ -6,7 +6,7 @@ import ./answer_model
 import ./cells { Run }
 import ./helpers { pick }
 import ./number_line { NumberLine }
-import ./printed { Row }
+import ./printed { BecomesLine, Figure, TryLine }
 import ./problem_model { Chain, Formula, Statement }
 import ./real { Real }
 import ./rounding
@@ -756,8 +756,8 @@ test "steps are checked if the input ends after them" with scenarios {
   })
 }
 
-// Expects the page that's given without the option as far as the first mistake, and then this.
-fn expect_decimals(arguments: [Text], ending: Str) {
+// Runs with --decimals, and expects the usual page as far as the first mistake, and then this.
+fn expect_calculator_page(arguments: [Text], ending: Str) {
   with_tool(() => {
     top = signchart(arguments).stdout.cut_text("\nYou ").0
     expect signchart(["--decimals"] + arguments)
@@ -766,56 +766,59 @@ fn expect_decimals(arguments: [Text], ending: Str) {
 }
 
 test "--decimals writes a fraction that's exactly a decimal as one" with scenarios {
-  expect_decimals(["x^2 < 7", "(-sqrt(7), 2]"], """
+  expect_calculator_page(["x^2 < 7", "(-sqrt(7), 2]"], """
     You left out (2, √7). Try x = 2.5:
       x^2 < 7 becomes 6.25 < 7, which is true.
     """)
 }
 
 test "--decimals rounds the number to try, and puts that in" with scenarios {
-  expect_decimals(["1/x < 2", "x < 0 or x > 0"], """
+  expect_calculator_page(["1/x < 2", "x < 0 or x > 0"], """
     You included (0, 1/2]. Try x = 0.33:
       1/x < 2 becomes 100/33 (≈3.030) < 2, which is false.
     """)
 }
 
 test "--decimals rounds a negative number" with scenarios {
-  expect_decimals(["1/(2x + 1) < -2", "no solution"], """
+  expect_calculator_page(["1/(2x + 1) < -2", "no solution"], """
     You left out (-3/4, -1/2). Try x = -0.67:
       1/(2x + 1) < -2 becomes -50/17 (≈-2.941) < -2, which is true.
     """)
 }
 
 test "--decimals rounds a half away from zero" with scenarios {
-  expect_decimals(["8x >= 1", "x >= 1/7"], """
+  expect_calculator_page(["8x >= 1", "x >= 1/7"], """
     You left out [1/8, 1/7). Try x = 0.13:
       8x ≥ 1 becomes 1.04 ≥ 1, which is true.
     """)
 }
 
 test "--decimals gives a single point exactly, if rounding would miss it" with scenarios {
-  expect_decimals(["(8x - 1)(3x - 1) <= 0", "1/8 < x <= 1/3", "1/8 < x < 1/3", "(1/8, 1/3)"], """
-    You left out \{1/8}. Try x = 0.125:
-      (8x - 1)(3x - 1) ≤ 0 becomes 0 ≤ 0, which is true.
+  expect_calculator_page(
+    ["(8x - 1)(3x - 1) <= 0", "1/8 < x <= 1/3", "1/8 < x < 1/3", "(1/8, 1/3)"],
+    """
+      You left out \{1/8}. Try x = 0.125:
+        (8x - 1)(3x - 1) ≤ 0 becomes 0 ≤ 0, which is true.
 
-    You left out \{1/3}. Try x = 1/3:
-      (8x - 1)(3x - 1) ≤ 0 becomes 0 ≤ 0, which is true.
+      You left out \{1/3}. Try x = 1/3:
+        (8x - 1)(3x - 1) ≤ 0 becomes 0 ≤ 0, which is true.
 
-    Step 1: 1/8 < x <= 1/3
-      This loses \{1/8}. Try x = 0.125:
-        Before: (8x - 1)(3x - 1) ≤ 0 becomes 0 ≤ 0, which is true.
-        Now: 1/8 < x becomes 0.125 < 0.125, which is false.
-        Now: x ≤ 1/3 becomes 0.125 ≤ 1/3 (≈0.333), which is true.
+      Step 1: 1/8 < x <= 1/3
+        This loses \{1/8}. Try x = 0.125:
+          Before: (8x - 1)(3x - 1) ≤ 0 becomes 0 ≤ 0, which is true.
+          Now: 1/8 < x becomes 0.125 < 0.125, which is false.
+          Now: x ≤ 1/3 becomes 0.125 ≤ 1/3 (≈0.333), which is true.
 
-    Step 2: 1/8 < x < 1/3
-      This loses \{1/3}. Try x = 1/3:
-        Before: 1/8 < x becomes 0.125 < 1/3 (≈0.333), which is true.
-        Before: x ≤ 1/3 becomes 1/3 (≈0.333) ≤ 1/3 (≈0.333), which is true.
-        Now: 1/8 < x becomes 0.125 < 1/3 (≈0.333), which is true.
-        Now: x < 1/3 becomes 1/3 (≈0.333) < 1/3 (≈0.333), which is false.
+      Step 2: 1/8 < x < 1/3
+        This loses \{1/3}. Try x = 1/3:
+          Before: 1/8 < x becomes 0.125 < 1/3 (≈0.333), which is true.
+          Before: x ≤ 1/3 becomes 1/3 (≈0.333) ≤ 1/3 (≈0.333), which is true.
+          Now: 1/8 < x becomes 0.125 < 1/3 (≈0.333), which is true.
+          Now: x < 1/3 becomes 1/3 (≈0.333) < 1/3 (≈0.333), which is false.
 
-    Your answer follows from step 2.
-    """)
+      Your answer follows from step 2.
+      """,
+  )
 }
 
 test "--decimals stays inside an interval that the rounded number misses" with scenarios {
@@ -855,14 +858,14 @@ test "--decimals stays inside an interval that the rounded number misses" with s
 }
 
 test "--decimals writes a value with a square root in it as usual" with scenarios {
-  expect_decimals(["x > sqrt(2)", "x >= 7/4"], """
+  expect_calculator_page(["x > sqrt(2)", "x >= 7/4"], """
     You left out (√2, 7/4). Try x = 1.5:
       x > sqrt(2) becomes 1.5 > √2 (≈1.414), which is true.
     """)
 }
 
 test "--decimals applies to the steps too, and leaves their sets exact" with scenarios {
-  expect_decimals(["(x + 1)/(x - 2) <= 3", "x + 1 <= 3(x - 2)", "2x > 7", "x > 7/2"], """
+  expect_calculator_page(["(x + 1)/(x - 2) <= 3", "x + 1 <= 3(x - 2)", "2x > 7", "x > 7/2"], """
     You left out (-∞, 2). Try x = 0:
       (x + 1)/(x - 2) ≤ 3 becomes -0.5 ≤ 3, which is true.
 
@@ -955,12 +958,6 @@ test "both sides get the same places, in a step too, and the number line keeps t
 
 // The rest of this file reads a whole page back, and compares each thing on it with the model.
 
-fn printed_value(text: Str, x: Real) -> Real? {
-  reader.read_inequality("{text} = 0").comparisons[0].left.expression.value_at(x) catch _ { none }
-}
-
-fn printed_number(text: Str) -> Real { printed_value(text, Real.of(0)) else panic("it's a number") }
-
 // Checks the chart that these paragraphs start with, its heading and the notes below it. Returns
 // its numbers, with whether each is said to be a solution.
 fn expect_true_chart(chain: Chain, link: Size, rest: [List<Text>]) -> List<(Real, Bool)> {
@@ -983,19 +980,20 @@ fn expect_true_chart(chain: Chain, link: Size, rest: [List<Text>]) -> List<(Real
 
   var verdicts = List<(Real, Bool)>(), canceled = List<Text>()
   for at, column in columns {
-    x = printed_number(column.text)
+    x = printed.number(column.text)
     cells = rows[3..].map(row => row.entries()[at])
     expect cells.all(cell => cell.lines_up_with(column))
 
     var overall = Sign.positive, is_zero_below = false
     for place, row in rows[3..rows.size - 2] {
-      sign = (printed_value(row.label.trim_suffix(" (below)"), x) else panic("it's defined")).sign()
+      sign =
+        (printed.value_at(row.label.trim_suffix(" (below)"), x) else panic("it's defined")).sign()
       expect cells[place].text == sign.symbol
       overall = overall.times(sign)
       if sign is :zero and row.label.ends_with(" (below)") { is_zero_below = true }
     }
 
-    expect is_zero_below == (printed_value(factored, x) is none)
+    expect is_zero_below == (printed.value_at(factored, x) is none)
 
     holds = chain.link_holds_at(link, x)
     expect cells[cells.size - 1].text == if holds { "yes" } else { "no" }
@@ -1003,13 +1001,13 @@ fn expect_true_chart(chain: Chain, link: Size, rest: [List<Text>]) -> List<(Real
 
     difference = chain.difference_at(link, x) else {
       expect cells[cells.size - 2].text == "undef"
-      if printed_value(factored, x) is not none { canceled.push(column.text) }
+      if printed.value_at(factored, x) is not none { canceled.push(column.text) }
       continue
     }
 
     expect cells[cells.size - 2].text == difference.sign().symbol
     expect overall == difference.sign() or factored == "0"
-    expect printed_value(factored, x) is some(value) and value.equals(difference)
+    expect printed.value_at(factored, x) is some(value) and value.equals(difference)
     for line in heading[..heading.size - 1] { expect_true_heading(line, x) }
   }
 
@@ -1084,7 +1082,8 @@ test "the charts say what the model and the solution do" (seed: u64) with scenar
       excluded = excluded.union(reader.read_answer(place, 'x'))
       if line.contains("which makes") {
         denominator = printed.between(line, "the denominator ", " zero.")
-        expect printed_value(denominator, printed_number(place)) is some(value) and value.is_zero()
+        expect printed.value_at(denominator, printed.number(place)) is some(value)
+          and value.is_zero()
       }
     }
 
@@ -1120,7 +1119,7 @@ fn expect_true_number_line(page: Str, solution: Str, answer: Str) {
   labels = rows[2].entries()
   expect (rows[0].pictured_set(labels), rows[1].pictured_set(labels)) == (solution, answer)
 
-  points = labels.map(label => printed_number(label.text))
+  points = labels.map(label => printed.number(label.text))
   expect every at in 1..points.size { points[at - 1].is_below(points[at]) }
 
   decimals = rows[3].entries()
@@ -1128,49 +1127,32 @@ fn expect_true_number_line(page: Str, solution: Str, answer: Str) {
   for decimal in decimals {
     label =
       labels.first_where(label => label.lines_up_with(decimal)) else panic("a decimal has no label")
-    error = printed_number(label.text).sub(printed_number(decimal.text.trim_prefix("≈")))
-    expect not printed_number("0.0005").is_below(error.abs())
+    error = printed.number(label.text).sub(printed.number(decimal.text.trim_prefix("≈")))
+    expect not printed.number("0.0005").is_below(error.abs())
   }
-}
-
-fn without_decimals(text: Str) -> Text {
-  (before, some(rest)) = text.cut_text(" (≈") else return text
-  before + without_decimals(rest.cut(')').1 else panic("the decimal ends"))
-}
-
-// The two sides of a "becomes" line.
-fn sides_of(line: Str) -> List<Text> {
-  numbers = printed.between(line, " becomes ", ", which")
-  symbol = ["<", "≤", ">", "≥", "=", "≠"].first_where(symbol => numbers.contains(" {symbol} "))
-  numbers.split_text(" {symbol else panic("it's a comparison")} ").map(side => "{side}")
-}
-
-fn decimal_of(side: Str) -> Text? {
-  if side.contains("≈") { printed.between(side, " (≈", ")") } else { none }
 }
 
 // What a side would be read as, if its decimal had this many places.
-fn read_to(side: Str, places: Size) -> Real {
-  value = printed_number(without_decimals(side))
-  if decimal_of(side) is none { return value }
+fn read_to(side: Figure, places: Size) -> Real {
+  if side.approximation is none { return side.value() }
 
-  unit = printed_number("10^-{places}")
-  Real.whole(value.add(unit.half()).div(unit).floor()).mul(unit)
+  unit = printed.number("10^-{places}")
+  Real.whole(side.value().add(unit.half()).div(unit).floor()).mul(unit)
 }
 
-// The decimals have the fewest places, from three up, that put the sides in their exact order.
-fn expect_true_decimals(line: Str) {
-  [left, right] = sides_of(line) else panic("there are two sides")
-  first = (decimal_of(left) else decimal_of(right)) else return
+// The ≈ decimals have the fewest places, from three up, that put the sides in their exact order.
+fn expect_fewest_places(line: BecomesLine) {
+  (left, right) = (line.left, line.right)
+  first = (left.approximation else right.approximation) else return
   places = first.cut('.').1?.size else 0
   expect places >= 3
-  for side in [left, right] {
-    decimal = decimal_of(side) else continue
+  for side in line.sides() {
+    decimal = side.approximation else continue
     expect decimal.cut('.').1?.size == places
-    expect printed_number(decimal).equals(read_to(side, places))
+    expect printed.number(decimal).equals(read_to(side, places))
   }
 
-  order = printed_number(without_decimals(left)).compare(printed_number(without_decimals(right)))
+  order = left.value().compare(right.value())
   for tried in 3..=places {
     agrees = read_to(left, tried).compare(read_to(right, tried)) == order
     expect (line, tried, agrees) == (line, tried, tried == places)
@@ -1181,12 +1163,13 @@ fn expect_true_decimals(line: Str) {
 fn expect_true_trial(line: Str, chain: Chain, link: Size, x: Real) {
   if chain.difference_at(link, x) is none {
     denominator = printed.between(line, "because the denominator ", " is zero.")
-    expect printed_value(denominator, x) is some(value) and value.is_zero()
+    expect printed.value_at(denominator, x) is some(value) and value.is_zero()
   } else {
     expect line.ends_with("which is {chain.link_holds_at(link, x)}.")
-    shown = reader.read_inequality(without_decimals(printed.between(line, " becomes ", ", which")))
+    becomes = printed.becomes_line(line)
+    shown = reader.read_inequality("{becomes.left.exact} {becomes.symbol} {becomes.right.exact}")
     expect shown.holds_at(x) == chain.link_holds_at(link, x)
-    expect_true_decimals(line)
+    expect_fewest_places(becomes)
     expect shown.comparisons[0].trial(x) is :values(left, right)
       and chain.sides[link].at(x)?.equals(left) == true
       and chain.sides[link + 1].at(x)?.equals(right) == true
@@ -1197,12 +1180,11 @@ fn expect_true_trial(line: Str, chain: Chain, link: Size, x: Real) {
 fn expect_true_mistakes(page: Str, chain: Chain, answer: NumberSet) -> NumberSet {
   var named = NumberSet.of_points([])
   for lines in printed.paragraphs(page).filter(lines => lines[0].starts_with("You ")) {
-    is_left_out = lines[0].starts_with("You left out ")
-    place = reader.read_answer(
-      printed.between(lines[0], if is_left_out { "out " } else { "included " }, ". Try"),
-      'x',
-    )
-    x = printed_number(without_decimals(printed.between(lines[0], "Try x = ", ":")))
+    tried = printed.try_line(lines[0])
+    is_left_out = tried.opening == "You left out "
+    expect is_left_out or tried.opening == "You included "
+
+    (place, x) = (reader.read_answer(tried.place, 'x'), tried.x.value())
     expect place.has(x) and answer.has(x) != is_left_out and chain.holds_at(x) == is_left_out
     named = named.union(place)
 
@@ -1221,8 +1203,10 @@ fn to_hundredths(x: Real) -> Real {
   below.add(Real.of(if is_nearer_below { 0 } else { 1 })).div(Real.of(100))
 }
 
-fn is_plain_decimal(text: Str) -> Bool {
-  text.trim_prefix("-").bytes.all(byte => byte.is_digit() or byte == '.')
+fn is_plain_decimal(figure: Figure) -> Bool {
+  text = figure.exact
+  figure.approximation is none
+    and text.trim_prefix("-").bytes.all(byte => byte.is_digit() or byte == '.')
     and text != "-0"
     and not text.ends_with(".")
     and not (text.contains(".") and text.ends_with("0"))
@@ -1239,51 +1223,49 @@ fn is_endless(number: Real) -> Bool {
   true
 }
 
-fn expect_decimal_try(usual: Str, line: Str) {
-  heading = usual.cut_text(". Try x = ").0
-  expect line.starts_with("{heading}. Try x = ")
+// The number to try is the usual one, rounded if that keeps it in the place that's named.
+fn expect_rounded_try(usual: TryLine, line: TryLine) {
+  expect (line.opening, line.place) == (usual.opening, usual.place)
 
-  named = heading[heading.find_in(ascii_set(`([{`)) else panic("a place is named")..]
-  place = reader.read_answer(named, 'x')
-  (usual_text, text) =
-    (printed.between(usual, "Try x = ", ":"), printed.between(line, "Try x = ", ":"))
-  (usual_x, x) =
-    (printed_number(without_decimals(usual_text)), printed_number(without_decimals(text)))
+  (place, x) = (reader.read_answer(line.place, 'x'), line.x.value())
+  rounded = to_hundredths(usual.x.value())
   expect place.has(x)
-  if place.has(to_hundredths(usual_x)) {
-    expect x.equals(to_hundredths(usual_x)) and is_plain_decimal(text)
-  } else if named.starts_with(`{`) and is_endless(x) {
-    expect text == usual_text
+  if place.has(rounded) {
+    expect x.equals(rounded) and is_plain_decimal(line.x)
+  } else if line.place.starts_with(`{`) and is_endless(x) {
+    expect line.x == usual.x
   } else {
-    expect is_plain_decimal(text)
+    expect is_plain_decimal(line.x)
   }
 }
 
-fn expect_decimal_value(text: Str) {
-  value = printed_number(without_decimals(text))
+// A side is written as a decimal if it's exactly one, and is otherwise followed by one.
+fn expect_fit_for_calculator(side: Figure) {
+  value = side.value()
   if not is_endless(value) {
-    expect is_plain_decimal(text)
+    expect is_plain_decimal(side)
     return
   }
 
-  decimal = printed.between(text, " (≈", ")")
-  expect text == "{value} (≈{decimal})"
-  expect value.sub(printed_number(decimal)).abs().is_below(printed_number("0.0005"))
+  decimal = side.approximation else panic("a decimal follows")
+  expect side.exact == "{value}"
+  expect value.sub(printed.number(decimal)).abs().is_below(printed.number("0.0005"))
 }
 
-// Runs the command with --decimals, and checks that it changes the numbers that are tried and
-// nothing else.
-fn with_decimals(arguments: [Text]) -> CommandResult {
+// Runs the command with --decimals and without it, and checks that the option changes the numbers
+// that are tried and nothing else. Returns the run that has it.
+fn run_in_both_notations(arguments: [Text]) -> CommandResult {
   (usual, run) = (signchart(arguments), signchart(["--decimals"] + arguments))
   (usual_lines, lines) = (usual.stdout.lines(), run.stdout.lines())
   expect (run.exit_code, run.stderr, lines.size)
     == (usual.exit_code, usual.stderr, usual_lines.size)
   for at, line in lines {
     if line.contains(". Try x = ") {
-      expect_decimal_try(usual_lines[at], line)
+      expect_rounded_try(printed.try_line(usual_lines[at]), printed.try_line(line))
     } else if line.contains(" becomes ") {
-      for side in sides_of(line) { expect_decimal_value(side) }
-      expect_true_decimals(line)
+      becomes = printed.becomes_line(line)
+      for side in becomes.sides() { expect_fit_for_calculator(side) }
+      expect_fewest_places(becomes)
     } else if not line.contains(" is undefined, because ") {
       expect line == usual_lines[at]
     }
@@ -1293,7 +1275,7 @@ fn with_decimals(arguments: [Text]) -> CommandResult {
 }
 
 fn signchart_in(notation: Notation, arguments: [Text]) -> CommandResult {
-  if notation is :decimals { with_decimals(arguments) } else { signchart(arguments) }
+  if notation is :decimals { run_in_both_notations(arguments) } else { signchart(arguments) }
 }
 
 test "--decimals shows each mistake, however narrow it is" (seed: u64) with scenarios {
@@ -1309,7 +1291,7 @@ test "--decimals shows each mistake, however narrow it is" (seed: u64) with scen
   slip = "{rng.below(7) - 3}/{pick(edit rng, [30, 100, 700, 1000, 30_000])}"
   attempt = "x {pick(edit rng, problem_model.links).symbol} {end.typed()} + ({slip})"
   with_tool(() => {
-    run = with_decimals([chain.typed(), attempt, attempt])
+    run = run_in_both_notations([chain.typed(), attempt, attempt])
     named = expect_true_mistakes(run.stdout, chain, reader.read_answer(attempt, 'x'))
     expect run.exit_code == if named.is_empty() { 0 } else { 1 }
   })
@@ -1322,7 +1304,7 @@ test "a line's decimals agree with it, however close its sides are" (seed: u64) 
   var rng = random.new(seed)
   (added, right) = (pick(edit rng, hard_to_round), pick(edit rng, hard_to_round))
   symbol = pick(edit rng, problem_model.links).symbol
-  end = printed_number("{right} - {added}")
+  end = printed.number("{right} - {added}")
   rounded = "x {symbol} {rounding.half_away_from_zero(end, rng.below(9)).value()}"
   arguments: List<Text> = ["x + {added} {symbol} {right}", rounded, each(rounded, "R", "∅")]
   with_tool(() => {
@@ -1330,8 +1312,10 @@ test "a line's decimals agree with it, however close its sides are" (seed: u64) 
       run = signchart(options + arguments)
       expect run.exit_code <= 1
       for line in run.stdout.lines().filter(line => line.contains(" becomes ")) {
-        expect_true_decimals(line)
-        expect sides_of(line).all(side => side.contains("≈") or not side.contains("√"))
+        becomes = printed.becomes_line(line)
+        expect_fewest_places(becomes)
+        expect becomes.sides()
+          .all(side => side.approximation is not none or not side.exact.contains("√"))
       }
     }
   })
@@ -1413,12 +1397,11 @@ fn expect_true_step(
   var added = NumberSet.of_points([])
   var previous: Real? = none
   while not follows and at < end {
-    is_lost = paragraph[at].starts_with("  This loses ")
-    place = reader.read_answer(
-      printed.between(paragraph[at], if is_lost { "loses " } else { "  This adds " }, ". Try"),
-      'x',
-    )
-    x = printed_number(without_decimals(printed.between(paragraph[at], "Try x = ", ":")))
+    tried = printed.try_line(paragraph[at])
+    is_lost = tried.opening == "  This loses "
+    expect is_lost or tried.opening == "  This adds "
+
+    (place, x) = (reader.read_answer(tried.place, 'x'), tried.x.value())
     expect place.has(x) and problem.is_defined_at(x)
     expect before.holds_at(x) == is_lost and now.holds_at(x) != is_lost
     expect previous?.is_below(x) != false

@@ -1,4 +1,7 @@
-// Reads the command's charts and number lines back, from the characters alone.
+// Reads the command's pages back, from the characters alone. Only a number's value comes from the
+// command's own reader.
+import ./reader
+import ./real { Real }
 
 // Some text in a row, from column `start` up to `end`.
 pub data Entry { text: Text, start: Size, end: Size }
@@ -114,3 +117,44 @@ pub fn between(text: Str, before: Str, after: Str) -> Text {
   (_, some(rest)) = text.cut_text(before) else panic("the text isn't there")
   rest.cut_text(after).0
 }
+
+// What a printed expression comes to, or none if it's undefined at x.
+pub fn value_at(text: Str, x: Real) -> Real? {
+  reader.read_inequality("{text} = 0").comparisons[0].left.expression.value_at(x) catch _ { none }
+}
+
+pub fn number(text: Str) -> Real { value_at(text, Real.of(0)) else panic("it's a number") }
+
+// A number such as √2 (≈1.414), with or without the part after the ≈.
+pub data Figure { exact: Text, approximation: Text? = none }
+
+fn figure(text: Str) -> Figure {
+  (exact, some(rest)) = text.cut_text(" (≈") else return Figure { exact: text }
+  approximation = rest.strip_suffix(")") else panic("the decimal ends")
+  Figure { exact, approximation }
+}
+
+pub fn Figure.value(self) -> Real { number(@exact) }
+
+// A line such as "You left out (2, √7). Try x = 2.5:". Its opening is all that's before the place.
+pub data TryLine { opening: Text, place: Text, x: Figure }
+
+pub fn try_line(line: Str) -> TryLine {
+  (heading, some(rest)) = line.cut_text(". Try x = ") else panic("there's a number to try")
+  start = heading.find_in(ascii_set(`([{`)) else panic("a place is named")
+  x = figure(rest.strip_suffix(":") else panic("the line ends with a colon"))
+  TryLine { opening: heading[..start], place: heading[start..], x }
+}
+
+// What a comparison is said to become.
+pub data BecomesLine { left: Figure, symbol: Text, right: Figure }
+
+pub fn becomes_line(line: Str) -> BecomesLine {
+  numbers = between(line, " becomes ", ", which")
+  symbol = ["<", "≤", ">", "≥", "=", "≠"].first_where(symbol => numbers.contains(" {symbol} "))
+    else panic("it's a comparison")
+  [left, right] = numbers.split_text(" {symbol} ").list() else panic("there are two sides")
+  BecomesLine { left: figure(left), symbol, right: figure(right) }
+}
+
+pub fn BecomesLine.sides(self) -> List<Figure> { [@left, @right] }
