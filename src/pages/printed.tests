@@ -1,7 +1,7 @@
 // Reads the command's pages back, from the characters alone. Only a number's value comes from the
 // command's own reader.
-import ./reader
-import ./real { Real }
+import ../reader
+import ../real { Real }
 
 // Some text in a row, from column `start` up to `end`.
 pub data Entry { text: Text, start: Size, end: Size }
