@@ -47,10 +47,10 @@
   are joined by `U` or `∩` count as one, so the `and` in `(0, 2) U (3, 4) and x > 1` applies to both.
 
 ### Answers that are asked about
-- A comma means "or", but means "and" before `x != …`. Before another condition that overlaps the rest,
-  as in `x > 0, x < 5` or `x > 1, x ∈ (0, 5)`, it's asked about. So it is before a bare set that overlaps
-  the rest, if any earlier part is a condition or has `x ∈`, as in `x < 0, (1, 3), (2, 4)`. An earlier
-  `{x | x > 0}` counts as a bare set.
+- A comma that isn't before `x != …` means "or". But it's asked about before a condition that overlaps the
+  rest, as in `x > 0, x < 5` or `x > 1, x ∈ (0, 5)`. So it is before a bare set that overlaps the rest, if
+  any earlier part is a condition or has `x ∈`, as in `x < 0, (1, 3), (2, 4)`. An earlier `{x | x > 0}`
+  counts as a bare set.
 - An `x != …` or a `0 != x` that's joined on by `and`, before or after, is asked about if another side of
   an `or`, a `U` or a comma has a number that it leaves out. Parentheses settle it, unless they hold
   nothing else, as in `x < 2 or x > 3 and (x != 0)`.
@@ -82,4 +82,3 @@
 - `--decimals` is also understood after the inequality, but not at a prompt.
 - At the prompt, `so ` has to be in lower case and at the very start of the line. A step that's refused
   there takes no number, and the earlier steps are kept.
-- When it asks for problems, it exits with 0 however the answers and steps went.

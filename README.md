@@ -1,12 +1,17 @@
 # Sign charts for inequalities
 
-`signchart` solves an inequality with fractions, squares and absolute values, and shows the cases,
-the factors and the sign chart. If you give it your answer and that's wrong, it names a number that
-shows why. If you give it your working too, it shows the line where that went wrong. It works offline,
-and never rounds an endpoint.
+`signchart` is a command for someone who is learning to solve inequalities. It solves one with
+fractions, squares and absolute values, and shows the cases, the factors and the sign chart. If you
+give it your answer and that's wrong, it names a number that shows why. If you give it your working
+too, it shows the line where that went wrong. It works offline, and never rounds an endpoint.
 
-Build it with `stet release -o out/signchart`. Then run `out/signchart` by itself to be asked for
-one problem after another, or give it an inequality and, if you like, your answer:
+Everyday use comes first below. After it come [what you can type](#what-you-can-type), the
+[exit codes](#exit-codes), the [limits](#limits), [what can be slow](#what-can-be-slow), and
+[what is proved and what is only tested](#what-is-proved-and-what-is-only-tested).
+
+## Checking an answer
+Build the command once, by running `stet release -o out/signchart` in this folder. Then give it an
+inequality and your answer, each in quotes:
 
     $ out/signchart "(x^2 - 1)/(x - 1) >= 0" "[-1, inf)"
     Solve (x^2 - 1)/(x - 1) ≥ 0
@@ -35,6 +40,11 @@ one problem after another, or give it an inequality and, if you like, your answe
     You included {1}. Try x = 1:
       (x^2 - 1)/(x - 1) ≥ 0 is undefined, because the denominator (x - 1) is zero.
 
+Leave out the answer to see just the solution. To practice, run `out/signchart` by itself. It then
+asks for one inequality after another, and for your answer to each, and you don't need quotes. Press
+Enter in place of an inequality to stop.
+
+## Reading the page
 In a chart, `try` is a number from each gap, `(below)` marks a factor of the denominator, and `undef`
 means undefined. On a number line, ━ and ● are in the set, and ─ and ○ aren't. It isn't to scale.
 
@@ -91,6 +101,8 @@ For `[1/3, 1/2)` you get `0.34`, and for `(0.331, 0.34)` you get `0.333`. If a s
 no other will do, so you get it exactly: `0.125`, `1/3` or `√2 (≈1.414)`.
 
 ## What you can type
+Most symbols can be typed from a keyboard or pasted from a book, so `<=` and `≤` are the same.
+
 | | Examples |
 |-|-|
 | Inequalities, in one letter from a to z | `x + 1 <= 3/(x - 1)`, `abs(2t - 1) > t²`, `1 < abs(x - 2) ≤ 3` |
@@ -101,16 +113,21 @@ no other will do, so you get it exactly: `0.125`, `1/3` or `√2 (≈1.414)`.
 | Endpoints | `1.5`, `3/2`, `sqrt(8)/2`, `(1 + √5)/2`, `1/(√2 - 1)`, `2^(1/2)` |
 
 An absolute value can also be written with bars, as in `|x - 2|`, and a set's colon as a bar.
-`√2x` and `sqrt 2x` are (√2)x.
-`0.(3)` and `2(1/2)` are products, so write `1/3` and `5/2` for those fractions.
 A no-break space, as in text that's copied from a book, counts as a space.
-An `x ∈ ℝ` that's set off by a comma only says what kind of number x is, so `x > 1, x ∈ ℝ` is `x > 1`,
-and `x < -2, x ∈ ℝ or x > 2` is `x < -2 or x > 2`. But `x > 1 or x ∈ ℝ` is every number.
 
-A removal applies to all that's before it, so `{0} U R \ (-1, 1)` lacks 0. But after `x ∈`, a `\` or a
-minus is part of that set, so `x < 0 or x ∈ ℝ \ (-5, 5)` has -1. A comma is never part of a number, so
-`x = 1,5` is 1 or 5.
+### How it's read
+- `√2x` and `sqrt 2x` both mean (√2)x.
+- `0.(3)` and `2(1/2)` are products, so write `1/3` and `5/2` if you mean those fractions.
+- A comma is never part of a number, so `x = 1,5` is 1 or 5.
+- An `x ∈ ℝ` that's set off by a comma only says what kind of number x is. So `x > 1, x ∈ ℝ` is `x > 1`,
+  and `x < -2, x ∈ ℝ or x > 2` is `x < -2 or x > 2`. But `x > 1 or x ∈ ℝ` is every number.
+- A removal applies to all that's before it, so `{0} U R \ (-1, 1)` lacks 0. But after `x ∈`, a `\` or a
+  minus is part of that set, so `x < 0 or x ∈ ℝ \ (-5, 5)` has -1.
+- `all reals except x != 2` is a double negative, so it's {2}.
+- `x < 1 and x > 2` is marked as the empty set. So is `x < -1, x != 5 and x > 3`, since a comma before
+  `x != …` means "and".
 
+### When it asks what you meant
 If an answer could mean two things, the command asks what you meant, and doesn't mark it:
 
 | It asks about | Write |
@@ -121,17 +138,24 @@ If an answer could mean two things, the command asks what you meant, and doesn't
 | `(-inf, 5) -3 < x < 9` | `(-inf, 5) U -3 < x < 9`, or `(-inf, 5) \ 3 < x < 9` |
 | `x = ±√2 ± √3` | `x = ±(√2 + √3)`, or `x = √2 ± √3, -√2 ± √3` |
 
-`x < 1 and x > 2` isn't asked about. It's marked as the empty set, and so is `x < -1, x != 5 and x > 3`,
-whose comma means "and". `all reals except x != 2` is a double negative, so it's marked as {2}.
-
 Of the ways to leave a number out of one side, only an `x != …` that's joined on by `and` is asked
 about. So `x < 2 or x > 3 ∩ x != 0`, `x > 3, x != 0 or x < 2` and `x < 2 or x > 3 and x ∈ ℝ \ {0}` are
 marked, and all have 0.
 
-The exit code is 2 for input that can't be read or output that can't be written, and 3 for a problem
-that can't be solved exactly, such as `x^3 > 2`. Otherwise it's 1 if your answer is wrong or a step
-doesn't follow, else 3 if a step couldn't be checked, else 0.
+## Exit codes
+The command exits with the first of these codes that applies.
 
+| Code | When |
+|-|-|
+| 2 | What you typed can't be read or is asked about, or the output can't be written. |
+| 3 | The problem can't be solved exactly, as with `x^3 > 2`. |
+| 1 | Your answer is wrong, or a step doesn't follow. |
+| 3 | A step couldn't be checked. |
+| 0 | Nothing is wrong. |
+
+When it asks for problems, it exits with 0 however your answers and steps went.
+
+## Limits
 A problem has to split into linear and quadratic factors. If one factor doesn't, the command names
 it and refuses the problem, unless that factor is never zero in its case or at either end of it.
 Where the coefficients are rational, it finds every rational or quadratic root, and splits what's
@@ -143,6 +167,7 @@ that the command multiplied out itself.
 An exponent above 1000 or below -1000 is refused, in an inequality or an answer. Each is judged alone,
 so a power of a power, such as `(x^1000)^1000`, is read and may be very slow.
 
+## What can be slow
 Problems with hundreds of factors or cases take seconds. So do most questions about interest, such as
 `(1 + x/365)^365 > 1.000136986^365`. These can take minutes or longer, even if they end in a refusal:
 - Seven or so different square roots that have to be multiplied out, as in
@@ -155,12 +180,12 @@ Problems with hundreds of factors or cases take seconds. So do most questions ab
   `(1 + x)^1000 > 1.000136986^1000`.
 - A wrong answer that's only off after a thousand places, if the endpoint adds up several square roots.
 
-## How it's checked
+## What is proved and what is only tested
 The proofs start once your inequality, steps and answer are read, and stop before anything is printed.
 They don't say that a problem is solved and not refused, or how long that takes. Below, "every number"
 is every one that can be written with arithmetic and square roots.
 
-**Proved:**
+**Proved.** The compiler has checked that these hold for every input.
 - Adding, multiplying, dividing, whole powers, absolute values, square roots and comparison are
   exact, however square roots are nested or written.
 - Putting a number into your inequality says rightly whether it's true, false or undefined there.
@@ -196,29 +221,38 @@ stops without showing the solution or the steps that it was working on.
 - Each column of a chart agrees with putting its number into the inequality as you typed it.
 - The cases cover the whole line, in order.
 
-**Only tested:**
-- Reading what you type. Generated answers are compared with models of commas and `x ∈ ℝ`, and of
-  `and`, `or`, `U`, `∩`, `\` and `except` with each endpoint written in several ways. They also check
-  that an unclear `and`, comma, removal, minus or ± is refused, as is an exponent beyond the limits, and
-  that a no-break space does what a space does. Generated problems and steps with `and`, `or` and
-  `, x != …` are compared with a model too.
-- That a problem is only refused for a factor that's beyond the limits above. Generated problems are
+**Only tested.** These are tried on examples and on generated inputs, and aren't proved.
+- Reading what you type is tested against models. For answers, one model has commas and `x ∈ ℝ`, and
+  another has `and`, `or`, `U`, `∩`, `\` and `except`, with each endpoint written in several ways. The tests
+  also check that an unclear `and`, comma, removal, minus or ± is refused, as is an exponent beyond the
+  limits, and that a no-break space does what a space does. Generated problems and steps with `and`,
+  `or` and `, x != …` are compared with a model too.
+- A problem should only be refused for a factor that's beyond the limits above. Generated problems are
   compared with models, and some are built from their roots, so that it's known which must be solved
   and which refused.
-- Counting roots by Sturm's theorem, on polynomials whose roots are known. Closing in on one is compared
-  with plain halving, and questions about interest are timed on the built program.
-- The intervals that you're told you included, left out, lost or added, and that none is missing. The
-  proofs cover only the number to try in each.
-- All that comes before a chart's overall sign: how each absolute value is opened, the line in factors, and
-  each factor's row.
-- All that's printed, including the rounded decimals, and the exit code. For generated problems the
-  charts, the number line and the marking are read back from the page, and compared with a model
-  and with the printed solution. So are the steps' paragraphs, including the intervals that they name,
-  and the page above them is compared with the one that you'd get with no steps.
-- That the decimals in a "becomes" line agree with it, at the fewest places. They're read back from
+- Counting roots by Sturm's theorem is tested on polynomials whose roots are known. Closing in on one is
+  compared with plain halving, and questions about interest are timed on the built program.
+- The proofs cover only the number to try in each interval that you're told you included, left out,
+  lost or added. Tests check the intervals themselves, and that none is missing.
+- Tests check what comes before a chart's overall sign: how each absolute value is opened, the line in
+  factors, and each factor's row.
+- Tests check all that's printed, including the rounded decimals, and the exit code. For generated
+  problems the charts, the number line and the marking are read back from the page, and compared with a
+  model and with the printed solution. So are the steps' paragraphs, including the intervals that they
+  name, and the page above them is compared with the one that you'd get with no steps.
+- The decimals in a "becomes" line should agree with it, at the fewest places. They're read back from
   generated pages, including ones whose two sides are equal or nearly so.
-- How `--decimals` rounds a number, and that it stays in the interval that's named. Generated pages are
-  compared with a model, and line by line with the page and the exit code that you'd get without it.
+- `--decimals` should round a number as described, and keep it in the interval that's named. Generated
+  pages are compared with a model, and line by line with the page and the exit code that you'd get
+  without it.
+
+## For programmers
+Run `stet prove --thorough` for the proofs, and `stet test --thorough --scripts` for the tests. NOTES.md
+has the rules that must always hold, and the finer ones that this page leaves out.
+
+The grammar of answers is at the top of src/answer_reader.stet, and each question about an unclear one
+is in src/questions.stet. A module's tests are beside it. Those in src/pages/ check whole pages, and the
+scripts in test/ run the built command.
 
 To judge the claims, read what their words mean: src/value.stet defines the real numbers,
 src/quotient.stet division, and the spec functions in src/inequality.stet when an inequality is true.
