@@ -1,5 +1,5 @@
 // Reads the learner's answer, which may mix intervals, lists of numbers and conditions like x > 2.
-// Each rule of its grammar is a method below. A * repeats, and a ? makes a part optional.
+// Each rule of its grammar has a function below. A * repeats, and a ? makes a part optional.
 //
 //   answer       = number | alternatives
 //   alternatives = conjunction (("or" | "∪" | ",") conjunction | ("except" | "\" | "-") removal)*
@@ -57,6 +57,7 @@ fn Reader.alternatives(edit self) -> Phrase {
   }
 }
 
+// Joins two alternatives, unless the joining word or sign is unclear.
 fn either(take before: Phrase, joiner: Token, after: Phrase) -> Phrase {
   questions.check_or_after_removal(before, joiner, after)
   questions.check_exclusions(before, after)

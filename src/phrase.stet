@@ -39,8 +39,7 @@ fn Conditions.enclosed(self) -> Conditions {
   if self is :absent { :absent } else { :inside_sets }
 }
 
-// A number that the `x ≠ …` at this byte offset leaves out, and whether an `and` has joined that
-// on.
+// A number that's left out by the `x ≠ …` at this byte offset, and whether an `and` joins that on.
 pub data LeftOut { number: Real, at: Size, is_joined_on: Bool = false }
 
 pub data Phrase {

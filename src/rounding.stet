@@ -18,8 +18,7 @@ pub fn half_up(x: Real, places: Size) -> Rounded {
   Rounded { digits: x.mul(scale(places)).round(), places }
 }
 
-// For a number to try. There ties such as -1/8 are common, so they go as a learner would round
-// them.
+// For a number to try, where ties such as -1/8 are common. They go as a learner would round them.
 pub fn half_away_from_zero(x: Real, places: Size) -> Rounded {
   Rounded { digits: half_up(x.abs(), places).digits.mul_int(x.sign().value), places }
 }
